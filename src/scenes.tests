@@ -1,0 +1,24 @@
+// Helpers for the tests that run the real server on a simulated network, disk and clock.
+import json
+import server/scenarios { Reply, TestClient, as_user }
+import ./main
+
+const admin_token = "a-long-token-for-the-admin"
+
+pub fn with_server(scene: fn()) {
+  scenarios.run(main.main, settings: ["ADMIN_TOKEN={admin_token}"], scene)
+}
+
+pub fn with_token(name: Str, token: Str) -> TestClient {
+  as_user(name).with_header("authorization", "Bearer {token}")
+}
+
+pub fn admin() -> TestClient { with_token("admin", admin_token) }
+
+pub fn issue_key(role: Str, name: Str) -> Reply {
+  admin().post("/keys", json.object().put("role", role).put("name", name).finish())
+}
+
+pub fn with_key(role: Str, name: Str) -> TestClient {
+  with_token(name, issue_key(role, name).text_at("token"))
+}
