@@ -9,10 +9,12 @@ import server/http
 import server/saved_state
 import ./access
 import ./keys
+import ./places
 import ./state { database }
 
 fn add_routes(edit router: http.Router<Text>) {
   keys.add_routes(edit router)
+  places.add_routes(edit router)
   router.health("/healthz", () => true)
 }
 

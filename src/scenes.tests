@@ -22,3 +22,13 @@ pub fn issue_key(role: Str, name: Str) -> Reply {
 pub fn with_key(role: Str, name: Str) -> TestClient {
   with_token(name, issue_key(role, name).text_at("token"))
 }
+
+// Puts Elm St and Oak St in north, and Pier Rd in south. Returns the supervisor who did so.
+pub fn draw_map() -> TestClient {
+  sue = with_key("supervisor", "sue")
+  expect sue.put("/neighborhoods/north", `{"name":"North End"}`).status() == 201
+  expect sue.put("/neighborhoods/south", `{"name":"South Shore"}`).status() == 201
+  expect sue.post("/neighborhoods/north/streets", `{"streets":["Elm St","Oak St"]}`).status() == 200
+  expect sue.post("/neighborhoods/south/streets", `{"streets":["Pier Rd"]}`).status() == 200
+  sue
+}

@@ -1,5 +1,6 @@
 // The stored data, and the rules that every change to it follows.
 import error
+import unicode
 import server/saved_state { Tx }
 import server/store
 import ./access { Role }
@@ -19,7 +20,28 @@ KeyIndexes is store.Indexes<Text, Key> {
   fn add_keys(edit self, _id: Text, key: Key) { @hash.add_unique(key.hash) }
 }
 
-pub type State { pub keys: store.Table<Text, Key, store.InMemory, KeyIndexes> = store.Table() }
+// The name of a street or a neighborhood, as people write it.
+pub type Name = Text
+  where it.size <= 200 and not unicode.trim(it).is_empty(), "must be 1 to 200 bytes, and not blank"
+
+// What a street is found by, so that "Elm  St" and "ELM ST" are one street.
+pub fn street_key(name: Str) -> Text { unicode.name_key(name).words().list().join(" ") }
+
+pub data Neighborhood { name: Name }
+pub data Street { name: Name, neighborhood: Id }
+pub data StreetIndexes { neighborhood: store.Index<Text> }
+
+StreetIndexes is store.Indexes<Text, Street> {
+  fn add_keys(edit self, _key: Text, street: Street) { @neighborhood.add(street.neighborhood) }
+}
+
+pub type State {
+  pub keys: store.Table<Text, Key, store.InMemory, KeyIndexes> = store.Table(),
+  pub neighborhoods: store.Table<Text, Neighborhood> = store.Table(),
+  // by street_key
+  pub streets: store.Table<Text, Street, store.InMemory, StreetIndexes> = store.Table(),
+}
+
 pub State is store.Tables
 
 pub const database = saved_state.Database<State>.new()
@@ -33,9 +55,20 @@ pub State is saved_state.Stored {
 
   fn rules(before: State, after: State, edit tx: Tx) {
     // A new table won't compile until it's listed here.
-    State { keys } = after
+    State { keys, neighborhoods, streets } = after
 
     by_admin = keys.all_changes(before.keys, (_, _, _) => tx.role == access.admin_code)
     tx.guard_rule("only the admin changes keys", by_admin)
+
+    on_the_map = streets.all_new_values(
+      before.streets,
+      street => street.neighborhood,
+      id => neighborhoods.has(id),
+    )
+      and neighborhoods.all_changes(before.neighborhoods, (id, _, _) => {
+        neighborhoods.has(id) or streets.count_by(it => it.neighborhood, id) == 0
+      })
+
+    tx.guard_rule("every street is in a neighborhood that exists", on_the_map)
   }
 }
