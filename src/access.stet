@@ -51,3 +51,15 @@ pub Official is verbs.Caller<Text> {
     Official {}
   }
 }
+
+// A truck's name comes from its key, so it can't post as another truck.
+pub check Truck { pub caller: SignedIn<Text>, pub name: Text }
+
+pub Truck is verbs.Caller<Text> {
+  checks = ["a truck"]
+  fn admit(take by: SignedIn<Text>, _given: (), edit _tx: NoDatabase) -> Truck {
+    permit(by.role == Role.truck.code)
+    name: Text = by.id.strip_prefix(caller_id(:truck, "")) else panic("a truck's id has its role")
+    Truck { caller: by, name }
+  }
+}

@@ -32,3 +32,16 @@ pub fn draw_map() -> TestClient {
   expect sue.post("/neighborhoods/south/streets", `{"streets":["Pier Rd"]}`).status() == 200
   sue
 }
+
+// A scene begins on 2027-03-01 at 09:00 UTC. This is a time in the February before it.
+pub fn february(day: Int, hour: Int) -> Text {
+  "2027-02-{day.zero_pad(2)}T{hour.zero_pad(2)}:00:00Z"
+}
+
+data SentLift is json.Json { id: Text, at: Text, street: Text, liters: Int }
+
+// Posts `count` lifts, whose ids are the same at each call.
+pub fn lift(truck: TestClient, at: Str, street: Str, count: Int, liters: Int = 240) -> Reply {
+  lifts = List.filled_by(count, i => SentLift { id: "b{i}", at, street, liters })
+  truck.post("/lifts", json.object().put("lifts", lifts).finish())
+}

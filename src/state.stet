@@ -35,10 +35,20 @@ StreetIndexes is store.Indexes<Text, Street> {
   fn add_keys(edit self, _key: Text, street: Street) { @neighborhood.add(street.neighborhood) }
 }
 
+// From a kitchen caddy to a roll-off container.
+pub type Liters = Int where 1 <= it <= 50_000
+
+// A bin that was lifted. `street` is a street_key, which may not be on the map yet.
+pub data Bin { street: Text, liters: Liters }
+
+// A lift's truck, its time, and the id that tells it from another bin lifted at the same time.
+pub type LiftKey = (Text, Moment, Text)
+
 pub type State {
   pub keys: store.Table<Text, Key, store.InMemory, KeyIndexes> = store.Table(),
   pub neighborhoods: store.Table<Text, Neighborhood> = store.Table(),
   // by street_key
+  pub lifts: store.Table<LiftKey, Bin, store.OnDisk> = store.Table(),
   pub streets: store.Table<Text, Street, store.InMemory, StreetIndexes> = store.Table(),
 }
 
@@ -55,7 +65,7 @@ pub State is saved_state.Stored {
 
   fn rules(before: State, after: State, edit tx: Tx) {
     // A new table won't compile until it's listed here.
-    State { keys, neighborhoods, streets } = after
+    State { keys, neighborhoods, streets, lifts } = after
 
     by_admin = keys.all_changes(before.keys, (_, _, _) => tx.role == access.admin_code)
     tx.guard_rule("only the admin changes keys", by_admin)
@@ -70,5 +80,14 @@ pub State is saved_state.Stored {
       })
 
     tx.guard_rule("every street is in a neighborhood that exists", on_the_map)
+
+    lifts_stay = lifts.all_old_rows(before.lifts, _ => false)
+    tx.guard_rule("a lift is never changed or removed", lifts_stay)
+
+    own_lifts = lifts.all_changes(
+      before.lifts,
+      ((truck, _, _), _, _) => tx.user_id == access.caller_id(:truck, truck),
+    )
+    tx.guard_rule("only its truck posts a lift", own_lifts)
   }
 }
