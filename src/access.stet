@@ -63,3 +63,13 @@ pub Truck is verbs.Caller<Text> {
     Truck { caller: by, name }
   }
 }
+
+pub check ScaleHouse { pub caller: SignedIn<Text> }
+
+pub ScaleHouse is verbs.Caller<Text> {
+  checks = ["the scale house"]
+  fn admit(take by: SignedIn<Text>, _given: (), edit _tx: NoDatabase) -> ScaleHouse {
+    permit(by.role == Role.scale.code)
+    ScaleHouse { caller: by }
+  }
+}

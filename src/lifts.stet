@@ -6,8 +6,9 @@ import server/http { Request, Response }
 import server/verbs { Verbs }
 import ./access { Supervisor, Truck }
 import ./calendar
+import ./grouping
 import ./paging { Page, PageSize }
-import ./state { Bin, database, Id, Liters, Name, State, street_key }
+import ./state { Bin, database, Id, LiftKey, Liters, Name, State, street_key }
 
 // Several times what a crew can lift. It bounds the work of counting one load's bins.
 const max_lifts_per_day = 10_000
@@ -25,25 +26,27 @@ data Receipt is Json { added: Int, repeated: Int }
 // A truck that got no reply sends its batch again, so a lift that's already here is skipped.
 fn post(truck: Truck, request: Request, batch: Batch) -> Response {
   database.write(request, truck.caller, (state, tx) => {
-    var added = 0, days = Set<time.Date>()
+    var new = Map<LiftKey, Bin>()
     for index, lift in batch.lifts {
       calendar.check_time("lifts[{index}].at", lift.at, tx.now)
-      key = (truck.name, lift.at, lift.id)
+      key: LiftKey = (truck.name, lift.at, lift.id)
       bin = Bin { street: street_key(lift.street), liters: lift.liters }
-      if state.lifts.get(key) is some(known) {
-        if known == bin { continue }
+      known = state.lifts.get(key) else new.get(key)
+      if known is none {
+        new[key] = bin
+      } else if known != bin {
         differs =
           error.conflict("was already posted with another street or size", code: "lift_differs")
         fail error.with_field(differs, "lifts[{index}]")
       }
-
-      state.lifts.insert(key, bin)
-      days.add(time.date(lift.at))
-      added += 1
     }
 
-    for day in days { check_quota(state, truck.name, day) }
-    http.json_of(200, Receipt { added, repeated: batch.lifts.size - added })
+    grouping.add_lifts(edit state, new)
+    for day in Set.of(new.map(((_, at, _), _) => time.date(at))) {
+      check_quota(state, truck.name, day)
+    }
+
+    http.json_of(200, Receipt { added: new.size, repeated: batch.lifts.size - new.size })
   })
 }
 
@@ -56,13 +59,17 @@ fn check_quota(state: State, truck: Str, day: time.Date) {
 }
 
 data Wanted is http.Query { from: Moment?, cursor: Text = "", limit: PageSize = 100 }
-data LiftView is Json { id: Text, at: Moment, street: Text, liters: Int }
+
+// `ticket` is null for a lift that no ticket has claimed.
+data LiftView { id: Text, at: Moment, street: Text, liters: Int, ticket: Text? }
+LiftView is Json { writes_null = true }
 
 fn list(_: Supervisor, request: Request, truck: Id, wanted: Wanted) -> Page<LiftView> {
   database.read(request, state => {
     lifts = state.lifts.all().under(truck).from((truck, wanted.from else Moment.epoch()))
     page = lifts.page(wanted.cursor, wanted.limit, ((_, at, id), bin) => {
-      LiftView { id, at, street: bin.street, liters: bin.liters }
+      ticket = grouping.ticket_for(state, truck, at)
+      LiftView { id, at, street: bin.street, liters: bin.liters, ticket }
     })
 
     Page { items: page.items, next: page.next }

@@ -13,11 +13,13 @@ import ./keys
 import ./lifts
 import ./places
 import ./state { database }
+import ./tickets
 
 fn add_routes(edit router: http.Router<Text>) {
   keys.add_routes(edit router)
   places.add_routes(edit router)
   lifts.add_routes(edit router)
+  tickets.add_routes(edit router)
   router.health("/healthz", () => true)
 }
 

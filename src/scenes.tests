@@ -45,3 +45,16 @@ pub fn lift(truck: TestClient, at: Str, street: Str, count: Int, liters: Int = 2
   lifts = List.filled_by(count, i => SentLift { id: "b{i}", at, street, liters })
   truck.post("/lifts", json.object().put("lifts", lifts).finish())
 }
+
+// Posts a ticket for a truck that weighs 10,000 kg when it's empty.
+pub fn weigh(
+  scale: TestClient,
+  id: Str,
+  truck: Str,
+  at: Str,
+  net_kg: Int,
+  stream: Str = "garbage",
+) -> Reply {
+  ticket = json.object().put("id", id).put("truck", truck).put("at", at).put("stream", stream)
+  scale.post("/tickets", ticket.put("loaded_kg", 10_000 + net_kg).put("empty_kg", 10_000).finish())
+}

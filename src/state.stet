@@ -1,5 +1,6 @@
 // The stored data, and the rules that every change to it follows.
 import error
+import json { Json }
 import unicode
 import server/saved_state { Tx }
 import server/store
@@ -44,11 +45,38 @@ pub data Bin { street: Text, liters: Liters }
 // A lift's truck, its time, and the id that tells it from another bin lifted at the same time.
 pub type LiftKey = (Text, Moment, Text)
 
+pub type Stream = garbage | recycling
+pub Stream is Json
+
+pub type Kg = Int where 0 <= it <= 200_000
+
+// What the scale house says about one load.
+pub data Weighing { truck: Id, at: Moment, stream: Stream, loaded_kg: Kg, empty_kg: Kg }
+  where empty_kg <= loaded_kg
+
+pub fn Weighing.net_kg(self) -> Kg { @loaded_kg - @empty_kg }
+
+pub type LiftCount = Int where it >= 1
+
+pub data Ticket {
+  weighing: Weighing,
+  bins: Map<Bin, LiftCount> = Map(),  // The load's lifts, which grouping.stet keeps up to date.
+}
+
+pub data TicketIndexes { truck: store.Index<(Text, Moment)> }
+
+TicketIndexes is store.Indexes<Text, Ticket> {
+  fn add_keys(edit self, _id: Text, ticket: Ticket) {
+    @truck.add_unique((ticket.weighing.truck, ticket.weighing.at))
+  }
+}
+
 pub type State {
   pub keys: store.Table<Text, Key, store.InMemory, KeyIndexes> = store.Table(),
   pub neighborhoods: store.Table<Text, Neighborhood> = store.Table(),
   // by street_key
   pub lifts: store.Table<LiftKey, Bin, store.OnDisk> = store.Table(),
+  pub tickets: store.Table<Text, Ticket, store.OnDisk, TicketIndexes> = store.Table(),
   pub streets: store.Table<Text, Street, store.InMemory, StreetIndexes> = store.Table(),
 }
 
@@ -65,7 +93,7 @@ pub State is saved_state.Stored {
 
   fn rules(before: State, after: State, edit tx: Tx) {
     // A new table won't compile until it's listed here.
-    State { keys, neighborhoods, streets, lifts } = after
+    State { keys, neighborhoods, streets, lifts, tickets } = after
 
     by_admin = keys.all_changes(before.keys, (_, _, _) => tx.role == access.admin_code)
     tx.guard_rule("only the admin changes keys", by_admin)
@@ -89,5 +117,17 @@ pub State is saved_state.Stored {
       ((truck, _, _), _, _) => tx.user_id == access.caller_id(:truck, truck),
     )
     tx.guard_rule("only its truck posts a lift", own_lifts)
+
+    weights_stay = tickets.all_changes(before.tickets, (_, was, now) => {
+      if was is some(ticket) { now?.weighing == ticket.weighing } else { true }
+    })
+
+    tx.guard_rule("a ticket is never removed, and its weights never change", weights_stay)
+
+    by_scale = tickets.all_changes(
+      before.tickets,
+      (_, was, _) => was is not none or tx.role == Role.scale.code,
+    )
+    tx.guard_rule("only the scale house posts a ticket", by_scale)
   }
 }

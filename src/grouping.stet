@@ -1,0 +1,67 @@
+// Groups lifts into loads. A lift belongs to the first ticket that its truck gets at or after it.
+// Routes and neighborhoods play no part, so a truck may go anywhere or cover for another.
+//
+// Lifts and tickets can arrive in any order, so each ticket's bins are mended as either arrives.
+import ./state { Bin, LiftCount, LiftKey, State, Ticket, Weighing }
+
+// A half-full truck may be parked over a long weekend. Older lifts are from a ticket that's
+// missing.
+const max_time_on_truck = 96h
+
+pub fn ticket_for(state: State, truck: Str, lifted_at: Moment) -> Text? {
+  by_truck = state.tickets.all_by(it => it.truck)
+  by_truck.from((truck, lifted_at))
+    .through((truck, lifted_at + max_time_on_truck))
+    .limit(1)
+    .keys()
+    .first()
+}
+
+// None of the lifts may be stored already.
+pub fn add_lifts(edit state: State, lifts: Map<LiftKey, Bin>) {
+  var late = Map<Text, List<Bin>>()
+  for key, bin in lifts {
+    state.lifts.insert(key, bin)
+    (truck, at, _) = key
+    if ticket_for(state, truck, at) is some(id) { late.get_or_insert(id, []).push(bin) }
+  }
+
+  for id, bins in late {
+    update(edit state, id, ticket => for bin in bins { count_lift(edit ticket.bins, bin) })
+  }
+}
+
+// The id has to be new, and the truck can't have another ticket at the same time.
+pub fn add_ticket(edit state: State, id: Str, weighing: Weighing) {
+  // If this ticket is late, the truck's next one has been holding its lifts.
+  next = ticket_for(state, weighing.truck, weighing.at)
+  state.tickets.insert(id, Ticket { weighing, bins: bins_in(state, weighing) })
+  if next is some(next_id) { recount(edit state, next_id) }
+}
+
+fn recount(edit state: State, id: Str) {
+  weighing = state.tickets.get(id)?.weighing else panic("an indexed ticket is stored")
+  bins = bins_in(state, weighing)
+  update(edit state, id, ticket => { ticket.bins = bins })
+}
+
+fn update(edit state: State, id: Str, change: fn(edit Ticket)) {
+  if not state.tickets.update(id, change) { panic("an indexed ticket is stored") }
+}
+
+// Counts what the truck lifted between its previous ticket and this weighing.
+fn bins_in(state: State, weighing: Weighing) -> Map<Bin, LiftCount> {
+  Weighing { truck, at, .. } = weighing
+  oldest = at - max_time_on_truck
+  earlier = state.tickets.all_by(it => it.truck).from((truck, oldest)).before((truck, at))
+  lifts = match earlier.reversed().limit(1).values().first() {
+    some(previous) => state.lifts.all().after((truck, previous.weighing.at))
+    none => state.lifts.all().from((truck, oldest))
+  }
+
+  var bins = Map<Bin, LiftCount>()
+  for lift in lifts.through((truck, at)) { count_lift(edit bins, lift.value()) }
+  bins
+}
+
+fn count_lift(edit bins: Map<Bin, LiftCount>, bin: Bin) { bins[bin] = (bins.get(bin) else 0) + 1 }
