@@ -56,6 +56,32 @@ pub fn least_squares(samples: [Sample]) -> Weights {
   problem.weights(ridge.solve(problem.equations, problem.penalties))
 }
 
+// A miss of up to this fraction of the usual density is ordinary noise.
+const ordinary_miss = 0.1
+const robust_rounds = 8
+
+// Like least_squares, but a load that's far out pulls no harder than one that's slightly out (a
+// Huber fit). Otherwise one wild load could make its neighborhood's good loads look wrong.
+pub fn robust(samples: [Sample]) -> Weights {
+  if samples.is_empty() { return Weights {} }
+  problem = Problem(samples)
+  var equations = copy problem.equations, solution = List.filled(problem.penalties.size, 0.0)
+  for _ in 0..robust_rounds {
+    for i, equation in problem.equations {
+      miss = (equation.target - equation.value(solution)).abs()
+      equations[i].trust = equation.trust * ordinary_miss / max(miss, ordinary_miss)
+    }
+
+    solution = ridge.solve(equations, problem.penalties)
+  }
+
+  problem.weights(solution)
+}
+
+pub fn Weights.expected_kg(self, sample: Sample) -> Int {
+  (sample.lifted.sum(bins => bins.count * @grams(bins.neighborhood, bins.liters)) + 500) / 1000
+}
+
 pub fn Sample.liters(self) -> Int { @lifted.sum(bins => bins.liters * bins.count) }
 
 fn Sample.density(self) -> F64 { F64(@net_kg) * 1000.0 / F64(@liters()) }
