@@ -1,5 +1,9 @@
-// Which times are believed.
+// Which times are believed, and which of the city's months each is in.
 import error
+import settings
+import time
+import tzdata
+import zone
 
 // The start of 2000. A device that sends an earlier time has lost its clock.
 const earliest = Moment.from_seconds(946_684_800)
@@ -15,4 +19,33 @@ pub fn check_time(field: Str, at: Moment, now: Moment) {
       field,
     )
   }
+}
+
+pub type Month = time.YearMonth
+  where 1970 <= it.year < 9999, "must be a month from 1970-01 to 9998-12"
+
+pub data Calendar { zone: zone.Zone }
+
+pub fn from_settings() -> Calendar {
+  named = settings.parsed("TIME_ZONE", tzdata.load, "a time zone's name, such as Europe/Oslo")
+  Calendar { zone: named else zone.Zone.new_utc() }
+}
+
+// The calendar that main read.
+pub fn given() -> Frozen<Calendar> { settings.Given<Calendar>.get() }
+
+pub fn Calendar.start(self, month: Month) -> Moment { @zone.start_of_day(month.first_day()) }
+
+// The first moment that's after the month.
+pub fn Calendar.end(self, month: Month) -> Moment {
+  @zone.start_of_day(
+    month.last_day().plus_days(1) else panic("a Month ends before the year 9999 does")
+  )
+}
+
+pub fn Calendar.month_of(self, at: Moment) -> Month {
+  month: Month = @zone.to_local(at).date.year_month()
+
+  // Clocks that go back just after midnight show the old month again, but it stays ended.
+  if at < @end(month) { month } else { @zone.to_local(@end(month)).date.year_month() }
 }

@@ -9,6 +9,7 @@ import server/http
 import server/saved_state
 import server/saved_state_disk
 import ./access
+import ./calendar
 import ./keys
 import ./lifts
 import ./places
@@ -28,6 +29,7 @@ pub fn main() {
   host = settings.host("HOST") else "127.0.0.1"
   port = settings.port("PORT") else 8080
   admin = config.token_from_env("ADMIN_TOKEN", "admin")
+  city_calendar = calendar.from_settings()
   http_config = http.Config {
     max_body: 65_536,
     staff_role: access.admin_code,
@@ -36,7 +38,8 @@ pub fn main() {
 
   // Check the settings first, since opening the data may upgrade it, and that can't be undone.
   http_config.validate(host)
-  with saved_state.Store = saved_state_disk.open(database) {
+  with saved_state.Store = saved_state_disk.open(database),
+      settings.Given = settings.give(city_calendar) {
     cores.each(config.core_count(port), _ => {
       http.serve(
         host,

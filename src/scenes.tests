@@ -6,7 +6,11 @@ import ./main
 const admin_token = "a-long-token-for-the-admin"
 
 pub fn with_server(scene: fn()) {
-  scenarios.run(main.main, settings: ["ADMIN_TOKEN={admin_token}"], scene)
+  scenarios.run(
+    main.main,
+    settings: ["ADMIN_TOKEN={admin_token}", "TIME_ZONE=America/Chicago"],
+    scene,
+  )
 }
 
 pub fn with_token(name: Str, token: Str) -> TestClient {
@@ -57,4 +61,23 @@ pub fn weigh(
 ) -> Reply {
   ticket = json.object().put("id", id).put("truck", truck).put("at", at).put("stream", stream)
   scale.post("/tickets", ticket.put("loaded_kg", 10_000 + net_kg).put("empty_kg", 10_000).finish())
+}
+
+// A city with the map above, two trucks and a scale house.
+pub data City { sue: TestClient, t1: TestClient, t2: TestClient, scale: TestClient }
+
+pub fn new_city() -> City {
+  City {
+    sue: draw_map(),
+    t1: with_key("truck", "T1"),
+    t2: with_key("truck", "T2"),
+    scale: with_key("scale", "dump"),
+  }
+}
+
+// T1 lifts 240-liter bins in the two neighborhoods, and gets a ticket whose id is the day.
+pub fn City.collect(self, day: Int, north: Int, south: Int, net_kg: Int, stream: Str = "garbage") {
+  expect lift(@t1, february(day, 14), "Elm St", north).status() == 200
+  expect lift(@t1, february(day, 15), "Pier Rd", south).status() == 200
+  expect weigh(@scale, "{day}", "T1", february(day, 16), net_kg, stream).status() == 201
 }

@@ -1,14 +1,19 @@
-// The scale house posts a ticket for each load that it weighs.
+// The scale house posts a ticket for each load that it weighs, and officials see how it was shared.
 import error
 import json { Json }
 import server/http { Request, Response }
 import server/verbs { Verbs }
-import ./access { ScaleHouse }
+import ./access { Official, ScaleHouse }
 import ./calendar
 import ./grouping
+import ./loads { Flag, Load, Status }
+import ./shares { Share }
 import ./state { database, Id, Kg, Stream, Ticket, Weighing }
 
-pub fn add_routes(edit router: http.Router<Text>) { router.write("POST /tickets", post) }
+pub fn add_routes(edit router: http.Router<Text>) {
+  router.write("POST /tickets", post)
+  router.with(loads.route_options, group => { group.read("GET /tickets/:id", show) })
+}
 
 data NewTicket is Json {
   id: Id,
@@ -46,5 +51,53 @@ fn post(by: ScaleHouse, request: Request, new: NewTicket) -> Response {
 
     grouping.add_ticket(edit state, id, weighing)
     http.json_of(201, receipt)
+  })
+}
+
+data TicketView {
+  id: Text,
+  truck: Text,
+  at: Moment,
+  stream: Stream,
+  loaded_kg: Int,
+  empty_kg: Int,
+  net_kg: Int,
+  status: Status,
+  flag: Flag?,
+  expected_kg: Int?,
+  lifts: Int,
+  unknown_streets: List<Text>,
+  shares: List<Share>,
+}
+
+TicketView is Json { writes_null = true }
+
+fn view(load: Load) -> TicketView {
+  Weighing { truck, at, stream, loaded_kg, empty_kg } = load.entry.weighing
+  TicketView {
+    id: load.entry.id,
+    truck,
+    at,
+    stream,
+    loaded_kg,
+    empty_kg,
+    net_kg: load.allocation.net_kg,
+    status: load.status(),
+    flag: load.flag,
+    expected_kg: load.expected_kg,
+    lifts: load.entry.lifts,
+    unknown_streets: load.entry.unknown_streets,
+    shares: load.allocation.shares,
+  }
+}
+
+fn show(_: Official, request: Request, id: Id) -> TicketView {
+  city = calendar.given()
+  database.read(request, state => {
+    month = city.month_of(error.found(state.tickets.get(id)).weighing.at)
+    settled = loads.settle_month(state, city, month)
+    view(
+      settled.loads.first_where(load => load.entry.id == id) else panic("a ticket is in its month")
+    )
   })
 }

@@ -1,0 +1,61 @@
+import server/scenarios
+import ./scenes { february, lift, new_city, weigh, with_server }
+
+with scenarios
+
+test "a covering truck's load is shared by what each neighborhood's bins weigh" {
+  with_server(() => {
+    city = new_city()
+
+    // Bins weigh 10 kg in north and 20 kg in south, and no load has just one of them.
+    for day in 1..=20 {
+      (north, south) = if day % 2 == 0 { (90, 10) } else { (10, 90) }
+      city.collect(day, north, south, 10 * north + 20 * south)
+    }
+
+    _ = lift(city.t2, february(20, 14), "Oak St", 50)
+    _ = lift(city.t2, february(20, 15), "Pier Rd", 50)
+    _ = weigh(city.scale, "cover", "T2", february(20, 16), 1501)
+    ticket = city.sue.get("/tickets/cover")
+    (north, south) = (ticket.int_at("shares.0.kg"), ticket.int_at("shares.1.kg"))
+    expect ticket.text_at("status") == "allocated" and ticket.int_at("lifts") == 100
+    expect north + south == 1501 and (north - 500).abs() <= 10
+
+    // Recycling has weights of its own, which here have only this load to go by.
+    city.collect(21, 50, 50, 600, "recycling")
+    expect city.sue.get("/tickets/21").int_at("shares.0.kg") == 300
+  })
+}
+
+test "a ticket with no lifts is unallocated until they arrive" {
+  with_server(() => {
+    city = new_city()
+    _ = lift(city.t2, february(1, 8), "Elm St", 100)
+    _ = weigh(city.scale, "1", "T1", february(1, 12), 1500)
+    waiting = city.sue.get("/tickets/1")
+    expect waiting.text_at("status") == "unallocated" and waiting.json_at("shares") == "[]"
+
+    _ = lift(city.t1, february(1, 8), "Pier Rd", 100)
+    expect city.sue.get("/tickets/1").json_at("shares") == `[{"neighborhood":"south","kg":1500}]`
+    expect city.sue.get("/tickets/2").status() == 404
+  })
+}
+
+test "a load with a street that isn't on the map is in review until it is" {
+  with_server(() => {
+    city = new_city()
+    _ = lift(city.t1, february(1, 8), "New Way", 50)
+    _ = weigh(city.scale, "1", "T1", february(1, 12), 1500)
+    expect city.sue.get("/tickets/1").text_at("status") == "unallocated"
+
+    _ = lift(city.t1, february(1, 9), "Elm St", 50)
+    flagged = city.sue.get("/tickets/1")
+    expect flagged.text_at("status") == "in_review" and flagged.text_at("flag") == "unknown_streets"
+    expect flagged.json_at("unknown_streets") == `["new way"]`
+      and flagged.int_at("shares.0.kg") == 1500
+
+    _ = city.sue.post("/neighborhoods/south/streets", `{"streets":["New Way"]}`)
+    mended = city.sue.get("/tickets/1")
+    expect mended.text_at("status") == "allocated" and mended.int_at("shares.1.kg") == 750
+  })
+}
