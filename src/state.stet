@@ -63,12 +63,12 @@ pub data Ticket {
   bins: Map<Bin, LiftCount> = Map(),  // The load's lifts, which grouping.stet keeps up to date.
 }
 
-pub data TicketIndexes { truck: store.Index<(Text, Moment)>, time: store.Index<Moment> }
+pub data TicketIndexes { truck: store.Index<(Text, Moment)>, time: store.Index<(Moment, Text)> }
 
 TicketIndexes is store.Indexes<Text, Ticket> {
-  fn add_keys(edit self, _id: Text, ticket: Ticket) {
+  fn add_keys(edit self, id: Text, ticket: Ticket) {
     @truck.add_unique((ticket.weighing.truck, ticket.weighing.at))
-    @time.add(ticket.weighing.at)
+    @time.add((ticket.weighing.at, id))
   }
 }
 

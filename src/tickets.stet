@@ -4,15 +4,19 @@ import json { Json }
 import server/http { Request, Response }
 import server/verbs { Verbs }
 import ./access { Official, ScaleHouse }
-import ./calendar
+import ./calendar { Calendar, Month }
 import ./grouping
 import ./loads { Flag, Load, Status }
+import ./paging { Page, PageSize }
 import ./shares { Share }
-import ./state { database, Id, Kg, Stream, Ticket, Weighing }
+import ./state { database, Id, Kg, State, Stream, Ticket, Weighing }
 
 pub fn add_routes(edit router: http.Router<Text>) {
   router.write("POST /tickets", post)
-  router.with(loads.route_options, group => { group.read("GET /tickets/:id", show) })
+  router.with(loads.route_options, group => {
+    group.read("GET /tickets", list)
+    group.read("GET /tickets/:id", show)
+  })
 }
 
 data NewTicket is Json {
@@ -100,4 +104,47 @@ fn show(_: Official, request: Request, id: Id) -> TicketView {
       settled.loads.first_where(load => load.entry.id == id) else panic("a ticket is in its month")
     )
   })
+}
+
+// With no `month`, the list has every ticket there has been, so an old one can't drop out of sight.
+data Wanted is http.Query { status: Status?, month: Month?, cursor: Id?, limit: PageSize = 100 }
+
+// A page ends after settling this many months, even if it isn't full.
+const max_months_per_page = 12
+
+fn list(_: Official, request: Request, wanted: Wanted) -> Page<TicketView> {
+  city = calendar.given()
+  database.read(request, state => page(state, city, wanted))
+}
+
+// A ticket's place in the list is its time and its id. A cursor is the id of the last one seen.
+type Place = (Moment, Text)
+
+fn page(state: State, city: Calendar, wanted: Wanted) -> Page<TicketView> {
+  var seen: Place = (wanted.month.map(month => city.start(month)) else Moment.epoch(), "")
+  if wanted.cursor is some(id) {
+    ticket = error.check_field("cursor", state.tickets.get(id), "isn't from an earlier page")
+    if ticket.weighing.at >= seen.0 { seen = (ticket.weighing.at, id) }
+  }
+
+  var items = List<TicketView>(), months = 0
+  while state.tickets.all_by(it => it.time).after(seen).limit(1).values().first() is some(next) {
+    month = city.month_of(next.weighing.at)
+    if wanted.month is some(only) and month != only { break }
+    if months == max_months_per_page { return Page { items, next: seen.1 } }
+
+    months += 1
+    for load in loads.settle_month(state, city, month).loads {
+      place: Place = (load.entry.weighing.at, load.entry.id)
+      if place <= seen { continue }
+      if wanted.status is none or wanted.status == load.status() {
+        if items.size == wanted.limit { return Page { items, next: seen.1 } }
+        items.push(view(load))
+      }
+
+      seen = place
+    }
+  }
+
+  Page { items, next: none }
 }

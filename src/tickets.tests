@@ -1,5 +1,5 @@
-import server/scenarios
-import ./scenes { february, lift, weigh, with_key, with_server }
+import server/scenarios { TestClient }
+import ./scenes { february, lift, new_city, weigh, with_key, with_server }
 
 with scenarios
 
@@ -31,5 +31,50 @@ test "a late ticket takes its lifts back from the next one" {
     expect lifts.text_at("items.0.ticket") == "morning"
       and lifts.text_at("items.1.ticket") == "afternoon"
     expect lifts.json_at("items.2.ticket") == "null"
+  })
+}
+
+// The ids on each page, as in "1 2 | 3".
+fn pages(reader: TestClient, query: Str) -> Text {
+  var found = List<Text>(), cursor = ""
+  loop {
+    page = reader.get("/tickets?{query}&cursor={cursor}")
+    found.push(
+      List.filled_by(page.int_at("items.size"), i => page.text_at("items.{i}.id")).join(" ")
+    )
+    if page.json_at("next") == "null" { return found.join(" | ") }
+    cursor = page.text_at("next")
+  }
+}
+
+test "tickets are listed by time, and can be narrowed to a status or one of the city's months" {
+  with_server(() => {
+    city = new_city()
+    for day in 1..=4 {
+      city.collect(day, 50, 50, if day == 3 { 4000 } else { 1500 })
+    }
+
+    _ = weigh(city.scale, "twin", "T2", february(2, 16), 700)
+    _ = weigh(city.scale, "january", "T2", february(1, 5), 700)
+
+    expect pages(city.sue, "limit=3") == "january 1 2 | twin 3 4"
+    expect pages(city.sue, "status=unallocated&limit=1") == "january | twin"
+    expect pages(city.sue, "status=in_review") == "3"
+    expect pages(city.sue, "month=2027-01") == "january"
+    expect pages(city.sue, "month=2027-02&status=unallocated") == "twin"
+    expect pages(city.sue, "month=2026-12") == ""
+    expect city.sue.get("/tickets?cursor=nothing").status() == 400
+    expect city.sue.get("/tickets?month=9999-12").status() == 400
+  })
+}
+
+test "an unallocated ticket is still listed years later" {
+  with_server(() => {
+    city = new_city()
+    for year in 2001..=2014 {
+      _ = weigh(city.scale, "{year - 2000}", "T1", "{year}-06-15T12:00:00Z", 700)
+    }
+
+    expect pages(city.sue, "status=unallocated") == "1 2 3 4 5 6 7 8 9 10 11 12 | 13 14"
   })
 }
