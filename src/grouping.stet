@@ -26,8 +26,10 @@ pub fn add_lifts(edit state: State, lifts: Map<LiftKey, Bin>) {
     if ticket_for(state, truck, at) is some(id) { late.get_or_insert(id, []).push(bin) }
   }
 
-  for id, bins in late {
-    update(edit state, id, ticket => for bin in bins { count_lift(edit ticket.bins, bin) })
+  for id, added in late {
+    var bins = stored(state, id).bins
+    for bin in added { count_lift(edit bins, bin) }
+    set_bins(edit state, id, bins)
   }
 }
 
@@ -40,13 +42,19 @@ pub fn add_ticket(edit state: State, id: Str, weighing: Weighing) {
 }
 
 fn recount(edit state: State, id: Str) {
-  weighing = state.tickets.get(id)?.weighing else panic("an indexed ticket is stored")
-  bins = bins_in(state, weighing)
-  update(edit state, id, ticket => { ticket.bins = bins })
+  set_bins(edit state, id, bins_in(state, stored(state, id).weighing))
 }
 
-fn update(edit state: State, id: Str, change: fn(edit Ticket)) {
-  if not state.tickets.update(id, change) { panic("an indexed ticket is stored") }
+fn stored(state: State, id: Str) -> Ticket {
+  state.tickets.get(id) else panic("an indexed ticket is stored")
+}
+
+fn set_bins(edit state: State, id: Str, take bins: Map<Bin, LiftCount>) {
+  var ticket = stored(state, id)
+  if ticket.bins == bins { return }
+  ticket.bins = bins
+  ticket.standing.revision += 1
+  state.tickets.put(id, ticket)
 }
 
 // Counts what the truck lifted between its previous ticket and this weighing.

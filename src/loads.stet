@@ -8,15 +8,17 @@ import ./calendar { Calendar, Month }
 import ./fit { Lifted, Sample, Weights }
 import ./screening { Misfit }
 import ./shares { Allocation }
-import ./state { LiftCount, Liters, State, Stream, Ticket, Weighing }
+import ./state { LiftCount, Liters, Standing, State, Stream, Ticket, Weighing }
 
 // For a route that settles months, which in a large city takes longer than most requests may.
 pub const route_options = http.Options { slow: :cut }
 
-// A ticket whose lifts have been found on the map. `lifted` leaves out those on unknown streets.
+// A ticket whose lifts have been found on the map. `lifted` leaves out those on unknown streets,
+// and is empty if a supervisor has set the lifts aside.
 pub data Entry {
   id: Text,
   weighing: Weighing,
+  standing: Standing,
   lifts: Int,
   lifted: List<Lifted>,
   unknown_streets: List<Text>,
@@ -37,7 +39,15 @@ fn locate(state: State, id: Str, ticket: Ticket) -> Entry {
   // These are sorted so that the order in which lifts were posted can't tip a rounding.
   var lifted = counts.map(((neighborhood, liters), count) => Lifted { neighborhood, liters, count })
   lifted.sort_by(bins => (bins.neighborhood[..], bins.liters))
-  Entry { id, weighing: ticket.weighing, lifts, lifted, unknown_streets: unknown.keys().sorted() }
+  if ticket.standing.verdict() == :set_aside { lifted.clear() }
+  Entry {
+    id,
+    weighing: ticket.weighing,
+    standing: ticket.standing,
+    lifts,
+    lifted,
+    unknown_streets: unknown.keys().sorted(),
+  }
 }
 
 // Returns none unless all that's in the load is known, since only then does its weight tell
@@ -67,7 +77,7 @@ pub type Load {
 pub fn Load.status(self) -> Status {
   if @allocation.shares.is_empty() {
     :unallocated
-  } else if @flag is none {
+  } else if @flag is none or @entry.standing.verdict() == :accept {
     :allocated
   } else {
     :in_review

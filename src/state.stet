@@ -58,9 +58,32 @@ pub fn Weighing.net_kg(self) -> Kg { @loaded_kg - @empty_kg }
 
 pub type LiftCount = Int where it >= 1
 
+pub type Note = Text where it.size <= 1000
+
+// Who said something about a ticket, when, and why.
+pub data Remark { by: Text, at: Moment, note: Note }
+pub Remark is Json
+
+// `set_aside` says that the lifts aren't this load's, so the ticket is left unallocated.
+pub type Verdict = accept | set_aside
+pub Verdict is Json
+
+pub data Review { verdict: Verdict, revision: Int, remark: Remark }
+pub Review is Json
+
+// What has happened to a ticket since it was posted. `revision` goes up when its lifts change.
+pub data Standing { revision: Int = 1, review: Review? = none }
+
+// A review is about the lifts that the supervisor saw, and lapses if those change.
+pub fn Standing.verdict(self) -> Verdict? {
+  review = try @review
+  if review.revision == @revision { review.verdict } else { none }
+}
+
 pub data Ticket {
   weighing: Weighing,
   bins: Map<Bin, LiftCount> = Map(),  // The load's lifts, which grouping.stet keeps up to date.
+  standing: Standing = Standing {},
 }
 
 pub data TicketIndexes { truck: store.Index<(Text, Moment)>, time: store.Index<(Moment, Text)> }
@@ -130,5 +153,11 @@ pub State is saved_state.Stored {
       (_, was, _) => was is not none or tx.role == Role.scale.code,
     )
     tx.guard_rule("only the scale house posts a ticket", by_scale)
+
+    by_supervisor = tickets.all_changes(before.tickets, (_, was, now) => {
+      access.supervises(tx.role) or was?.standing.review == now?.standing.review
+    })
+
+    tx.guard_rule("only a supervisor reviews a load", by_supervisor)
   }
 }

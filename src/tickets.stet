@@ -9,7 +9,7 @@ import ./grouping
 import ./loads { Flag, Load, Status }
 import ./paging { Page, PageSize }
 import ./shares { Share }
-import ./state { database, Id, Kg, State, Stream, Ticket, Weighing }
+import ./state { database, Id, Kg, Review, State, Stream, Ticket, Weighing }
 
 pub fn add_routes(edit router: http.Router<Text>) {
   router.write("POST /tickets", post)
@@ -72,6 +72,8 @@ data TicketView {
   lifts: Int,
   unknown_streets: List<Text>,
   shares: List<Share>,
+  revision: Int,
+  review: Review?,
 }
 
 TicketView is Json { writes_null = true }
@@ -92,6 +94,8 @@ fn view(load: Load) -> TicketView {
     lifts: load.entry.lifts,
     unknown_streets: load.entry.unknown_streets,
     shares: load.allocation.shares,
+    revision: load.entry.standing.revision,
+    review: load.entry.standing.review,
   }
 }
 

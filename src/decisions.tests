@@ -1,0 +1,63 @@
+import server/scenarios
+import ./scenes { City, february, lift, new_city, weigh, with_key, with_server }
+
+with scenarios
+
+// Tickets 1 to 4 are ordinary, and 5 is far too heavy.
+fn city_with_heavy_load() -> City {
+  city = new_city()
+  for day in 1..=4 { city.collect(day, 50, 50, 1500) }
+  city.collect(5, 80, 20, 6000)
+  city
+}
+
+fn status_of(city: City, id: Str) -> Text { city.sue.get("/tickets/{id}").text_at("status") }
+
+test "an accepted load leaves the queue, and still doesn't skew the others" {
+  with_server(() => {
+    city = city_with_heavy_load()
+    flagged = city.sue.get("/tickets/5")
+    expect flagged.text_at("flag") == "too_heavy" and flagged.int_at("expected_kg") == 1500
+
+    verdict = `{"verdict":"accept","revision":1,"note":"flood debris"}`
+    for client in [city.t1, city.scale, with_key("council", "cal")] {
+      expect client.put("/tickets/5/review", verdict).status() == 403
+    }
+
+    expect city.sue.put("/tickets/6/review", verdict).status() == 404
+    expect city.sue.put("/tickets/5/review", verdict).status() == 204
+    accepted = city.sue.get("/tickets/5")
+    expect accepted.text_at("status") == "allocated" and accepted.int_at("shares.0.kg") == 4800
+    expect accepted.text_at("review.remark.by") == "supervisor:sue"
+    expect city.sue.get("/tickets?status=in_review").int_at("items.size") == 0
+    expect city.sue.get("/tickets/1").int_at("shares.0.kg") == 750
+  })
+}
+
+test "a load that's set aside is unallocated, until it's accepted" {
+  with_server(() => {
+    city = city_with_heavy_load()
+    _ = city.sue.put("/tickets/5/review", `{"verdict":"set_aside","revision":1}`)
+    listed = city.sue.get("/tickets?status=unallocated")
+    expect listed.text_at("items.0.id") == "5" and listed.json_at("items.0.shares") == "[]"
+
+    _ = city.sue.put("/tickets/5/review", `{"verdict":"accept","revision":1}`)
+    expect status_of(city, "5") == "allocated"
+  })
+}
+
+test "a review lapses when the load's lifts change, and only then" {
+  with_server(() => {
+    city = city_with_heavy_load()
+    verdict = json.object().put("verdict", each("accept", "set_aside")).put("revision", 1).finish()
+    _ = city.sue.put("/tickets/5/review", verdict)
+
+    _ = lift(city.t1, february(5, 14), "Elm St", 80)
+    _ = weigh(city.scale, "before-its-lifts", "T1", february(5, 1), 40)
+    expect status_of(city, "5") != "in_review"
+
+    _ = lift(city.t1, february(5, 13), "Oak St", 1)
+    expect status_of(city, "5") == "in_review"
+    expect city.sue.put("/tickets/5/review", verdict).text_at("error") == "stale_revision"
+  })
+}
