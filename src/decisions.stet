@@ -5,20 +5,28 @@ import server/http { Request, Response }
 import server/saved_state { Tx }
 import server/verbs { Verbs }
 import ./access { Supervisor }
-import ./state { database, Id, Note, Remark, Review, Verdict }
+import ./grouping
+import ./state { database, Id, Note, Remark, Review, State, Ticket, Verdict }
 
 pub fn add_routes(edit router: http.Router<Text>) {
   router.write("PUT /tickets/:id/review", review)
+  router.write("POST /tickets/:id/void", void)
 }
 
 fn remark(tx: Tx, note: Note) -> Remark { Remark { by: tx.user_id, at: tx.now, note } }
+
+fn open_ticket(state: State, id: Str) -> Ticket {
+  ticket = error.found(state.tickets.get(id))
+  if ticket.standing.voided is not none { fail error.conflict("the ticket is void", code: "void") }
+  ticket
+}
 
 // `revision` is the one that the supervisor looked at.
 data NewReview is Json { verdict: Verdict, revision: Int, note: Note = "" }
 
 fn review(by: Supervisor, request: Request, id: Id, new: NewReview) -> Response {
   database.write(request, by.caller, (state, tx) => {
-    var ticket = error.found(state.tickets.get(id))
+    var ticket = open_ticket(state, id)
     if new.revision != ticket.standing.revision {
       fail error.conflict(
         "the load's lifts have changed, so look at it again",
@@ -33,6 +41,17 @@ fn review(by: Supervisor, request: Request, id: Id, new: NewReview) -> Response 
     }
 
     state.tickets.put(id, ticket)
+    http.empty(204)
+  })
+}
+
+data Reason is Json { note: Note = "" }
+
+// This is how a wrong ticket is mended: it's voided, and the scale house posts one with a new id.
+fn void(by: Supervisor, request: Request, id: Id, reason: Reason) -> Response {
+  database.write(request, by.caller, (state, tx) => {
+    _ = open_ticket(state, id)
+    grouping.void_ticket(edit state, id, remark(tx, reason.note))
     http.empty(204)
   })
 }

@@ -61,3 +61,23 @@ test "a review lapses when the load's lifts change, and only then" {
     expect city.sue.put("/tickets/5/review", verdict).text_at("error") == "stale_revision"
   })
 }
+
+test "a void ticket stays on record, and gives its lifts to the one that replaces it" {
+  with_server(() => {
+    city = city_with_heavy_load()
+    expect city.scale.post("/tickets/5/void", `{}`).status() == 403
+    expect city.sue.post("/tickets/5/void", `{"note":"typo"}`).status() == 204
+    expect weigh(city.scale, "5b", "T1", february(5, 16), 1500).status() == 201
+
+    // A late repeat of the wrong ticket doesn't bring it back.
+    expect weigh(city.scale, "5", "T1", february(5, 16), 6000).status() == 200
+    voided = city.sue.get("/tickets/5")
+    expect voided.text_at("status") == "void" and voided.text_at("voided.note") == "typo"
+    expect voided.json_at("shares") == "[]"
+    expect city.sue.get("/tickets/5b").int_at("shares.0.kg") == 1200
+
+    expect city.sue.post("/tickets/5/void", `{}`).status() == 409
+    expect city.sue.put("/tickets/5/review", `{"verdict":"accept","revision":2}`).text_at("error")
+      == "void"
+  })
+}

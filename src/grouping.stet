@@ -2,7 +2,7 @@
 // Routes and neighborhoods play no part, so a truck may go anywhere or cover for another.
 //
 // Lifts and tickets can arrive in any order, so each ticket's bins are mended as either arrives.
-import ./state { Bin, LiftCount, LiftKey, State, Ticket, Weighing }
+import ./state { Bin, LiftCount, LiftKey, Remark, State, Ticket, Weighing }
 
 // A half-full truck may be parked over a long weekend. Older lifts are from a ticket that's
 // missing.
@@ -41,12 +41,24 @@ pub fn add_ticket(edit state: State, id: Str, weighing: Weighing) {
   if next is some(next_id) { recount(edit state, next_id) }
 }
 
+// The ticket's lifts go to the truck's next one, as if it had never been posted.
+pub fn void_ticket(edit state: State, id: Str, remark: Remark) {
+  var ticket = stored(state, id)
+  weighing = copy ticket.weighing
+  ticket.standing.voided = remark
+  state.tickets.put(id, ticket)
+  set_bins(edit state, id, Map())
+  if ticket_for(state, weighing.truck, weighing.at) is some(next_id) {
+    recount(edit state, next_id)
+  }
+}
+
 fn recount(edit state: State, id: Str) {
   set_bins(edit state, id, bins_in(state, stored(state, id).weighing))
 }
 
 fn stored(state: State, id: Str) -> Ticket {
-  state.tickets.get(id) else panic("an indexed ticket is stored")
+  state.tickets.get(id) else panic("a ticket is never removed")
 }
 
 fn set_bins(edit state: State, id: Str, take bins: Map<Bin, LiftCount>) {

@@ -3,7 +3,7 @@ type Street = elm | oak
 
 // In days, so that ties and gaps of just four days come up often.
 type Day = Int where 0 <= it <= 9
-type Step = lift(Truck, Day, Street) | weigh(Truck, Day)
+type Step = lift(Truck, Day, Street) | weigh(Truck, Day) | void(u8)
 
 fn time_of(day: Day) -> Moment { Moment.from_seconds(1_800_000_000) + 24h * day }
 
@@ -26,6 +26,13 @@ test "whatever the order of posting, each lift is in its truck's next load withi
         if tickets.values().has((truck, day)) { continue }
         add_ticket(edit state, "{number}", weighing_of(truck, time_of(day)))
         tickets["{number}"] = (truck, day)
+      }
+      :void(choice) => {
+        if tickets.is_empty() { continue }
+        id = tickets.keys()[Int(choice) % tickets.size]
+        void_ticket(edit state, id, Remark { by: "sue", at: time_of(9), note: "" })
+        _ = tickets.swap_remove(id)
+        expect state.tickets.get(id)?.bins.size == 0
       }
     }
   }

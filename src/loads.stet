@@ -60,7 +60,7 @@ fn Entry.sample(self) -> Sample? {
 pub type Flag = unknown_streets | too_heavy | too_light
 pub Flag is Json
 
-pub type Status = allocated | in_review | unallocated
+pub type Status = allocated | in_review | unallocated | void
 pub Status is Json
 
 pub type Load {
@@ -75,7 +75,9 @@ pub type Load {
   claim @allocation.shares.is_empty() == @entry.lifted.is_empty()
 
 pub fn Load.status(self) -> Status {
-  if @allocation.shares.is_empty() {
+  if @entry.standing.voided is not none {
+    :void
+  } else if @allocation.shares.is_empty() {
     :unallocated
   } else if @flag is none or @entry.standing.verdict() == :accept {
     :allocated

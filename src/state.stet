@@ -72,7 +72,7 @@ pub data Review { verdict: Verdict, revision: Int, remark: Remark }
 pub Review is Json
 
 // What has happened to a ticket since it was posted. `revision` goes up when its lifts change.
-pub data Standing { revision: Int = 1, review: Review? = none }
+pub data Standing { revision: Int = 1, review: Review? = none, voided: Remark? = none }
 
 // A review is about the lifts that the supervisor saw, and lapses if those change.
 pub fn Standing.verdict(self) -> Verdict? {
@@ -90,7 +90,11 @@ pub data TicketIndexes { truck: store.Index<(Text, Moment)>, time: store.Index<(
 
 TicketIndexes is store.Indexes<Text, Ticket> {
   fn add_keys(edit self, id: Text, ticket: Ticket) {
-    @truck.add_unique((ticket.weighing.truck, ticket.weighing.at))
+    // A void ticket isn't the end of a load, and another may be posted for the same time.
+    if ticket.standing.voided is none {
+      @truck.add_unique((ticket.weighing.truck, ticket.weighing.at))
+    }
+
     @time.add((ticket.weighing.at, id))
   }
 }
@@ -155,9 +159,11 @@ pub State is saved_state.Stored {
     tx.guard_rule("only the scale house posts a ticket", by_scale)
 
     by_supervisor = tickets.all_changes(before.tickets, (_, was, now) => {
-      access.supervises(tx.role) or was?.standing.review == now?.standing.review
+      access.supervises(tx.role)
+        or (was?.standing.review == now?.standing.review
+          and was?.standing.voided == now?.standing.voided)
     })
 
-    tx.guard_rule("only a supervisor reviews a load", by_supervisor)
+    tx.guard_rule("only a supervisor reviews or voids a ticket", by_supervisor)
   }
 }

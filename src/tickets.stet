@@ -9,7 +9,7 @@ import ./grouping
 import ./loads { Flag, Load, Status }
 import ./paging { Page, PageSize }
 import ./shares { Share }
-import ./state { database, Id, Kg, Review, State, Stream, Ticket, Weighing }
+import ./state { database, Id, Kg, Remark, Review, State, Stream, Ticket, Weighing }
 
 pub fn add_routes(edit router: http.Router<Text>) {
   router.write("POST /tickets", post)
@@ -74,6 +74,7 @@ data TicketView {
   shares: List<Share>,
   revision: Int,
   review: Review?,
+  voided: Remark?,
 }
 
 TicketView is Json { writes_null = true }
@@ -96,6 +97,7 @@ fn view(load: Load) -> TicketView {
     shares: load.allocation.shares,
     revision: load.entry.standing.revision,
     review: load.entry.standing.review,
+    voided: load.entry.standing.voided,
   }
 }
 
