@@ -73,3 +73,14 @@ pub ScaleHouse is verbs.Caller<Text> {
     ScaleHouse { caller: by }
   }
 }
+
+// The plant may report a rejection with a scale key, or tell a supervisor.
+pub check ScaleOrSupervisor { pub caller: SignedIn<Text> }
+
+pub ScaleOrSupervisor is verbs.Caller<Text> {
+  checks = ["not a truck", "not the council"]
+  fn admit(take by: SignedIn<Text>, _given: (), edit _tx: NoDatabase) -> ScaleOrSupervisor {
+    permit(by.role == Role.scale.code or supervises(by.role))
+    ScaleOrSupervisor { caller: by }
+  }
+}

@@ -4,13 +4,15 @@ import json { Json }
 import server/http { Request, Response }
 import server/saved_state { Tx }
 import server/verbs { Verbs }
-import ./access { Supervisor }
+import ./access { ScaleOrSupervisor, Supervisor }
 import ./grouping
 import ./state { database, Id, Note, Remark, Review, State, Ticket, Verdict }
 
 pub fn add_routes(edit router: http.Router<Text>) {
   router.write("PUT /tickets/:id/review", review)
   router.write("POST /tickets/:id/void", void)
+  router.write("PUT /tickets/:id/rejection", reject)
+  router.write("DELETE /tickets/:id/rejection", withdraw_rejection)
 }
 
 fn remark(tx: Tx, note: Note) -> Remark { Remark { by: tx.user_id, at: tx.now, note } }
@@ -52,6 +54,32 @@ fn void(by: Supervisor, request: Request, id: Id, reason: Reason) -> Response {
   database.write(request, by.caller, (state, tx) => {
     _ = open_ticket(state, id)
     grouping.void_ticket(edit state, id, remark(tx, reason.note))
+    http.empty(204)
+  })
+}
+
+// If the load is already rejected, the first report stands.
+fn reject(by: ScaleOrSupervisor, request: Request, id: Id, reason: Reason) -> Response {
+  database.write(request, by.caller, (state, tx) => {
+    var ticket = open_ticket(state, id)
+    if ticket.weighing.stream != :recycling {
+      fail error.conflict("only a recycling load can be rejected", code: "not_recycling")
+    }
+
+    if ticket.standing.rejection is none {
+      ticket.standing.rejection = remark(tx, reason.note)
+      state.tickets.put(id, ticket)
+    }
+
+    http.empty(204)
+  })
+}
+
+fn withdraw_rejection(by: Supervisor, request: Request, id: Id) -> Response {
+  database.write(request, by.caller, (state, _) => {
+    var ticket = open_ticket(state, id)
+    ticket.standing.rejection = none
+    state.tickets.put(id, ticket)
     http.empty(204)
   })
 }

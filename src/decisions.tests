@@ -81,3 +81,23 @@ test "a void ticket stays on record, and gives its lifts to the one that replace
       == "void"
   })
 }
+
+test "a rejected recycling load keeps its shares and counts as garbage, until that's withdrawn" {
+  with_server(() => {
+    city = new_city()
+    city.collect(1, 75, 25, 800, "recycling")
+    city.collect(2, 50, 50, 1500)
+    expect city.t1.put("/tickets/1/rejection", `{}`).status() == 403
+    expect city.scale.put("/tickets/2/rejection", `{}`).text_at("error") == "not_recycling"
+    expect city.scale.put("/tickets/1/rejection", `{"note":"diapers"}`).status() == 204
+    expect city.sue.put("/tickets/1/rejection", `{}`).status() == 204
+
+    rejected = city.sue.get("/tickets/1")
+    expect rejected.text_at("stream") == "recycling" and rejected.text_at("counted_as") == "garbage"
+    expect rejected.text_at("rejection.note") == "diapers" and rejected.int_at("shares.0.kg") == 600
+
+    expect city.scale.delete("/tickets/1/rejection").status() == 403
+    expect city.sue.delete("/tickets/1/rejection").status() == 204
+    expect city.sue.get("/tickets/1").text_at("counted_as") == "recycling"
+  })
+}

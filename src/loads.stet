@@ -86,6 +86,12 @@ pub fn Load.status(self) -> Status {
   }
 }
 
+// A rejected load was still lifted from recycling bins, so it's fitted and shared out as recycling.
+// Only what it's counted as changes.
+pub fn Load.counted_as(self) -> Stream {
+  if @entry.standing.rejection is none { @entry.weighing.stream } else { :garbage }
+}
+
 // One stream's bin weights, and its implausible loads by id.
 pub data StreamFit { weights: Weights, misfits: Map<Text, Misfit> }
 

@@ -72,7 +72,12 @@ pub data Review { verdict: Verdict, revision: Int, remark: Remark }
 pub Review is Json
 
 // What has happened to a ticket since it was posted. `revision` goes up when its lifts change.
-pub data Standing { revision: Int = 1, review: Review? = none, voided: Remark? = none }
+pub data Standing {
+  revision: Int = 1,
+  review: Review? = none,
+  rejection: Remark? = none,
+  voided: Remark? = none,
+}
 
 // A review is about the lifts that the supervisor saw, and lapses if those change.
 pub fn Standing.verdict(self) -> Verdict? {
@@ -165,5 +170,11 @@ pub State is saved_state.Stored {
     })
 
     tx.guard_rule("only a supervisor reviews or voids a ticket", by_supervisor)
+
+    only_recycling = tickets.all_changes(before.tickets, (_, _, now) => {
+      now?.standing.rejection is none or now?.weighing.stream == :recycling
+    })
+
+    tx.guard_rule("only a recycling load is rejected", only_recycling)
   }
 }

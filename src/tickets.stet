@@ -66,6 +66,7 @@ data TicketView {
   loaded_kg: Int,
   empty_kg: Int,
   net_kg: Int,
+  counted_as: Stream,
   status: Status,
   flag: Flag?,
   expected_kg: Int?,
@@ -74,6 +75,7 @@ data TicketView {
   shares: List<Share>,
   revision: Int,
   review: Review?,
+  rejection: Remark?,
   voided: Remark?,
 }
 
@@ -89,6 +91,7 @@ fn view(load: Load) -> TicketView {
     loaded_kg,
     empty_kg,
     net_kg: load.allocation.net_kg,
+    counted_as: load.counted_as(),
     status: load.status(),
     flag: load.flag,
     expected_kg: load.expected_kg,
@@ -97,6 +100,7 @@ fn view(load: Load) -> TicketView {
     shares: load.allocation.shares,
     revision: load.entry.standing.revision,
     review: load.entry.standing.review,
+    rejection: load.entry.standing.rejection,
     voided: load.entry.standing.voided,
   }
 }
