@@ -73,6 +73,9 @@ pub type Load {
 
   // A ticket is shared out if it has lifts on the map, and otherwise it isn't.
   claim @allocation.shares.is_empty() == @entry.lifted.is_empty()
+  claim every share in @allocation.shares {
+    @entry.lifted.any(bins => bins.neighborhood == share.neighborhood)
+  }
 
 pub fn Load.status(self) -> Status {
   if @entry.standing.voided is not none {

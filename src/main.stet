@@ -14,6 +14,7 @@ import ./decisions
 import ./keys
 import ./lifts
 import ./places
+import ./reports
 import ./state { database }
 import ./tickets
 
@@ -23,6 +24,7 @@ fn add_routes(edit router: http.Router<Text>) {
   lifts.add_routes(edit router)
   tickets.add_routes(edit router)
   decisions.add_routes(edit router)
+  reports.add_routes(edit router)
   router.health("/healthz", () => true)
 }
 
