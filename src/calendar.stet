@@ -24,6 +24,8 @@ pub fn check_time(field: Str, at: Moment, now: Moment) {
 pub type Month = time.YearMonth
   where 1970 <= it.year < 9999, "must be a month from 1970-01 to 9998-12"
 
+pub const first_month: Month = time.YearMonth { year: 1970, month: 1 }
+
 pub data Calendar { zone: zone.Zone }
 
 pub fn from_settings() -> Calendar {

@@ -50,6 +50,16 @@ pub fn Weights.grams(self, neighborhood: Str, liters: Liters) -> Grams {
   grams.round().to_int_clamped(min_density * liters, max_density * liters)
 }
 
+// Each neighborhood and size that the loads had, in order.
+pub fn Weights.fitted_bins(self) -> List<(Text, Liters)> {
+  var bins = List<(Text, Liters)>()
+  for effect, _ in @effects {
+    if effect is :of_both(neighborhood, liters) { bins.push((neighborhood, liters)) }
+  }
+
+  bins.sorted()
+}
+
 pub fn least_squares(samples: [Sample]) -> Weights {
   if samples.is_empty() { return Weights {} }
   problem = Problem(samples)

@@ -1,4 +1,4 @@
-// What the council reads: tonnage and recycling rates.
+// What the council reads: tonnage, recycling rates, their trends and the bin weights behind them.
 import error
 import format
 import json { Json }
@@ -6,12 +6,17 @@ import server/http { Request }
 import server/verbs { Verbs }
 import ./access { Official }
 import ./calendar { Calendar, Month }
+import ./fit { Weights }
 import ./loads
 import ./state { database, State }
 import ./tonnage { Percent, Tonnage, Totals }
 
 pub fn add_routes(edit router: http.Router<Text>) {
-  router.with(loads.route_options, group => { group.read("GET /reports/tonnage", show_tonnage) })
+  router.with(loads.route_options, group => {
+    group.read("GET /reports/tonnage", show_tonnage)
+    group.read("GET /reports/trend", show_trend)
+    group.read("GET /reports/bin-weights", show_bin_weights)
+  })
 }
 
 data Figures {
@@ -45,14 +50,19 @@ data Report is Json {
   neighborhoods: List<Row>,
 }
 
-fn report(state: State, city: Calendar, months: [Month]) -> Report {
-  require not months.is_empty()
-
+fn add_up(state: State, city: Calendar, months: [Month]) -> Tonnage {
   var sums = Tonnage()
   for month in months {
     for load in loads.settle_month(state, city, month).loads { sums.add(load) }
   }
 
+  sums
+}
+
+fn report(state: State, city: Calendar, months: [Month]) -> Report {
+  require not months.is_empty()
+
+  sums = add_up(state, city, months)
   neighborhoods = state.neighborhoods.all().map(row => {
     Row { id: row.key(), name: row.value().name, figures: format.Flat(figures(sums.of(row.key()))) }
   })
@@ -70,10 +80,13 @@ const max_months = 60
 
 data Period is http.Query { from: Month?, to: Month? }
 
-// The period ends with this month unless it says otherwise.
-fn Period.months(self, city: Calendar, now: Moment) -> List<Month> {
+// Unless it says otherwise, the period ends with this month and has `usual_size` months.
+fn Period.months(self, city: Calendar, now: Moment, usual_size: Int) -> List<Month> {
   to = @to else city.month_of(now)
-  from = @from else to
+  from = @from else max(
+    to.plus_months(1 - usual_size) else panic("a Month is long after the year 0"),
+    calendar.first_month,
+  )
   if not (0 <= from.months_until(to) < max_months) {
     fail error.bad_request("a period runs forward, for 1 to 60 months", code: "bad_period")
   }
@@ -83,6 +96,60 @@ fn Period.months(self, city: Calendar, now: Moment) -> List<Month> {
 
 fn show_tonnage(_: Official, request: Request, period: Period) -> Report {
   city = calendar.given()
-  months = period.months(city, Clock.now())
+  months = period.months(city, Clock.now(), usual_size: 1)
   database.read(request, state => report(state, city, months))
+}
+
+data Point is Json { month: Month, figures: format.Flat<Figures> }
+data Series is Json { id: Text, name: Text, months: List<Point> }
+data Trend is Json { city: List<Point>, unallocated: List<Point>, neighborhoods: List<Series> }
+
+fn series(months: [(Month, Tonnage)], part: fn(Tonnage) -> Totals) -> List<Point> {
+  months.map(((month, sums)) => Point { month, figures: format.Flat(figures(part(sums))) })
+}
+
+fn show_trend(_: Official, request: Request, period: Period) -> Trend {
+  city = calendar.given()
+  wanted = period.months(city, Clock.now(), usual_size: 12)
+  database.read(request, state => {
+    months = wanted.map(month => (month, add_up(state, city, [month])))
+    neighborhoods = state.neighborhoods.all().map(row => {
+      id = row.key()
+      Series { id, name: row.value().name, months: series(months, sums => sums.of(id)) }
+    })
+
+    Trend {
+      city: series(months, sums => sums.city),
+      unallocated: series(months, sums => sums.unallocated),
+      neighborhoods,
+    }
+  })
+}
+
+data OneMonth is http.Query { month: Month? }
+data BinWeight is Json { neighborhood: Text, liters: Int, grams: Int }
+
+// `loads` is how many loads the weights were fitted to.
+data StreamWeights is Json { loads: Int, bins: List<BinWeight> }
+data BinWeights is Json { month: Month, garbage: StreamWeights, recycling: StreamWeights }
+
+fn show_bin_weights(_: Official, request: Request, wanted: OneMonth) -> BinWeights {
+  city = calendar.given()
+  month = wanted.month else city.month_of(Clock.now())
+  database.read(request, state => {
+    settled = loads.settle_month(state, city, month)
+    BinWeights {
+      month,
+      garbage: listed(settled.garbage.weights),
+      recycling: listed(settled.recycling.weights),
+    }
+  })
+}
+
+fn listed(weights: Weights) -> StreamWeights {
+  bins = weights.fitted_bins().map(((neighborhood, liters)) => {
+    BinWeight { neighborhood, liters, grams: weights.grams(neighborhood, liters) }
+  })
+
+  StreamWeights { loads: weights.loads, bins }
 }

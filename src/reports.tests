@@ -1,5 +1,5 @@
 import server/scenarios
-import ./scenes { City, february, new_city, weigh, with_key, with_server }
+import ./scenes { City, february, lift, new_city, weigh, with_key, with_server }
 
 with scenarios
 
@@ -60,5 +60,43 @@ test "a period is this month unless it's given, and is at most five years" {
     for month in ["1970-01", "9998-12"] {
       expect sue.get("/reports/tonnage?to={month}").status() == 200
     }
+  })
+}
+
+test "a trend shows one neighborhood's recycling rising, though every load is mixed" {
+  with_server(() => {
+    city = new_city()
+
+    // In north, a recycling bin holds 4 kg in January and 8 kg in February. In south it's always 6.
+    for (month, north_kg) in [(1, 4), (2, 8)] {
+      for day in 10..20 {
+        (north, south) = if day % 2 == 0 { (80, 20) } else { (20, 80) }
+        _ = lift(city.t1, "2027-0{month}-{day}T14:00:00Z", "Elm St", north)
+        _ = lift(city.t1, "2027-0{month}-{day}T15:00:00Z", "Pier Rd", south)
+        _ = weigh(
+          city.scale,
+          "{month}-{day}",
+          "T1",
+          "2027-0{month}-{day}T16:00:00Z",
+          north * north_kg + south * 6,
+          "recycling",
+        )
+      }
+    }
+
+    trend = city.sue.get("/reports/trend")
+    expect trend.int_at("city.size") == 12 and trend.text_at("city.11.month") == "2027-03"
+    expect trend.int_at("city.9.recycling_kg") == 5000
+      and trend.int_at("city.10.recycling_kg") == 7000
+    for (place, month, truth) in [(0, 9, 2000), (0, 10, 4000), (1, 9, 3000), (1, 10, 3000)] {
+      expect (trend.int_at("neighborhoods.{place}.months.{month}.recycling_kg") - truth).abs() <= 30
+    }
+
+    weights = city.sue.get("/reports/bin-weights?month=2027-02")
+    expect weights.json_at("garbage") == `{"loads":0,"bins":[]}`
+      and weights.int_at("recycling.loads") == 10
+    expect weights.text_at("recycling.bins.0.neighborhood") == "north"
+    expect (weights.int_at("recycling.bins.0.grams") - 8000).abs() <= 100
+    expect city.sue.get("/reports/trend?to=1970-02").int_at("city.size") == 2
   })
 }
