@@ -19,10 +19,17 @@ pub fn ticket_for(state: State, truck: Str, lifted_at: Moment) -> Text? {
 
 // None of the lifts may be stored already.
 pub fn add_lifts(edit state: State, lifts: Map<LiftKey, Bin>) {
-  var late = Map<Text, List<Bin>>()
   for key, bin in lifts {
+    invariant every known: LiftKey {
+      if (old state).lifts.row(known) is some(was) { state.lifts.row(known) == was }
+    }
+
     state.lifts.insert(key, bin)
-    (truck, at, _) = key
+  }
+
+  // A lift that's posted after its ticket is added to that load now.
+  var late = Map<Text, List<Bin>>()
+  for (truck, at, _), bin in lifts {
     if ticket_for(state, truck, at) is some(id) { late.get_or_insert(id, []).push(bin) }
   }
 

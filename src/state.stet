@@ -143,7 +143,8 @@ pub State is saved_state.Stored {
     tx.guard_rule("every street is in a neighborhood that exists", on_the_map)
 
     lifts_stay = lifts.all_old_rows(before.lifts, _ => false)
-    tx.guard_rule("a lift is never changed or removed", lifts_stay)
+    kept_lifts_stay = tx.keeps_rule("a lift is never changed or removed", lifts_stay)
+    proved require kept_lifts_stay
 
     own_lifts = lifts.all_changes(
       before.lifts,
@@ -155,7 +156,9 @@ pub State is saved_state.Stored {
       if was is some(ticket) { now?.weighing == ticket.weighing } else { true }
     })
 
-    tx.guard_rule("a ticket is never removed, and its weights never change", weights_stay)
+    kept_weights_stay =
+      tx.keeps_rule("a ticket is never removed, and its weights never change", weights_stay)
+    proved require kept_weights_stay
 
     by_scale = tickets.all_changes(
       before.tickets,

@@ -1,0 +1,70 @@
+// These tests break each rule in `State.rules` on purpose. The routes never do, so nothing else
+// would notice if a rule were weakened.
+
+const noon = Moment.from_seconds(1_800_000_000)
+
+fn ticket(at: Moment, loaded_kg: Kg) -> Ticket {
+  Ticket { weighing: Weighing { truck: "T1", at, stream: :garbage, loaded_kg, empty_kg: 0 } }
+}
+
+fn bin(liters: Liters) -> Bin { Bin { street: "elm", liters } }
+
+fn remark() -> Remark { Remark { by: "sue", at: noon, note: "" } }
+
+// Returns whether the rules let T1 make this edit in that role, to a State with one of everything.
+fn is_allowed(role: Role, make_edit: fn(edit State)) -> Bool {
+  var before = State {}
+  before.neighborhoods.put("north", Neighborhood { name: "North" })
+  before.streets.put("elm", Street { name: "Elm", neighborhood: "north" })
+  before.lifts.put(("T1", noon, "a"), bin(240))
+  before.tickets.put("1", ticket(noon, 900))
+
+  var after = copy before, tx = saved_state.fake_tx(access.caller_id(role, "T1"), noon, role.code)
+  make_edit(edit after)
+  saved_state.run_rules(before, after, edit tx)
+  tx.broken_rule is none
+}
+
+fn may_mark(role: Role, change: fn(edit Standing)) -> Bool {
+  is_allowed(role, state => {
+    _ = state.tickets.update("1", row => change(edit row.standing))
+  })
+}
+
+test "nobody but the admin changes keys" {
+  key = Key { role: :supervisor, name: "eve", hash: "00" }
+  expect not is_allowed(each(Role.all), state => state.keys.put("k", key))
+}
+
+test "every street is in a neighborhood that exists" {
+  expect is_allowed(:supervisor, state => state.streets.remove("elm"))
+  expect not is_allowed(:supervisor, state => state.neighborhoods.remove("north"))
+  expect not is_allowed(:supervisor, state => state.streets.put("oak", Street {
+    name: "Oak",
+    neighborhood: "west",
+  }))
+}
+
+test "a truck adds its own lifts, and nobody changes one" {
+  role = each(Role.all)
+  expect is_allowed(role, state => state.lifts.put(("T1", noon, "b"), bin(240))) == (role == :truck)
+  expect not is_allowed(role, state => state.lifts.put(("T2", noon, "b"), bin(240)))
+  expect not is_allowed(role, state => state.lifts.put(("T1", noon, "a"), bin(120)))
+  expect not is_allowed(role, state => state.lifts.remove(("T1", noon, "a")))
+}
+
+test "the scale house adds tickets, and nobody reweighs or removes one" {
+  role = each(Role.all)
+  expect is_allowed(role, state => state.tickets.put("2", ticket(noon + 1h, 900)))
+    == (role == :scale)
+  expect not is_allowed(role, state => state.tickets.put("1", ticket(noon, 901)))
+  expect not is_allowed(role, state => state.tickets.remove("1"))
+}
+
+test "only a supervisor reviews or voids a ticket, and nobody rejects garbage" {
+  role = each(Role.all)
+  review = Review { verdict: :accept, revision: 1, remark: remark() }
+  expect may_mark(role, standing => { standing.review = review }) == (role == :supervisor)
+  expect may_mark(role, standing => { standing.voided = remark() }) == (role == :supervisor)
+  expect not may_mark(role, standing => { standing.rejection = remark() })
+}
