@@ -78,3 +78,18 @@ test "an unallocated ticket is still listed years later" {
     expect pages(city.sue, "status=unallocated") == "1 2 3 4 5 6 7 8 9 10 11 12 | 13 14"
   })
 }
+
+test "a time finer than a millisecond, or in another zone, is still a repeat after a restart" {
+  with_server(() => {
+    city = new_city()
+    _ = lift(city.t1, "2027-02-01T12:00:00.123456789Z", "Elm St", 1)
+    _ = weigh(city.scale, "1", "T1", "2027-02-01T12:00:00.123456789Z", 20)
+    scenarios.kill()
+    scenarios.start([])
+
+    again = "2027-02-01T06:00:00.123456789-06:00"
+    expect lift(city.t1, again, "Elm St", 1).int_at("repeated") == 1
+    expect weigh(city.scale, "1", "T1", again, 20).status() == 200
+    expect city.sue.get("/tickets/1").int_at("lifts") == 1
+  })
+}

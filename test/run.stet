@@ -1,0 +1,127 @@
+// Runs the built server on real sockets and files, with the largest requests and load that it
+// takes.
+import exec
+import json { Json }
+import settings
+import web
+
+const admin_token = "a-long-token-for-the-admin"
+const neighborhoods = 1000
+const batch_size = 1000
+
+// A load's lifts may fall on five dates, and a truck may post ten batches for each.
+const batches = 50
+const weighed_at = Moment.from_seconds(1_767_960_000)  // 2026-01-09 at noon
+
+data Issued is Json { token: Text }
+data Lift is Json { id: Text, at: Moment, street: Text, liters: Int }
+
+data NewTicket is Json {
+  id: Text,
+  truck: Text,
+  at: Moment,
+  stream: Text,
+  loaded_kg: Int,
+  empty_kg: Int,
+}
+
+data Share is Json { kg: Int }
+data Ticket is Json { lifts: Int, shares: List<Share> }
+data Figures is Json { garbage_kg: Int }
+data Report is Json { city: Figures, neighborhoods: List<Figures> }
+
+fn start() -> exec.Child {
+  program = settings.program("PROGRAM") else panic("PROGRAM isn't set")
+  options = exec.Start {
+    output: :pipe,
+    env: [exec.Variable { name: "ADMIN_TOKEN", value: admin_token }],
+    overrides: exec.any_environment(),
+  }
+
+  :started(server) = exec.start(program, options) else panic("the server didn't start")
+  if Exec.stream(server, :output)?.next() is none { panic("the server didn't start") }
+  server
+}
+
+fn client(take token: Text) -> web.Client {
+  url = settings.url("URL") else panic("URL isn't set")
+  web.Client { site: web.site(url), auth: web.bearer_from_secret(token, url) }
+}
+
+fn with_key(admin: web.Client, role: Str, name: Str) -> web.Client {
+  client(
+    admin.post_json<Issued>(
+      "/keys",
+      json.object().put("role", role).put("name", name).finish(),
+    ).token
+  )
+}
+
+fn street(number: Int) -> Text { "{number}".pad_end(200, 'x') }
+
+// Every lift has a street and a size of its own, which is the most that a load can store.
+fn post_batch(truck: web.Client, batch: Int) {
+  at = weighed_at - 24h * (batch / 10)
+  lifts = List.filled_by(batch_size, i => {
+    number = batch * batch_size + i
+    Lift { id: "{number}".pad_end(64, 'x'), at, street: street(number), liters: number + 1 }
+  })
+
+  _ = truck.post("/lifts", :json(json.object().put("lifts", lifts).finish()))
+}
+
+fn post_ticket(scale: web.Client, id: Str, at: Moment) {
+  ticket = NewTicket { id, truck: "T1", at, stream: "garbage", loaded_kg: 200_000, empty_kg: 0 }
+  _ = scale.post("/tickets", :json(json.encode(ticket)))
+}
+
+fn draw_map(admin: web.Client) {
+  for id in 0..neighborhoods {
+    _ = admin.request("/neighborhoods/{id}", web.Request {
+      method: "PUT",
+      body: :json(`{"name":"A place"}`),
+    })
+  }
+
+  for batch in 0..batches {
+    streets = List.filled_by(batch_size, i => street(batch * batch_size + i))
+    _ = admin.post(
+      "/neighborhoods/{batch}/streets",
+      :json(json.object().put("streets", streets).finish()),
+    )
+  }
+}
+
+fn main() {
+  var server = start()
+  admin = client(admin_token)
+  (truck, scale) = (with_key(admin, "truck", "T1"), with_key(admin, "scale", "dump"))
+  draw_map(admin)
+
+  // One batch is late, and the ticket is voided and replaced, so each way of grouping is tried.
+  for batch in 1..batches { post_batch(truck, batch) }
+  post_ticket(scale, "wrong", weighed_at)
+  post_batch(truck, 0)
+  _ = admin.post("/tickets/wrong/void", :json(`{}`))
+  post_ticket(scale, "right", weighed_at)
+
+  _ = exec.stop(server, :kill, 0s)
+  server = start()
+  post_batch(truck, 0)
+
+  ticket = admin.get_json<Ticket>("/tickets/right")
+  if ticket.lifts != batches * batch_size { panic("a lift was lost or counted twice") }
+  if ticket.shares.size != batches or ticket.shares.sum(share => share.kg) != 200_000 {
+    panic("the shares don't add up")
+  }
+
+  report = admin.get_json<Report>("/reports/tonnage?from=2022-01&to=2026-12")
+  if report.city.garbage_kg != 200_000
+      or report.neighborhoods.sum(row => row.garbage_kg) != 200_000 {
+    panic("the report doesn't add up")
+  }
+
+  _ = admin.get("/reports/trend?from=2022-01&to=2026-12")
+  _ = admin.get("/tickets?limit=1000")
+  if exec.stop(server, :term, 30s) is not :exited(0) { panic("the server didn't stop cleanly") }
+}
