@@ -20,3 +20,31 @@
 5. No kilogram is lost or counted twice, however late, often or out of order things are posted.
 6. An implausible load is put before a supervisor, and doesn't skew the typical bin weights.
 7. Only a truck posts its lifts, only the scale house posts weights, and only a supervisor reviews.
+
+## Other rules
+- A lift is known by its truck, its time and its id. The same lift or ticket again changes nothing,
+  and one that differs gets 409.
+- A lift at the very time of a ticket is in that load. One with no ticket in the next 96 hours is in
+  no load. A truck can't have two tickets at one time, unless one is void.
+- Ids and truck names are 1 to 64 letters, digits, dashes or underscores, and their case counts.
+  Street names ignore case and extra spaces.
+- A time before 2000, or over an hour ahead of the server, is refused. So is an empty weight above the
+  loaded one. A net weight of 0 is taken.
+- A load is flagged `too_heavy` or `too_light` if it's under 5 or over 500 grams for each liter of its
+  bins, or is more than 100 kg outside 2/3 to 3/2 of what they typically weigh. That's judged as the
+  fit is refined, so a flag near the line may not quite match the `expected_kg` that's shown.
+- A load with a street that isn't on the map is flagged `unknown_streets`, and its weight isn't
+  judged. All of it is shared among the streets that are on the map. With none, it's unallocated.
+- A flagged load is left out of the fit even after it's accepted. A month with no usable loads is
+  shared out by bin volume.
+- A load is in the month that it was weighed in. Months are never closed: each new ticket refits its
+  month, which can move other loads' shares and flags, most of all early in the month.
+- A review lapses if the load's lifts change. A new review replaces the last.
+- A rejected load is shared out by the recycling bins' weights.
+- Voiding is final. A void ticket stays listed, counts for nothing, and its lifts go to the truck's
+  next ticket.
+- The recycling rate is recycling over recycling plus garbage, by weight, or null if both are 0. The
+  city's figures include what's unallocated.
+- A fitted bin weight is kept between 5 and 500 grams a liter.
+- The limits are 50,000 liters for a bin, 200,000 kg for a truck, 10,000 lifts for a truck on one UTC
+  date, 1,000 neighborhoods, and 60 months for a report.
