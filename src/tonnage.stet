@@ -62,6 +62,8 @@ pub fn Tonnage.add(edit self, load: Load) {
     }
   }
 
+  claim if load.entry.standing.voided is not none { identical(self, old self) }
+
   // No neighborhood gets credit for recycling that the plant turned away.
   claim if load.entry.standing.rejection is not none {
     every id: Text { @of(id).recycling_kg == (old self).of(id).recycling_kg }
