@@ -100,3 +100,60 @@ test "a trend shows one neighborhood's recycling rising, though every load is mi
     expect city.sue.get("/reports/trend?to=1970-02").int_at("city.size") == 2
   })
 }
+
+test "a trend shows a ticket with no lifts as unallocated, in its own month" {
+  with_server(() => {
+    trend = busy_city().sue.get("/reports/trend?from=2027-01")
+    expect trend.json_at("unallocated.0")
+      == `{"month":"2027-01","garbage_kg":40,"recycling_kg":0,"recycling_percent":0.0,"rejected_kg":0,"in_review_kg":0}`
+    expect trend.json_at("unallocated.1")
+      == `{"month":"2027-02","garbage_kg":0,"recycling_kg":300,"recycling_percent":100.0,"rejected_kg":0,"in_review_kg":0}`
+    expect trend.json_at("unallocated.2")
+      == `{"month":"2027-03","garbage_kg":0,"recycling_kg":0,"recycling_percent":null,"rejected_kg":0,"in_review_kg":0}`
+  })
+}
+
+// The kilograms in review in February, for the city, north and south. Both reports have to agree.
+fn in_review(city: City) -> List<Int> {
+  report = city.sue.get("/reports/tonnage?to=2027-02")
+  trend = city.sue.get("/reports/trend?from=2027-02")
+  kgs = ["city", "neighborhoods.0", "neighborhoods.1"].map(at => report.int_at("{at}.in_review_kg"))
+  points = ["city.0", "neighborhoods.0.months.0", "neighborhoods.1.months.0"]
+  expect points.map(at => trend.int_at("{at}.in_review_kg")) == kgs
+  kgs
+}
+
+test "what's in review is the sum of the flagged loads that nobody has reviewed" {
+  with_server(() => {
+    city = busy_city()
+    city.collect(10, 1, 0, 1000)
+    city.collect(11, 1, 1, 600, "recycling")
+    city.collect(12, 0, 1, 2000)
+    expect in_review(city) == [3600, 1300, 2300]
+
+    _ = city.sue.put("/tickets/10/review", `{"verdict":"accept","revision":1}`)
+    expect in_review(city) == [2600, 300, 2300]
+    _ = city.sue.put("/tickets/12/review", `{"verdict":"set_aside","revision":1}`)
+    expect in_review(city) == [600, 300, 300]
+
+    // These two bins go to load 12, so its review lapses.
+    _ = city.sue.post("/tickets/11/void", `{}`)
+    expect in_review(city) == [2000, 667, 1333]
+  })
+}
+
+test "a ticket at the very start or end of a month is counted in that month alone" {
+  with_server(() => {
+    city = new_city()
+
+    // Midnight in Chicago, in summer time and then in winter.
+    _ = weigh(city.scale, "a", "T1", "2026-11-01T04:59:59.999Z", 1)
+    _ = weigh(city.scale, "b", "T1", "2026-11-01T05:00:00Z", 10)
+    _ = weigh(city.scale, "c", "T1", "2026-12-01T05:59:59.999Z", 100)
+    _ = weigh(city.scale, "d", "T1", "2026-12-01T06:00:00Z", 1000)
+
+    trend = city.sue.get("/reports/trend?from=2026-10&to=2026-12")
+    expect List.filled_by(3, i => trend.int_at("city.{i}.garbage_kg")) == [1, 110, 1000]
+    expect city.sue.get("/reports/tonnage?from=2026-10").int_at("city.garbage_kg") == 1111
+  })
+}
