@@ -1,0 +1,256 @@
+// Compares the whole server with a plain model of NOTES.md, after each of a list of actions.
+//
+// The model has no fit. So it takes the size of each share, and whether an ordinary weight is
+// flagged, from the list of tickets. It works out all else by itself, and uses none of the code.
+import json { Json }
+import server/scenarios { kill, start }
+import ./scenes { City, new_city, weigh, with_server }
+
+with scenarios
+
+table Truck | title: Str {
+  t1        | "T1"
+  t2        | "T2"
+}
+
+type Place = north | south
+
+table Street | title: Str {
+  elm        | "Elm St"
+  pier       | "Pier Rd"
+  new_way    | "New Way"
+}
+
+// A few times around the start of February in Chicago, so that ties and edges come up often.
+table Time       | at: Str                    | hour: F64 | month: Int {
+  too_early      | "2027-01-28T05:00:00Z"     | -97.0     | 1
+  four_days_back | "2027-01-28T06:00:00Z"     | -96.0     | 1
+  last_moment    | "2027-02-01T05:59:59.999Z" | -0.001    | 1
+  midnight       | "2027-02-01T06:00:00Z"     | 0.0       | 2
+  noon           | "2027-02-01T18:00:00Z"     | 12.0      | 2
+  next_day       | "2027-02-02T18:00:00Z"     | 36.0      | 2
+}
+
+table Weight | kg: Int {
+  nothing    | 0
+  ordinary   | 101
+  huge       | 20_003
+}
+
+type Stream = garbage | recycling
+type Verdict = accept | set_aside
+type Decision = review(Verdict) | void | reject | withdraw
+
+// A decision's number picks one of the tickets so far.
+type Action =
+  | lift(Truck, Time, Street)
+  | weigh(Truck, Time, Stream, Weight)
+  | decide(u8, Decision)
+  | map(Street, Place?)
+  | crash
+
+data Lift { id: Text, truck: Truck, time: Time, street: Street }
+
+data Ticket {
+  truck: Truck,
+  time: Time,
+  stream: Stream,
+  kg: Int,
+  is_void: Bool = false,
+  is_rejected: Bool = false,
+  revision: Int = 1,
+  verdict: Verdict? = none,
+}
+
+// A ticket's id is its position.
+data Model { lifts: List<Lift> = [], tickets: List<Ticket> = [], map: Map<Street, Place> }
+
+fn Model.lifts_of(self, ticket: Ticket) -> List<Lift> {
+  @lifts.filter(lift => {
+    was_emptied = @tickets.any(other => {
+      other.truck == lift.truck
+        and not other.is_void
+        and lift.time.hour <= other.time.hour < ticket.time.hour
+    })
+
+    lift.truck == ticket.truck
+      and 0.0 <= ticket.time.hour - lift.time.hour <= 96.0
+      and not was_emptied
+      and not ticket.is_void
+  })
+}
+
+data SentLift is Json { id: Text, at: Text, street: Text, liters: Int = 1100 }
+
+// Takes the action in both the model and the server.
+fn Model.act(edit self, city: City, action: Action) {
+  held = @tickets.map(ticket => @lifts_of(ticket))
+  match action {
+    :lift(truck, time, street) => {
+      id = "{@lifts.size}"
+      batch = json.object().put("lifts", [SentLift { id, at: time.at, street: street.title }])
+      driver = if truck == :t1 { city.t1 } else { city.t2 }
+      expect driver.post("/lifts", batch.finish()).status() == 200
+      @lifts.push(Lift { id, truck, time, street })
+    }
+    :weigh(truck, time, stream, weight) => {
+      is_taken = @tickets.any(it => it.truck == truck and it.time == time and not it.is_void)
+      reply = weigh(city.scale, "{@tickets.size}", truck.title, time.at, weight.kg, stream.name)
+      expect reply.status() == if is_taken { 409 } else { 201 }
+      if not is_taken { @tickets.push(Ticket { truck, time, stream, kg: weight.kg }) }
+    }
+    :decide(choice, decision) => if not @tickets.is_empty() {
+      id = Int(choice) % @tickets.size
+      @tickets[id].decide(city, "/tickets/{id}", decision)
+    }
+    :map(street, some(place)) => {
+      streets = json.object().put("streets", [street.title]).finish()
+      expect city.sue.post("/neighborhoods/{place.name}/streets", streets).status() == 200
+      @map[street] = place
+    }
+    :map(street, none) => {
+      status = city.sue.delete("/streets/{street.title.percent_encode()}").status()
+      expect status == if @map.swap_remove(street) is none { 404 } else { 204 }
+    }
+    :crash => {
+      kill()
+      start([])
+    }
+  }
+
+  for id, lifts in held {
+    if @lifts_of(@tickets[id]) != lifts {
+      @tickets[id].revision += 1
+      @tickets[id].verdict = none
+    }
+  }
+}
+
+fn Ticket.decide(edit self, city: City, path: Str, decision: Decision) {
+  reply = match decision {
+    :review(verdict) => {
+      review = json.object().put("verdict", verdict.name).put("revision", @revision)
+      city.sue.put("{path}/review", review.finish())
+    }
+    :void => city.sue.post("{path}/void", `{}`)
+    :reject => city.scale.put("{path}/rejection", `{}`)
+    :withdraw => city.sue.delete("{path}/rejection")
+  }
+
+  is_refused = @is_void or (decision == :reject and @stream == :garbage)
+  expect reply.status() == if is_refused { 409 } else { 204 }
+  if is_refused { return }
+  match decision {
+    :review(verdict) => @verdict = verdict
+    :void => @is_void = true
+    :reject => @is_rejected = true
+    :withdraw => @is_rejected = false
+  }
+}
+
+data Share is Json { neighborhood: Text, kg: Int }
+
+data Shown is Json {
+  id: Text,
+  net_kg: Int,
+  counted_as: Text,
+  status: Text,
+  flag: Text?,
+  lifts: Int,
+  shares: List<Share>,
+  revision: Int,
+}
+
+data Listed is Json { items: List<Shown> }
+
+fn listed(city: City, query: Str) -> List<Shown> {
+  json.decode<Listed>(city.sue.get("/tickets?{query}").body).items
+}
+
+fn Model.check_ticket(self, ticket: Ticket, shown: Shown) {
+  lifts = @lifts_of(ticket)
+  expect (shown.net_kg, shown.lifts, shown.revision) == (ticket.kg, lifts.size, ticket.revision)
+  expect shown.counted_as == if ticket.is_rejected { "garbage" } else { ticket.stream.name }
+
+  places = Place.all.filter(place => {
+    ticket.verdict != :set_aside and lifts.any(lift => @map.get(lift.street) == place)
+  })
+
+  expect shown.shares.map(share => share.neighborhood).join(" ")
+    == places.map(place => place.name).join(" ")
+  expect shown.shares.sum(share => share.kg) == if places.is_empty() { 0 } else { ticket.kg }
+
+  grams_a_liter = F64(ticket.kg) * 1000.0 / (F64(lifts.size) * 1100.0)
+  if lifts.any(lift => not @map.has(lift.street)) {
+    expect shown.flag == "unknown_streets"
+  } else if places.is_empty() {
+    expect shown.flag is none
+  } else if grams_a_liter > 500.0 {
+    expect shown.flag == "too_heavy"
+  } else if grams_a_liter < 5.0 {
+    expect shown.flag == "too_light"
+  }
+
+  expect shown.status
+    == if ticket.is_void {
+      "void"
+    } else if places.is_empty() {
+      "unallocated"
+    } else if shown.flag is not none and ticket.verdict is none {
+      "in_review"
+    } else {
+      "allocated"
+    }
+}
+
+// Returns how each ticket is shown, in the order of their ids.
+fn Model.check_tickets(self, city: City) -> List<Shown> {
+  all = listed(city, "")
+  expect all.size == @tickets.size
+  by_id = List.filled_by(all.size, id => {
+    all.first_where(it => it.id == "{id}") else panic("a ticket isn't listed")
+  })
+
+  for id, ticket in @tickets { @check_ticket(ticket, by_id[id]) }
+  for status in ["allocated", "in_review", "unallocated", "void"] {
+    expect listed(city, "status={status}") == all.filter(it => it.status == status)
+  }
+
+  by_id
+}
+
+type Actions = List<Action> where it.size <= 24
+
+fn run(actions: [Action]) {
+  with_server(() => {
+    city = new_city()
+    var model = Model { map: Map.of_pairs([(Street.elm, Place.north), (:pier, :south)]) }
+    for action in actions {
+      model.act(city, action)
+      _ = model.check_tickets(city)
+    }
+  })
+}
+
+// Leaves a load of each status, and two in review. Generated actions go on from here, since a short
+// list of them would seldom get as far.
+const opening: List<Action> = [
+  :lift(:t1, :four_days_back, :elm),
+  :lift(:t1, :last_moment, :pier),
+  :weigh(:t1, :last_moment, :recycling, :ordinary),
+  :weigh(:t1, :noon, :garbage, :huge),
+  :lift(:t1, :midnight, :elm),
+  :lift(:t1, :noon, :pier),
+  :weigh(:t2, :midnight, :recycling, :ordinary),
+  :lift(:t2, :noon, :elm),
+  :lift(:t2, :noon, :new_way),
+  :weigh(:t2, :noon, :garbage, :nothing),
+  :decide(3, :void),
+  :weigh(:t2, :next_day, :recycling, :ordinary),
+  :decide(4, :reject),
+]
+
+test "the server agrees with a plain model" (actions: Actions) {
+  set_time_limit(120s)
+  run(opening + actions)
+}
