@@ -3,7 +3,7 @@
 // The model has no fit. So it takes the size of each share, and whether an ordinary weight is
 // flagged, from the list of tickets. It works out all else by itself, and uses none of the code.
 import json { Json }
-import server/scenarios { kill, start }
+import server/scenarios { Reply, kill, start }
 import ./scenes { City, new_city, weigh, with_server }
 
 with scenarios
@@ -216,7 +216,72 @@ fn Model.check_tickets(self, city: City) -> List<Shown> {
     expect listed(city, "status={status}") == all.filter(it => it.status == status)
   }
 
+  for month in 1..=2 {
+    expect listed(city, "month=2027-0{month}") == all.filter(it => {
+      @tickets[by_id.find(it) else panic("it's listed")].time.month == month
+    })
+  }
+
   by_id
+}
+
+data Figures is Json {
+  garbage_kg: Int = 0,
+  recycling_kg: Int = 0,
+  rejected_kg: Int = 0,
+  in_review_kg: Int = 0,
+}
+
+// What a report has figures for.
+type Part = city | unallocated | neighborhood(Place)
+
+fn Model.figures(self, shown: [Shown], months: [Int], part: Part) -> Figures {
+  var sums = Figures {}
+  for id, ticket in @tickets {
+    if ticket.is_void or not months.has(ticket.time.month) { continue }
+    kg = match part {
+      :city => ticket.kg
+      :unallocated => if shown[id].shares.is_empty() { ticket.kg } else { 0 }
+      :neighborhood(place) =>
+        shown[id].shares.first_where(it => it.neighborhood == place.name)?.kg else 0
+    }
+
+    if ticket.stream == :recycling and not ticket.is_rejected {
+      sums.recycling_kg += kg
+    } else {
+      sums.garbage_kg += kg
+    }
+
+    if ticket.is_rejected { sums.rejected_kg += kg }
+    if shown[id].status == "in_review" { sums.in_review_kg += kg }
+  }
+
+  sums
+}
+
+fn expect_figures(reply: Reply, path: Str, figures: Figures) {
+  expect json.decode<Figures>(reply.json_at(path)) == figures
+  percent = reply.json_at("{path}.recycling_percent")
+  whole = F64(figures.garbage_kg + figures.recycling_kg)
+  expect (percent == "null") == (whole == 0.0)
+  if percent.to_float() is some(rate) {
+    expect (rate - 100.0 * F64(figures.recycling_kg) / whole).abs() < 0.050_001
+  }
+}
+
+fn Model.check_reports(self, city: City, shown: [Shown]) {
+  trend = city.sue.get("/reports/trend?from=2027-01&to=2027-02")
+  both_months = city.sue.get("/reports/tonnage?from=2027-01&to=2027-02")
+  for (part, row, series) in [
+    (Part.city, "city", "city"),
+    (:unallocated, "unallocated", "unallocated"),
+    (:neighborhood(:north), "neighborhoods.0", "neighborhoods.0.months"),
+    (:neighborhood(:south), "neighborhoods.1", "neighborhoods.1.months"),
+  ] {
+    expect_figures(both_months, row, @figures(shown, [1, 2], part))
+    expect_figures(trend, "{series}.0", @figures(shown, [1], part))
+    expect_figures(trend, "{series}.1", @figures(shown, [2], part))
+  }
 }
 
 type Actions = List<Action> where it.size <= 24
@@ -227,7 +292,7 @@ fn run(actions: [Action]) {
     var model = Model { map: Map.of_pairs([(Street.elm, Place.north), (:pier, :south)]) }
     for action in actions {
       model.act(city, action)
-      _ = model.check_tickets(city)
+      model.check_reports(city, model.check_tickets(city))
     }
   })
 }
