@@ -8,7 +8,7 @@ import ./calendar { Calendar, Month }
 import ./fit { Lifted, Sample, Weights }
 import ./screening { Misfit }
 import ./shares { Allocation }
-import ./state { LiftCount, Liters, Standing, State, Stream, Ticket, Weighing }
+import ./state { LiftCount, Liters, Standing, State, Stream, Ticket, Verdict, Weighing }
 
 // For a route that settles months, which in a large city takes longer than most requests may.
 pub const route_options = http.Options { slow: :cut }
@@ -24,7 +24,40 @@ pub data Entry {
   unknown_streets: List<Text>,
 }
 
-fn locate(state: State, id: Str, ticket: Ticket) -> Entry {
+// Whether a supervisor gave this verdict on the ticket as it is now.
+pub spec fn is_reviewed_as(standing: Standing, verdict: Verdict) -> Bool {
+  standing.review is some(review)
+    and review.revision == standing.revision
+    and review.verdict == verdict
+}
+
+pub spec fn has_bins_in(state: State, ticket: Ticket, neighborhood: Str) -> Bool {
+  any bin, _ in ticket.bins {
+    state.streets.row(bin.street) is some(street) and street.neighborhood == neighborhood
+  }
+}
+
+// A ticket has nothing to be shared by if none of its bins is on the map, as when it has no lifts,
+// or if they've been set aside.
+pub spec fn has_nothing_to_share_by(state: State, ticket: Ticket) -> Bool {
+  is_reviewed_as(ticket.standing, :set_aside)
+    or every bin, _ in ticket.bins { state.streets.row(bin.street) is none }
+}
+
+// Whether the entry says what's stored about its ticket.
+pub spec fn Entry.is_true_to(self, state: State) -> Bool {
+  opaque
+  state.tickets.row(@id) is some(ticket)
+    and @weighing == ticket.weighing
+    and @standing == ticket.standing
+    and @lifted.is_empty() == has_nothing_to_share_by(state, ticket)
+    and every bins in @lifted { has_bins_in(state, ticket, bins.neighborhood) }
+}
+
+fn locate(state: State, id: Str) -> Entry {
+  claim result.id == id and result.is_true_to(state)
+
+  ticket = state.tickets.get(id) else panic("an index has only stored tickets")
   var counts = Map<(Text, Liters), LiftCount>(), unknown = Set<Text>(), lifts = 0
   for bin, count in ticket.bins {
     lifts += count
@@ -78,6 +111,17 @@ pub type Load {
   }
 
 pub fn Load.status(self) -> Status {
+  spec is_void = @entry.standing.voided is not none
+  claim (result == :void) == is_void
+  claim (result == :unallocated) == (not is_void and @entry.lifted.is_empty())
+
+  // Nothing but a review at its present revision takes a flagged load out of the queue.
+  claim (result == :in_review)
+    == (not is_void
+      and not @entry.lifted.is_empty()
+      and @flag is not none
+      and not is_reviewed_as(@entry.standing, :accept))
+
   if @entry.standing.voided is not none {
     :void
   } else if @allocation.shares.is_empty() {
@@ -117,6 +161,8 @@ fn fit_stream(entries: [Entry], stream: Stream) -> StreamFit {
 }
 
 fn settle(entry: Entry, fitted: StreamFit) -> Load {
+  claim identical(result.entry, entry)
+
   weights = fitted.weights
   flag: Flag? = match fitted.misfits.get(entry.id) {
     some(:too_heavy) => :too_heavy
@@ -138,13 +184,17 @@ fn settle(entry: Entry, fitted: StreamFit) -> Load {
 pub data Settled { loads: List<Load>, garbage: StreamFit, recycling: StreamFit }
 
 pub fn settle_month(state: State, city: Calendar, month: Month) -> Settled {
+  claim every load in result.loads { load.entry.is_true_to(state) }
+
   tickets = state.tickets.all_by(it => it.time).from(city.start(month)).before(city.end(month))
-  entries = tickets.map(row => locate(state, row.key(), row.value()))
+  entries = tickets.keys().map(id => locate(state, id))
   (garbage, recycling) = (fit_stream(entries, :garbage), fit_stream(entries, :recycling))
   loads = entries.map(entry => match entry.weighing.stream {
     :garbage => settle(entry, garbage)
     :recycling => settle(entry, recycling)
   })
 
+  prove every entry in entries { entry.is_true_to(state) }
+  prove every i, load in loads { identical(load.entry, entries[i]) }
   Settled { loads, garbage, recycling }
 }

@@ -161,10 +161,15 @@ data Shown is Json {
   revision: Int,
 }
 
-data Listed is Json { items: List<Shown> }
+data Page is Json { items: List<Shown>, next: Text? }
 
 fn listed(city: City, query: Str) -> List<Shown> {
-  json.decode<Listed>(city.sue.get("/tickets?{query}").body).items
+  var found = List<Shown>(), cursor = ""
+  loop {
+    page = json.decode<Page>(city.sue.get("/tickets?{query}&cursor={cursor}").body)
+    found.extend(page.items)
+    cursor = page.next else return found
+  }
 }
 
 fn Model.check_ticket(self, ticket: Ticket, shown: Shown) {
@@ -205,7 +210,7 @@ fn Model.check_ticket(self, ticket: Ticket, shown: Shown) {
 
 // Returns how each ticket is shown, in the order of their ids.
 fn Model.check_tickets(self, city: City) -> List<Shown> {
-  all = listed(city, "")
+  all = listed(city, "limit=100")
   expect all.size == @tickets.size
   by_id = List.filled_by(all.size, id => {
     all.first_where(it => it.id == "{id}") else panic("a ticket isn't listed")
@@ -213,11 +218,11 @@ fn Model.check_tickets(self, city: City) -> List<Shown> {
 
   for id, ticket in @tickets { @check_ticket(ticket, by_id[id]) }
   for status in ["allocated", "in_review", "unallocated", "void"] {
-    expect listed(city, "status={status}") == all.filter(it => it.status == status)
+    expect listed(city, "status={status}&limit=2") == all.filter(it => it.status == status)
   }
 
   for month in 1..=2 {
-    expect listed(city, "month=2027-0{month}") == all.filter(it => {
+    expect listed(city, "month=2027-0{month}&limit=3") == all.filter(it => {
       @tickets[by_id.find(it) else panic("it's listed")].time.month == month
     })
   }

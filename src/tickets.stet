@@ -81,7 +81,31 @@ data TicketView {
 
 TicketView is Json { writes_null = true }
 
+// What a reader can rely on in a ticket that's shown, given what's stored.
+spec fn TicketView.is_true_to(self, state: State) -> Bool {
+  opaque
+  ticket = state.tickets.row(@id) else return false
+  is_void = ticket.standing.voided is not none
+  is_shared = not loads.has_nothing_to_share_by(state, ticket)
+  is_waiting = @flag is not none and not loads.is_reviewed_as(ticket.standing, :accept)
+
+  (@status == :void) == is_void
+    and (@status == :unallocated) == (not is_void and not is_shared)
+    and (@status == :in_review) == (not is_void and is_shared and is_waiting)
+    and @revision == ticket.standing.revision
+    and @net_kg == ticket.weighing.loaded_kg - ticket.weighing.empty_kg
+    and @shares.sum(share => share.kg) == (if is_shared { @net_kg } else { 0 })
+    and every share in @shares {
+      share.kg >= 0 and loads.has_bins_in(state, ticket, share.neighborhood)
+    }
+}
+
 fn view(load: Load) -> TicketView {
+  claim result.id == load.entry.id and result.status == load.status()
+  claim every state: State {
+    if load.entry.is_true_to(state) { result.is_true_to(state) }
+  }
+
   Weighing { truck, at, stream, loaded_kg, empty_kg } = load.entry.weighing
   TicketView {
     id: load.entry.id,
@@ -107,13 +131,18 @@ fn view(load: Load) -> TicketView {
 
 fn show(_: Official, request: Request, id: Id) -> TicketView {
   city = calendar.given()
-  database.read(request, state => {
-    month = city.month_of(error.found(state.tickets.get(id)).weighing.at)
-    settled = loads.settle_month(state, city, month)
-    view(
-      settled.loads.first_where(load => load.entry.id == id) else panic("a ticket is in its month")
-    )
-  })
+  database.read(request, state => find(state, city, id))
+}
+
+fn find(state: State, city: Calendar, id: Str) -> TicketView {
+  claim fails == (state.tickets.row(id) is none)
+  claim if succeeds { result.id == id and result.is_true_to(state) }
+
+  month = city.month_of(error.found(state.tickets.get(id)).weighing.at)
+  settled = loads.settle_month(state, city, month)
+  view(
+    settled.loads.first_where(load => load.entry.id == id) else panic("a ticket is in its month")
+  )
 }
 
 // With no `month`, the list has every ticket there has been, so an old one can't drop out of sight.
@@ -131,6 +160,12 @@ fn list(_: Official, request: Request, wanted: Wanted) -> Page<TicketView> {
 type Place = (Moment, Text)
 
 fn page(state: State, city: Calendar, wanted: Wanted) -> Page<TicketView> {
+  claim if succeeds {
+    every item in result.items {
+      item.is_true_to(state) and (wanted.status is none or wanted.status == item.status)
+    }
+  }
+
   var seen: Place = (wanted.month.map(month => city.start(month)) else Moment.epoch(), "")
   if wanted.cursor is some(id) {
     ticket = error.check_field("cursor", state.tickets.get(id), "isn't from an earlier page")
