@@ -160,6 +160,21 @@ pub State is saved_state.Stored {
       tx.keeps_rule("a ticket is never removed, and its weights never change", weights_stay)
     proved require kept_weights_stay
 
+    reviews_fit = tickets.all_changes(before.tickets, (_, was, now) => {
+      if now is some(ticket) { keeps_reviews_honest(was, ticket) } else { true }
+    })
+
+    kept_reviews_fit =
+      tx.keeps_rule("a review covers only the bins that were reviewed", reviews_fit)
+    proved require kept_reviews_fit
+
+    voids_stay = tickets.all_changes(before.tickets, (_, was, now) => {
+      was?.standing.voided is none or now?.standing.voided is not none
+    })
+
+    kept_voids_stay = tx.keeps_rule("a void ticket stays void", voids_stay)
+    proved require kept_voids_stay
+
     by_scale = tickets.all_changes(
       before.tickets,
       (_, was, _) => was is not none or tx.role == Role.scale.code,
@@ -180,4 +195,14 @@ pub State is saved_state.Stored {
 
     tx.guard_rule("only a recycling load is rejected", only_recycling)
   }
+}
+
+// A review counts while it has its ticket's revision. So it has to be made at the present one, and
+// the revision has to move on, for good, when the bins change.
+fn keeps_reviews_honest(was: Ticket?, now: Ticket) -> Bool {
+  earlier = was else return now.standing.review is none
+  revision = earlier.standing.revision
+  (now.standing.review == earlier.standing.review or now.standing.review?.revision == revision)
+    and (now.standing.revision > revision
+      or (now.standing.revision == revision and now.bins == earlier.bins))
 }

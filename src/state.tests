@@ -18,6 +18,10 @@ fn is_allowed(role: Role, make_edit: fn(edit State)) -> Bool {
   before.streets.put("elm", Street { name: "Elm", neighborhood: "north" })
   before.lifts.put(("T1", noon, "a"), bin(240))
   before.tickets.put("1", ticket(noon, 900))
+  before.tickets.put("void", Ticket {
+    ..ticket(noon - 1h, 900),
+    standing: Standing { voided: remark() },
+  })
 
   var after = copy before, tx = saved_state.fake_tx(access.caller_id(role, "T1"), noon, role.code)
   make_edit(edit after)
@@ -67,4 +71,25 @@ test "only a supervisor reviews or voids a ticket, and nobody rejects garbage" {
   expect may_mark(role, standing => { standing.review = review }) == (role == :supervisor)
   expect may_mark(role, standing => { standing.voided = remark() }) == (role == :supervisor)
   expect not may_mark(role, standing => { standing.rejection = remark() })
+}
+
+test "a review is made at the ticket's revision, which never goes back" {
+  revision = each(0, 1, 2)
+  review = Review { verdict: :accept, revision, remark: remark() }
+  expect may_mark(:supervisor, standing => { standing.review = review }) == (revision == 1)
+  expect may_mark(:supervisor, standing => { standing.revision = revision }) == (revision >= 1)
+}
+
+test "a ticket's bins don't change without its revision, and a new ticket has no review" {
+  was = ticket(noon, 900)
+  expect not keeps_reviews_honest(was, Ticket { ..was, bins: Map.of_pairs([(bin(120), 1)]) })
+
+  review = Review { verdict: :accept, revision: 1, remark: remark() }
+  expect not keeps_reviews_honest(none, Ticket { ..was, standing: Standing { review } })
+}
+
+test "a void ticket stays void" {
+  expect not is_allowed(:supervisor, state => {
+    _ = state.tickets.update("void", row => { row.standing.voided = none })
+  })
 }
