@@ -34,9 +34,10 @@ pub fn add_lifts(edit state: State, lifts: Map<LiftKey, Bin>) {
   }
 
   for id, added in late {
-    var bins = stored(state, id).bins
-    for bin in added { count_lift(edit bins, bin) }
-    set_bins(edit state, id, bins)
+    var ticket = stored(state, id)
+    for bin in added { count_lift(edit ticket.bins, bin) }
+    ticket.standing.revision += 1
+    state.tickets.put(id, ticket)
   }
 }
 

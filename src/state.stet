@@ -5,6 +5,7 @@ import unicode
 import server/saved_state { Tx }
 import server/store
 import ./access { Role }
+import ./recount
 
 // The name of a truck, a ticket, a lift, a neighborhood or a key's holder. It's safe in a path.
 pub type Id = Text where is_id(it), "must be 1 to 64 letters, digits, dashes or underscores"
@@ -152,13 +153,17 @@ pub State is saved_state.Stored {
     )
     tx.guard_rule("only its truck posts a lift", own_lifts)
 
-    weights_stay = tickets.all_changes(before.tickets, (_, was, now) => {
-      if was is some(ticket) { now?.weighing == ticket.weighing } else { true }
+    // Each pass over the tickets copies those that changed, which may be a thousand large ones. So
+    // several rules share a pass.
+    tickets_stay = tickets.all_changes(before.tickets, (_, was, now) => {
+      ticket = was else return true
+      now?.weighing == ticket.weighing
+        and (ticket.standing.voided is none or now?.standing.voided is not none)
     })
 
-    kept_weights_stay =
-      tx.keeps_rule("a ticket is never removed, and its weights never change", weights_stay)
-    proved require kept_weights_stay
+    kept_tickets_stay =
+      tx.keeps_rule("a ticket is never removed, reweighed or brought back from void", tickets_stay)
+    proved require kept_tickets_stay
 
     reviews_fit = tickets.all_changes(before.tickets, (_, was, now) => {
       if now is some(ticket) { keeps_reviews_honest(was, ticket) } else { true }
@@ -168,33 +173,26 @@ pub State is saved_state.Stored {
       tx.keeps_rule("a review covers only the bins that were reviewed", reviews_fit)
     proved require kept_reviews_fit
 
-    voids_stay = tickets.all_changes(before.tickets, (_, was, now) => {
-      was?.standing.voided is none or now?.standing.voided is not none
+    _ = tickets.all_changes(before.tickets, (_, was, now) => {
+      guard_ticket(was, now, edit tx)
+      true
     })
 
-    kept_voids_stay = tx.keeps_rule("a void ticket stays void", voids_stay)
-    proved require kept_voids_stay
-
-    by_scale = tickets.all_changes(
-      before.tickets,
-      (_, was, _) => was is not none or tx.role == Role.scale.code,
-    )
-    tx.guard_rule("only the scale house posts a ticket", by_scale)
-
-    by_supervisor = tickets.all_changes(before.tickets, (_, was, now) => {
-      access.supervises(tx.role)
-        or (was?.standing.review == now?.standing.review
-          and was?.standing.voided == now?.standing.voided)
-    })
-
-    tx.guard_rule("only a supervisor reviews or voids a ticket", by_supervisor)
-
-    only_recycling = tickets.all_changes(before.tickets, (_, _, now) => {
-      now?.standing.rejection is none or now?.weighing.stream == :recycling
-    })
-
-    tx.guard_rule("only a recycling load is rejected", only_recycling)
+    tx.guard_rule("a ticket's bins are its load's lifts", recount.bins_match_lifts(before, after))
   }
+}
+
+fn guard_ticket(was: Ticket?, now: Ticket?, edit tx: Tx) {
+  by_scale = was is not none or tx.role == Role.scale.code
+  tx.guard_rule("only the scale house posts a ticket", by_scale)
+
+  by_supervisor = access.supervises(tx.role)
+    or (was?.standing.review == now?.standing.review
+      and was?.standing.voided == now?.standing.voided)
+  tx.guard_rule("only a supervisor reviews or voids a ticket", by_supervisor)
+
+  only_recycling = now?.standing.rejection is none or now?.weighing.stream == :recycling
+  tx.guard_rule("only a recycling load is rejected", only_recycling)
 }
 
 // A review counts while it has its ticket's revision. So it has to be made at the present one, and

@@ -2,6 +2,7 @@
 // would notice if a rule were weakened.
 
 const noon = Moment.from_seconds(1_800_000_000)
+const evening = noon + 6h  // No ticket here is this late, so a lift at this time is in no load.
 
 fn ticket(at: Moment, loaded_kg: Kg) -> Ticket {
   Ticket { weighing: Weighing { truck: "T1", at, stream: :garbage, loaded_kg, empty_kg: 0 } }
@@ -16,7 +17,7 @@ fn is_allowed(role: Role, make_edit: fn(edit State)) -> Bool {
   var before = State {}
   before.neighborhoods.put("north", Neighborhood { name: "North" })
   before.streets.put("elm", Street { name: "Elm", neighborhood: "north" })
-  before.lifts.put(("T1", noon, "a"), bin(240))
+  before.lifts.put(("T1", evening, "a"), bin(240))
   before.tickets.put("1", ticket(noon, 900))
   before.tickets.put("void", Ticket {
     ..ticket(noon - 1h, 900),
@@ -51,10 +52,11 @@ test "every street is in a neighborhood that exists" {
 
 test "a truck adds its own lifts, and nobody changes one" {
   role = each(Role.all)
-  expect is_allowed(role, state => state.lifts.put(("T1", noon, "b"), bin(240))) == (role == :truck)
-  expect not is_allowed(role, state => state.lifts.put(("T2", noon, "b"), bin(240)))
-  expect not is_allowed(role, state => state.lifts.put(("T1", noon, "a"), bin(120)))
-  expect not is_allowed(role, state => state.lifts.remove(("T1", noon, "a")))
+  expect is_allowed(role, state => state.lifts.put(("T1", evening, "b"), bin(240)))
+    == (role == :truck)
+  expect not is_allowed(role, state => state.lifts.put(("T2", evening, "b"), bin(240)))
+  expect not is_allowed(role, state => state.lifts.put(("T1", evening, "a"), bin(120)))
+  expect not is_allowed(role, state => state.lifts.remove(("T1", evening, "a")))
 }
 
 test "the scale house adds tickets, and nobody reweighs or removes one" {
@@ -92,4 +94,19 @@ test "a void ticket stays void" {
   expect not is_allowed(:supervisor, state => {
     _ = state.tickets.update("void", row => { row.standing.voided = none })
   })
+}
+
+test "a lift isn't saved unless its ticket's bins have it, nor a bin without its lift" {
+  (adds_lift, adds_bin) = (each(true, false), each(true, false))
+  is_saved = is_allowed(:truck, state => {
+    if adds_lift { state.lifts.put(("T1", noon, "b"), bin(240)) }
+    if adds_bin {
+      _ = state.tickets.update("1", row => {
+        row.bins[bin(240)] = 1
+        row.standing.revision += 1
+      })
+    }
+  })
+
+  expect is_saved == (adds_lift == adds_bin)
 }
