@@ -46,8 +46,35 @@ pub fn Calendar.end(self, month: Month) -> Moment {
 }
 
 pub fn Calendar.month_of(self, at: Moment) -> Month {
-  month: Month = @zone.to_local(at).date.year_month()
+  // The months leave no gap, and don't overlap.
+  claim every other: Month { (@start(other) <= at < @end(other)) == (other == result) }
+
+  var month: Month = @zone.to_local(at).date.year_month()
 
   // Clocks that go back just after midnight show the old month again, but it stays ended.
-  if at < @end(month) { month } else { @zone.to_local(@end(month)).date.year_month() }
+  while at >= @end(month) {
+    invariant @start(month) <= at
+
+    month = @zone.to_local(@end(month)).date.year_month()
+  }
+
+  prove @start(month) <= at
+  prove every other: Month {
+    if other < month { @end(other) <= @start(month) }
+  } by {
+    ends_first(self, other, month)
+  }
+
+  prove every other: Month {
+    if month < other { @end(month) <= @start(other) }
+  } by {
+    ends_first(self, month, other)
+  }
+
+  month
+}
+
+proof fn ends_first(city: Calendar, earlier: Month, later: Month) {
+  require earlier < later
+  claim city.end(earlier) <= city.start(later)
 }

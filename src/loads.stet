@@ -186,8 +186,7 @@ pub data Settled { loads: List<Load>, garbage: StreamFit, recycling: StreamFit }
 pub fn settle_month(state: State, city: Calendar, month: Month) -> Settled {
   claim every load in result.loads { load.entry.is_true_to(state) }
 
-  tickets = state.tickets.all_by(it => it.time).from(city.start(month)).before(city.end(month))
-  entries = tickets.keys().map(id => locate(state, id))
+  entries = state.tickets_in(city, month).map(id => locate(state, id))
   (garbage, recycling) = (fit_stream(entries, :garbage), fit_stream(entries, :recycling))
   loads = entries.map(entry => match entry.weighing.stream {
     :garbage => settle(entry, garbage)

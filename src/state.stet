@@ -1,10 +1,13 @@
 // The stored data, and the rules that every change to it follows.
+part months
+
 import error
 import json { Json }
 import unicode
 import server/saved_state { Tx }
 import server/store
 import ./access { Role }
+import ./calendar { Calendar, Month }
 import ./recount
 
 // The name of a truck, a ticket, a lift, a neighborhood or a key's holder. It's safe in a path.
