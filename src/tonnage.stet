@@ -11,7 +11,24 @@ pub data Totals {
   in_review_kg: Int = 0,
 }
 
+// Lets one claim be about all four.
+pub type Figure = garbage | recycling | rejected | in_review
+
+pub spec fn Totals.kg(self, figure: Figure) -> Int {
+  match figure {
+    :garbage => @garbage_kg
+    :recycling => @recycling_kg
+    :rejected => @rejected_kg
+    :in_review => @in_review_kg
+  }
+}
+
 fn Totals.add(edit self, load: Load, kg: Int) {
+  proved require load.entry.standing.voided is none
+  claim every figure: Figure {
+    @kg(figure) == (old self).kg(figure) + if counts_in(load, figure) { kg } else { 0 }
+  }
+
   match load.counted_as() {
     :garbage => @garbage_kg += kg
     :recycling => @recycling_kg += kg
@@ -27,38 +44,61 @@ pub type Tonnage {
   pub readonly neighborhoods: Map<Text, Totals> = Map(),
 }
   // Each of the city's kilograms is in one neighborhood, or else is unallocated.
-  claim @city.garbage_kg == @unallocated.garbage_kg + garbage_in(@neighborhoods)
-  claim @city.recycling_kg == @unallocated.recycling_kg + recycling_in(@neighborhoods)
+  claim every figure: Figure {
+    @city.kg(figure) == @unallocated.kg(figure) + total_of(@neighborhoods, figure)
+  }
 
 pub fn Tonnage.new() -> Tonnage { Tonnage {} }
 
 pub fn Tonnage.of(self, neighborhood: Str) -> Totals {
+  claim every figure: Figure {
+    result.kg(figure) == charged(@neighborhoods, neighborhood, figure)
+  }
+
   @neighborhoods.get(neighborhood) else Totals {}
 }
 
-spec fn weighed(load: Load) -> Int {
-  if load.entry.standing.voided is not none { return 0 }
-  load.entry.weighing.loaded_kg - load.entry.weighing.empty_kg
+// A void ticket counts for nothing. Any other counts as garbage unless it was recycled.
+spec fn counts_in(load: Load, figure: Figure) -> Bool {
+  is_rejected = load.entry.standing.rejection is not none
+  was_recycled = load.entry.weighing.stream is :recycling and not is_rejected
+  load.entry.standing.voided is none and match figure {
+    :garbage => not was_recycled
+    :recycling => was_recycled
+    :rejected => is_rejected
+    :in_review => load.status() == :in_review
+  }
 }
 
-spec fn was_recycled(load: Load) -> Bool {
-  load.entry.weighing.stream is :recycling and load.entry.standing.rejection is none
+// What a load adds to one of the city's figures, to what's unallocated, and to a neighborhood's.
+pub spec fn city_part(load: Load, figure: Figure) -> Int {
+  weighing = load.entry.weighing
+  if counts_in(load, figure) { weighing.loaded_kg - weighing.empty_kg } else { 0 }
 }
 
-spec fn both_streams(totals: Totals) -> Int { totals.garbage_kg + totals.recycling_kg }
+pub spec fn unallocated_part(load: Load, figure: Figure) -> Int {
+  if load.entry.lifted.is_empty() { city_part(load, figure) } else { 0 }
+}
+
+pub spec fn neighborhood_part(load: Load, id: Str, figure: Figure) -> Int {
+  if counts_in(load, figure) { share_of(load.allocation.shares, id) } else { 0 }
+}
 
 pub fn Tonnage.add(edit self, load: Load) {
-  // A load is counted once, and as garbage unless it was recycled.
-  claim @city.recycling_kg
-    == old @city.recycling_kg + if was_recycled(load) { weighed(load) } else { 0 }
-  claim @city.garbage_kg
-    == old @city.garbage_kg + if was_recycled(load) { 0 } else { weighed(load) }
+  // A load is counted once, and shows as unallocated if it has no lifts.
+  claim every figure: Figure {
+    @city.kg(figure) == (old @city).kg(figure) + city_part(load, figure)
+  }
+
+  claim every figure: Figure {
+    @unallocated.kg(figure) == (old @unallocated).kg(figure) + unallocated_part(load, figure)
+  }
 
   // Each neighborhood is charged its own share, and nothing else.
-  claim if load.entry.standing.voided is none {
-    every id: Text {
-      charged_to(@neighborhoods, id)
-        == charged_to(old @neighborhoods, id) + share_of(load.allocation.shares, id)
+  claim every id: Text {
+    every figure: Figure {
+      charged(@neighborhoods, id, figure)
+        == charged(old @neighborhoods, id, figure) + neighborhood_part(load, id, figure)
     }
   }
 
@@ -69,10 +109,6 @@ pub fn Tonnage.add(edit self, load: Load) {
     every id: Text { @of(id).recycling_kg == (old self).of(id).recycling_kg }
   }
 
-  // A ticket with no lifts shows as unallocated, and no other does.
-  claim both_streams(@unallocated)
-    == both_streams(old @unallocated) + if load.entry.lifted.is_empty() { weighed(load) } else { 0 }
-
   if load.status() == :void { return }
   @city.add(load, load.allocation.net_kg)
   if load.status() == :unallocated { @unallocated.add(load, load.allocation.net_kg) }
@@ -80,53 +116,47 @@ pub fn Tonnage.add(edit self, load: Load) {
 }
 
 fn add_shares(edit neighborhoods: Map<Text, Totals>, load: Load) {
+  proved require load.entry.standing.voided is none
   spec shared = load.allocation.shares.sum(share => share.kg)
-  claim garbage_in(neighborhoods)
-    == garbage_in(old neighborhoods) + if was_recycled(load) { 0 } else { shared }
-  claim recycling_in(neighborhoods)
-    == recycling_in(old neighborhoods) + if was_recycled(load) { shared } else { 0 }
-  claim every id: Text {
-    charged_to(neighborhoods, id)
-      == charged_to(old neighborhoods, id) + share_of(load.allocation.shares, id)
+  claim every figure: Figure {
+    total_of(neighborhoods, figure)
+      == total_of(old neighborhoods, figure) + if counts_in(load, figure) { shared } else { 0 }
   }
 
-  claim if not was_recycled(load) {
-    every id: Text {
-      recycled_by(neighborhoods, id) == recycled_by(old neighborhoods, id)
+  claim every id: Text {
+    every figure: Figure {
+      charged(neighborhoods, id, figure)
+        == charged(old neighborhoods, id, figure) + neighborhood_part(load, id, figure)
     }
   }
 
   for at, share in load.allocation.shares {
-    spec done = load.allocation.shares[..at].sum(each => each.kg)
+    spec done = load.allocation.shares[..at]
 
-    invariant garbage_in(neighborhoods)
-      == garbage_in(old neighborhoods) + if was_recycled(load) { 0 } else { done }
-    invariant recycling_in(neighborhoods)
-      == recycling_in(old neighborhoods) + if was_recycled(load) { done } else { 0 }
+    invariant every figure: Figure {
+      total_of(neighborhoods, figure)
+        == total_of(old neighborhoods, figure)
+          + if counts_in(load, figure) { done.sum(each => each.kg) } else { 0 }
+    }
 
     invariant every id: Text {
-      charged_to(neighborhoods, id)
-        == charged_to(old neighborhoods, id) + share_of(load.allocation.shares[..at], id)
+      every figure: Figure {
+        charged(neighborhoods, id, figure)
+          == charged(old neighborhoods, id, figure)
+            + if counts_in(load, figure) { share_of(done, id) } else { 0 }
+      }
     }
 
     neighborhoods.get_or_insert(share.neighborhood, Totals {}).add(load, share.kg)
   }
 }
 
-spec fn garbage_in(neighborhoods: Map<Text, Totals>) -> Int {
-  neighborhoods.values().sum(totals => totals.garbage_kg)
+spec fn total_of(neighborhoods: Map<Text, Totals>, figure: Figure) -> Int {
+  neighborhoods.values().sum(totals => totals.kg(figure))
 }
 
-spec fn recycling_in(neighborhoods: Map<Text, Totals>) -> Int {
-  neighborhoods.values().sum(totals => totals.recycling_kg)
-}
-
-spec fn recycled_by(neighborhoods: Map<Text, Totals>, id: Str) -> Int {
-  neighborhoods.get(id)?.recycling_kg else 0
-}
-
-spec fn charged_to(neighborhoods: Map<Text, Totals>, id: Str) -> Int {
-  if neighborhoods.get(id) is some(totals) { both_streams(totals) } else { 0 }
+pub spec fn charged(neighborhoods: Map<Text, Totals>, id: Str, figure: Figure) -> Int {
+  if neighborhoods.get(id) is some(totals) { totals.kg(figure) } else { 0 }
 }
 
 spec fn share_of(shares: [Share], id: Str) -> Int {
