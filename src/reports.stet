@@ -9,7 +9,7 @@ import ./calendar { Calendar, Month }
 import ./fit { Weights }
 import ./loads
 import ./state { database, State }
-import ./tonnage { Percent, Tonnage, Totals }
+import ./tonnage { Figure, Percent, Tonnage, Totals }
 
 pub fn add_routes(edit router: http.Router<Text>) {
   router.with(loads.route_options, group => {
@@ -29,7 +29,18 @@ data Figures {
 
 Figures is Json { writes_null = true }
 
+spec fn Figures.kg(self, figure: Figure) -> Int {
+  match figure {
+    :garbage => @garbage_kg
+    :recycling => @recycling_kg
+    :rejected => @rejected_kg
+    :in_review => @in_review_kg
+  }
+}
+
 fn figures(totals: Totals) -> Figures {
+  claim every figure: Figure { result.kg(figure) == totals.kg(figure) }
+
   Totals { garbage_kg, recycling_kg, rejected_kg, in_review_kg } = totals
   Figures {
     garbage_kg,
@@ -50,7 +61,13 @@ data Report is Json {
   neighborhoods: List<Row>,
 }
 
+spec fn has_a_row_for_all(state: State, sums: Tonnage) -> Bool {
+  every id, _ in sums.neighborhoods { state.neighborhoods.row(id) is not none }
+}
+
 fn add_up(state: State, city: Calendar, months: [Month]) -> Tonnage {
+  claim if state.has_whole_map() { has_a_row_for_all(state, result) }
+
   var sums = Tonnage()
   for month in months {
     for load in loads.settle_month(state, city, month).loads { sums.add(load) }
@@ -62,10 +79,28 @@ fn add_up(state: State, city: Calendar, months: [Month]) -> Tonnage {
 fn report(state: State, city: Calendar, months: [Month]) -> Report {
   require not months.is_empty()
 
+  claim if state.has_whole_map() {
+    every figure: Figure {
+      result.city.kg(figure)
+        == result.unallocated.kg(figure)
+          + result.neighborhoods.sum(row => row.figures.value.kg(figure))
+    }
+  }
+
   sums = add_up(state, city, months)
-  neighborhoods = state.neighborhoods.all().map(row => {
-    Row { id: row.key(), name: row.value().name, figures: format.Flat(figures(sums.of(row.key()))) }
+  places = state.neighborhoods.all().to_list()
+  neighborhoods = places.map(((id, place)) => {
+    Row { id, name: place.name, figures: format.Flat(figures(sums.of(id))) }
   })
+
+  prove every figure: Figure {
+    if state.has_whole_map() {
+      sums.city.kg(figure)
+        == sums.unallocated.kg(figure) + neighborhoods.sum(row => row.figures.value.kg(figure))
+    }
+  } by {
+    places_add_up(state, sums, figure)
+  }
 
   Report {
     from: months[0],
@@ -74,6 +109,15 @@ fn report(state: State, city: Calendar, months: [Month]) -> Report {
     unallocated: figures(sums.unallocated),
     neighborhoods,
   }
+}
+
+proof fn places_add_up(state: State, sums: Tonnage, figure: Figure) {
+  require has_a_row_for_all(state, sums)
+  claim sums.city.kg(figure)
+    == sums.unallocated.kg(figure) + state.neighborhoods.entries()
+      .sum(place => tonnage.charged(sums.neighborhoods, place.0, figure))
+
+  tonnage.rows_add_up(sums, state.neighborhoods.entries().map(place => place.0), figure)
 }
 
 const max_months = 60

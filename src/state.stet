@@ -119,6 +119,15 @@ pub type State {
 
 pub State is store.Tables
 
+// A report has a row for each neighborhood, so it would lose the share of a street that's in none.
+pub spec fn State.has_whole_map(self) -> Bool {
+  every key: Text {
+    if @streets.row(key) is some(street) { @neighborhoods.row(street.neighborhood) is not none }
+  }
+}
+
+pub proof fn a_new_map_is_whole() { claim State {}.has_whole_map() }
+
 pub const database = saved_state.Database<State>.new()
 
 pub State is saved_state.Stored {
@@ -182,6 +191,10 @@ pub State is saved_state.Stored {
     })
 
     tx.guard_rule("a ticket's bins are its load's lifts", recount.bins_match_lifts(before, after))
+
+    if not tx.skips_proof {
+      proved require if before.has_whole_map() { after.has_whole_map() }
+    }
   }
 }
 

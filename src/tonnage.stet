@@ -102,6 +102,10 @@ pub fn Tonnage.add(edit self, load: Load) {
     }
   }
 
+  claim every id, _ in @neighborhoods {
+    (old @neighborhoods).has(id) or load.allocation.shares.any(share => share.neighborhood == id)
+  }
+
   claim if load.entry.standing.voided is not none { identical(self, old self) }
 
   // No neighborhood gets credit for recycling that the plant turned away.
@@ -128,6 +132,10 @@ fn add_shares(edit neighborhoods: Map<Text, Totals>, load: Load) {
       charged(neighborhoods, id, figure)
         == charged(old neighborhoods, id, figure) + neighborhood_part(load, id, figure)
     }
+  }
+
+  claim every id, _ in neighborhoods {
+    (old neighborhoods).has(id) or load.allocation.shares.any(share => share.neighborhood == id)
   }
 
   for at, share in load.allocation.shares {
@@ -161,6 +169,43 @@ pub spec fn charged(neighborhoods: Map<Text, Totals>, id: Str, figure: Figure) -
 
 spec fn share_of(shares: [Share], id: Str) -> Int {
   shares.sum(share => if share.neighborhood == id { share.kg } else { 0 })
+}
+
+// A list that has each charged neighborhood once accounts for all that's allocated.
+pub proof fn rows_add_up(sums: Tonnage, ids: [Text], figure: Figure) {
+  require ids.all_distinct(id => id), every id, _ in sums.neighborhoods { ids.has(id) }
+  claim sums.city.kg(figure)
+    == sums.unallocated.kg(figure) + ids.sum(id => charged(sums.neighborhoods, id, figure))
+
+  spec entries = sums.neighborhoods.entry_list()
+  prove every id in ids {
+    charged(sums.neighborhoods, id, figure) == listed_under(entries, id, figure)
+  }
+
+  each_entry_is_listed_once(entries, ids, figure)
+}
+
+spec fn listed_under(entries: [MapEntry<Text, Totals>], id: Text, figure: Figure) -> Int {
+  entries.sum(entry => if entry.key == id { entry.value.kg(figure) } else { 0 })
+}
+
+proof fn each_entry_is_listed_once(entries: [MapEntry<Text, Totals>], ids: [Text], figure: Figure) {
+  require ids.all_distinct(id => id), every entry in entries { ids.has(entry.key) }
+  claim ids.sum(id => listed_under(entries, id, figure))
+    == entries.sum(entry => entry.value.kg(figure))
+
+  if entries.last() is some(last) {
+    spec rest = entries[..entries.size - 1]
+    each_entry_is_listed_once(rest, ids, figure)
+    if ids.find(last.key) is some(at) {
+      sum_differs_at(
+        ids,
+        at,
+        id => listed_under(entries, id, figure),
+        id => listed_under(rest, id, figure),
+      )
+    }
+  }
 }
 
 pub type Percent = Decimal(1)
