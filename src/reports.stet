@@ -38,8 +38,12 @@ spec fn Figures.kg(self, figure: Figure) -> Int {
   }
 }
 
+spec fn Figures.are_of(self, totals: Totals) -> Bool {
+  every figure: Figure { @kg(figure) == totals.kg(figure) }
+}
+
 fn figures(totals: Totals) -> Figures {
-  claim every figure: Figure { result.kg(figure) == totals.kg(figure) }
+  claim result.are_of(totals)
 
   Totals { garbage_kg, recycling_kg, rejected_kg, in_review_kg } = totals
   Figures {
@@ -152,22 +156,98 @@ fn series(months: [(Month, Tonnage)], part: fn(Tonnage) -> Totals) -> List<Point
   months.map(((month, sums)) => Point { month, figures: format.Flat(figures(part(sums))) })
 }
 
+spec fn shows(points: [Point], at: Int, month: Month, totals: Totals) -> Bool {
+  points.get(at) is some(point) and point.month == month and point.figures.value.are_of(totals)
+}
+
+// Whether each series has the month's totals at this position.
+spec fn Trend.shows_month(self, at: Int, month: Month, sums: Tonnage) -> Bool {
+  shows(@city, at, month, sums.city)
+    and shows(@unallocated, at, month, sums.unallocated)
+    and every row in @neighborhoods { shows(row.months, at, month, sums.of(row.id)) }
+}
+
+spec fn kg_at(points: [Point], at: Int, figure: Figure) -> Int {
+  if points.get(at) is some(point) { point.figures.value.kg(figure) } else { 0 }
+}
+
+spec fn Trend.adds_up(self, at: Int) -> Bool {
+  opaque
+  every figure: Figure {
+    kg_at(@city, at, figure)
+      == kg_at(@unallocated, at, figure) + @neighborhoods.sum(row => kg_at(row.months, at, figure))
+  }
+}
+
+fn trend(state: State, city: Calendar, months: [Month]) -> Trend {
+  claim result.city.map(point => point.month) == months
+  claim if state.has_whole_map() {
+    every at in 0..months.size { result.adds_up(at) }
+  }
+
+  monthly = months.map(month => (month, add_up(state, city, [month])))
+  prove if state.has_whole_map() {
+    every (_, sums) in monthly { has_a_row_for_all(state, sums) }
+  }
+
+  shown = trend_of(state, monthly)
+  prove if state.has_whole_map() {
+    every at, _ in monthly { shown.adds_up(at) }
+  }
+
+  shown
+}
+
+fn trend_of(state: State, months: [(Month, Tonnage)]) -> Trend {
+  claim result.city.size == months.size
+  claim every at, (month, sums) in months { result.shows_month(at, month, sums) }
+  claim every at, (_, sums) in months {
+    if has_a_row_for_all(state, sums) { result.adds_up(at) }
+  }
+
+  neighborhoods = state.neighborhoods.all().to_list().map(((id, place)) => {
+    Series { id, name: place.name, months: series(months, sums => sums.of(id)) }
+  })
+
+  shown = Trend {
+    city: series(months, sums => sums.city),
+    unallocated: series(months, sums => sums.unallocated),
+    neighborhoods,
+  }
+
+  prove every at, (month, sums) in months { shown.shows_month(at, month, sums) }
+  prove every at, (month, sums) in months {
+    if has_a_row_for_all(state, sums) { shown.adds_up(at) }
+  } by {
+    month_adds_up(state, shown, at, month, sums)
+  }
+
+  shown
+}
+
+proof fn month_adds_up(state: State, shown: Trend, at: Int, month: Month, sums: Tonnage) {
+  require has_a_row_for_all(state, sums), shown.shows_month(at, month, sums)
+  require shown.neighborhoods.map(row => row.id)
+    == state.neighborhoods.entries().map(place => place.0)
+  claim shown.adds_up(at)
+
+  prove every figure: Figure {
+    sums.city.kg(figure)
+      == sums.unallocated.kg(figure) + shown.neighborhoods.sum(row => kg_at(row.months, at, figure))
+  } by {
+    tonnage.rows_add_up(sums, shown.neighborhoods.map(row => row.id), figure)
+    sum_same(
+      shown.neighborhoods,
+      row => kg_at(row.months, at, figure),
+      row => tonnage.charged(sums.neighborhoods, row.id, figure),
+    )
+  }
+}
+
 fn show_trend(_: Official, request: Request, period: Period) -> Trend {
   city = calendar.given()
-  wanted = period.months(city, Clock.now(), usual_size: 12)
-  database.read(request, state => {
-    months = wanted.map(month => (month, add_up(state, city, [month])))
-    neighborhoods = state.neighborhoods.all().map(row => {
-      id = row.key()
-      Series { id, name: row.value().name, months: series(months, sums => sums.of(id)) }
-    })
-
-    Trend {
-      city: series(months, sums => sums.city),
-      unallocated: series(months, sums => sums.unallocated),
-      neighborhoods,
-    }
-  })
+  months = period.months(city, Clock.now(), usual_size: 12)
+  database.read(request, state => trend(state, city, months))
 }
 
 data OneMonth is http.Query { month: Month? }
