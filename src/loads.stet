@@ -184,6 +184,11 @@ fn settle(entry: Entry, fitted: StreamFit) -> Load {
 pub data Settled { loads: List<Load>, garbage: StreamFit, recycling: StreamFit }
 
 pub fn settle_month(state: State, city: Calendar, month: Month) -> Settled {
+  // There's a load for each of the month's tickets, and no other.
+  claim any State.tickets_in(_, _, asked) returned ids {
+    asked == month and result.loads.map(load => load.entry.id) == ids
+  }
+
   claim every load in result.loads { load.entry.is_true_to(state) }
 
   entries = state.tickets_in(city, month).map(id => locate(state, id))

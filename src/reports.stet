@@ -39,7 +39,8 @@ spec fn Figures.kg(self, figure: Figure) -> Int {
 }
 
 spec fn Figures.are_of(self, totals: Totals) -> Bool {
-  every figure: Figure { @kg(figure) == totals.kg(figure) }
+  tonnage.is_rate_of(@recycling_percent, totals)
+    and every figure: Figure { @kg(figure) == totals.kg(figure) }
 }
 
 fn figures(totals: Totals) -> Figures {
@@ -69,19 +70,39 @@ spec fn has_a_row_for_all(state: State, sums: Tonnage) -> Bool {
   every id, _ in sums.neighborhoods { state.neighborhoods.row(id) is not none }
 }
 
+fn add_month(edit sums: Tonnage, state: State, city: Calendar, month: Month) {
+  // Each of the month's loads is added once, and nothing else is.
+  claim any loads.settle_month(_, _, asked) returned settled {
+    asked == month and sums.has_gained(old sums, settled.loads)
+  }
+
+  claim if state.has_whole_map() and has_a_row_for_all(state, old sums) {
+    has_a_row_for_all(state, sums)
+  }
+
+  sums.add_all(loads.settle_month(state, city, month).loads)
+}
+
 fn add_up(state: State, city: Calendar, months: [Month]) -> Tonnage {
+  // It adds each of the months in turn.
+  claim add_month.calls.size == months.size
+  claim before add_month(_, _, _, month) { months.get(add_month.calls.size) == month }
   claim if state.has_whole_map() { has_a_row_for_all(state, result) }
 
   var sums = Tonnage()
-  for month in months {
-    for load in loads.settle_month(state, city, month).loads { sums.add(load) }
-  }
-
+  for month in months { add_month(edit sums, state, city, month) }
   sums
 }
 
 fn report(state: State, city: Calendar, months: [Month]) -> Report {
   require not months.is_empty()
+
+  claim any add_up(_, _, asked) returned totals {
+    asked == months
+      and result.city.are_of(totals.city)
+      and result.unallocated.are_of(totals.unallocated)
+      and every row in result.neighborhoods { row.figures.value.are_of(totals.of(row.id)) }
+  }
 
   claim if state.has_whole_map() {
     every figure: Figure {
@@ -130,6 +151,14 @@ data Period is http.Query { from: Month?, to: Month? }
 
 // Unless it says otherwise, the period ends with this month and has `usual_size` months.
 fn Period.months(self, city: Calendar, now: Moment, usual_size: Int) -> List<Month> {
+  // No month is skipped or repeated.
+  claim if succeeds {
+    result.size > 0
+      and (@from is none or @from == result[0])
+      and (@to is none or @to == result[result.size - 1])
+      and every at, month in result { result[0].months_until(month) == at }
+  }
+
   to = @to else city.month_of(now)
   from = @from else max(
     to.plus_months(1 - usual_size) else panic("a Month is long after the year 0"),
@@ -139,7 +168,9 @@ fn Period.months(self, city: Calendar, now: Moment, usual_size: Int) -> List<Mon
     fail error.bad_request("a period runs forward, for 1 to 60 months", code: "bad_period")
   }
 
-  from.through(to).map(month => Month(month))
+  List.filled_by(from.months_until(to) + 1, at => {
+    Month(from.plus_months(at) else panic("it's no later than `to`"))
+  })
 }
 
 fn show_tonnage(_: Official, request: Request, period: Period) -> Report {
@@ -181,6 +212,10 @@ spec fn Trend.adds_up(self, at: Int) -> Bool {
 
 fn trend(state: State, city: Calendar, months: [Month]) -> Trend {
   claim result.city.map(point => point.month) == months
+  claim before add_up(_, _, asked) {
+    asked.size == 1 and months.get(add_up.calls.size) == asked[0]
+  }
+
   claim if state.has_whole_map() {
     every at in 0..months.size { result.adds_up(at) }
   }

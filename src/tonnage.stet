@@ -71,16 +71,16 @@ spec fn counts_in(load: Load, figure: Figure) -> Bool {
 }
 
 // What a load adds to one of the city's figures, to what's unallocated, and to a neighborhood's.
-pub spec fn city_part(load: Load, figure: Figure) -> Int {
+spec fn city_part(load: Load, figure: Figure) -> Int {
   weighing = load.entry.weighing
   if counts_in(load, figure) { weighing.loaded_kg - weighing.empty_kg } else { 0 }
 }
 
-pub spec fn unallocated_part(load: Load, figure: Figure) -> Int {
+spec fn unallocated_part(load: Load, figure: Figure) -> Int {
   if load.entry.lifted.is_empty() { city_part(load, figure) } else { 0 }
 }
 
-pub spec fn neighborhood_part(load: Load, id: Str, figure: Figure) -> Int {
+spec fn neighborhood_part(load: Load, id: Str, figure: Figure) -> Int {
   if counts_in(load, figure) { share_of(load.allocation.shares, id) } else { 0 }
 }
 
@@ -117,6 +117,34 @@ pub fn Tonnage.add(edit self, load: Load) {
   @city.add(load, load.allocation.net_kg)
   if load.status() == :unallocated { @unallocated.add(load, load.allocation.net_kg) }
   add_shares(edit @neighborhoods, load)
+}
+
+pub spec fn Tonnage.has_gained(self, was: Tonnage, loads: [Load]) -> Bool {
+  every figure: Figure {
+    @city.kg(figure) == was.city.kg(figure) + loads.sum(load => city_part(load, figure))
+      and @unallocated.kg(figure)
+        == was.unallocated.kg(figure) + loads.sum(load => unallocated_part(load, figure))
+      and every id: Text {
+        charged(@neighborhoods, id, figure)
+          == charged(was.neighborhoods, id, figure)
+            + loads.sum(load => neighborhood_part(load, id, figure))
+      }
+  }
+}
+
+pub fn Tonnage.add_all(edit self, loads: [Load]) {
+  claim @has_gained(old self, loads)
+  claim every id, _ in @neighborhoods {
+    (old @neighborhoods).has(id) or any load in loads {
+      load.allocation.shares.any(share => share.neighborhood == id)
+    }
+  }
+
+  for at, load in loads {
+    invariant @has_gained(old self, loads[..at])
+
+    @add(load)
+  }
 }
 
 fn add_shares(edit neighborhoods: Map<Text, Totals>, load: Load) {
@@ -210,8 +238,19 @@ proof fn each_entry_is_listed_once(entries: [MapEntry<Text, Totals>], ids: [Text
 
 pub type Percent = Decimal(1)
 
+// Whether it's recycling's part of both streams, to the nearest tenth of a percent.
+pub spec fn is_rate_of(percent: Percent?, totals: Totals) -> Bool {
+  opaque
+  whole = totals.garbage_kg + totals.recycling_kg
+  if totals.garbage_kg < 0 or totals.recycling_kg < 0 { return true }
+  rate = percent else return whole == 0
+  whole > 0 and -whole <= 2 * (rate.units * whole - 1000 * totals.recycling_kg) <= whole
+}
+
 // Returns none if nothing was collected.
 pub fn Totals.recycling_percent(self) -> Percent? {
+  claim is_rate_of(result, self)
+
   Percent.units(1000).mul_div(@recycling_kg, @garbage_kg + @recycling_kg, :half_even)
 }
 
