@@ -51,6 +51,8 @@ pub spec fn Entry.is_true_to(self, state: State) -> Bool {
     and @weighing == ticket.weighing
     and @standing == ticket.standing
     and @lifted.is_empty() == has_nothing_to_share_by(state, ticket)
+    and @unknown_streets.is_empty()
+      == (every bin, _ in ticket.bins { state.streets.row(bin.street) is not none })
     and every bins in @lifted { has_bins_in(state, ticket, bins.neighborhood) }
 }
 
@@ -60,6 +62,17 @@ fn locate(state: State, id: Str) -> Entry {
   ticket = state.tickets.get(id) else panic("an index has only stored tickets")
   var counts = Map<(Text, Liters), LiftCount>(), unknown = Set<Text>(), lifts = 0
   for bin, count in ticket.bins {
+    invariant every done, _ in ticket.bins {
+      _rest.has(done)
+        or if state.streets.row(done.street) is none { unknown.size > 0 } else { counts.size > 0 }
+    }
+
+    invariant unknown.size == 0
+      or any done, _ in ticket.bins { state.streets.row(done.street) is none }
+    invariant counts.size == 0
+      or any done, _ in ticket.bins { state.streets.row(done.street) is not none }
+    invariant every (neighborhood, _), _ in counts { has_bins_in(state, ticket, neighborhood) }
+
     lifts += count
     if state.streets.get(bin.street) is some(street) {
       key: (Text, Liters) = (street.neighborhood, bin.liters)
@@ -110,6 +123,13 @@ pub type Load {
     @entry.lifted.any(bins => bins.neighborhood == share.neighborhood)
   }
 
+  // A load with a street that isn't on the map, or with an implausible weight, is flagged.
+  claim @flag is not none or @entry.unknown_streets.is_empty()
+  claim if @flag is none and not @entry.lifted.is_empty() {
+    screening.could_weigh(@allocation.net_kg, @entry.lifted)
+      and if @expected_kg is some(kg) { screening.is_near(@allocation.net_kg, kg) } else { true }
+  }
+
 pub fn Load.status(self) -> Status {
   spec is_void = @entry.standing.voided is not none
   claim (result == :void) == is_void
@@ -143,8 +163,24 @@ pub fn Load.counted_as(self) -> Stream {
 pub data StreamFit { weights: Weights, misfits: Map<Text, Misfit> }
 
 fn fit_stream(entries: [Entry], stream: Stream) -> StreamFit {
+  claim every entry in entries {
+    if entry.weighing.stream == stream
+        and not result.misfits.has(entry.id)
+        and entry.sample() is some(sample) {
+      screening.could_weigh(sample.net_kg, sample.lifted)
+        and screening.is_near(sample.net_kg, result.weights.expected_kg(sample))
+    }
+  }
+
   var ids = List<Text>(), samples = List<Sample>()
-  for entry in entries {
+  for at, entry in entries {
+    invariant ids.size == samples.size
+    invariant every done in entries[..at] {
+      if done.weighing.stream == stream and done.sample() is some(sample) {
+        any i in 0..ids.size { ids[i] == done.id and identical(samples[i], sample) }
+      }
+    }
+
     if entry.weighing.stream == stream and entry.sample() is some(sample) {
       ids.push(entry.id)
       samples.push(sample)
@@ -154,6 +190,8 @@ fn fit_stream(entries: [Entry], stream: Stream) -> StreamFit {
   screened = screening.screen(samples)
   var misfits = Map<Text, Misfit>()
   for i, id in ids {
+    invariant every done in 0..i { screened.misfits[done] is none or misfits.has(ids[done]) }
+
     if screened.misfits[i] is some(misfit) { misfits[id] = misfit }
   }
 
@@ -162,6 +200,10 @@ fn fit_stream(entries: [Entry], stream: Stream) -> StreamFit {
 
 fn settle(entry: Entry, fitted: StreamFit) -> Load {
   claim identical(result.entry, entry)
+  proved require if not fitted.misfits.has(entry.id) and entry.sample() is some(sample) {
+    screening.could_weigh(sample.net_kg, sample.lifted)
+      and screening.is_near(sample.net_kg, fitted.weights.expected_kg(sample))
+  }
 
   weights = fitted.weights
   flag: Flag? = match fitted.misfits.get(entry.id) {

@@ -1,5 +1,5 @@
 // Finds the loads whose weight is implausible, and fits bin weights to the others.
-import ./fit { Sample, Weights }
+import ./fit { Lifted, Sample, Weights }
 
 pub type Misfit = too_heavy | too_light
 
@@ -8,6 +8,8 @@ const slack_kg = 100
 
 // A load is implausible if it weighs over 3/2 or under 2/3 of what its bins usually do.
 fn compare(net_kg: Int, expected_kg: Int) -> Misfit? {
+  claim (result is none) == is_near(net_kg, expected_kg)
+
   if 2 * (net_kg - slack_kg) > 3 * expected_kg { return :too_heavy }
   if 3 * (net_kg + slack_kg) < 2 * expected_kg { return :too_light }
   none
@@ -15,6 +17,8 @@ fn compare(net_kg: Int, expected_kg: Int) -> Misfit? {
 
 // Some weights are implausible whatever the other loads are like, and even if there are none.
 fn beyond_any_bin(sample: Sample) -> Misfit? {
+  claim (result is none) == could_weigh(sample.net_kg, sample.lifted)
+
   grams = sample.net_kg * 1000
   if grams > fit.max_density * sample.liters() { return :too_heavy }
   if grams < fit.min_density * sample.liters() { return :too_light }
@@ -24,18 +28,49 @@ fn beyond_any_bin(sample: Sample) -> Misfit? {
 // `misfits` has an entry for each sample, and `weights` are fitted to just those where it's none.
 pub data Screened { weights: Weights, misfits: List<Misfit?> }
 
+// Whether a weight is at most 100 kg outside 2/3 to 3/2 of what's expected.
+pub spec fn is_near(net_kg: Int, expected_kg: Int) -> Bool {
+  2 * expected_kg - 300 <= 3 * net_kg and 2 * net_kg <= 3 * expected_kg + 200
+}
+
+// Whether it's from 5 to 500 grams for each liter of the bins.
+pub spec fn could_weigh(net_kg: Int, lifted: [Lifted]) -> Bool {
+  liters = lifted.sum(bins => bins.liters * bins.count)
+  5 * liters <= 1000 * net_kg <= 500 * liters
+}
+
 pub fn screen(samples: [Sample]) -> Screened {
+  claim result.misfits.size == samples.size
+
+  // No implausible load passes, and one that's marked has no part in the weights.
+  claim every i, sample in samples {
+    if result.misfits[i] is none {
+      could_weigh(sample.net_kg, sample.lifted)
+        and is_near(sample.net_kg, result.weights.expected_kg(sample))
+    }
+  }
+
+  claim identical(result.weights, fit.least_squares(unmarked(samples, result.misfits)))
+
   var misfits = samples.map(beyond_any_bin)
   _ = mark_misfits(edit misfits, samples, fit.robust(unmarked(samples, misfits)))
 
   // Leaving loads out moves the fit, which may show up more. Each round marks one, or is the last.
   loop {
+    invariant misfits.size == samples.size
+    invariant every i, sample in samples {
+      if misfits[i] is none { could_weigh(sample.net_kg, sample.lifted) }
+    }
+
     weights = fit.least_squares(unmarked(samples, misfits))
     if not mark_misfits(edit misfits, samples, weights) { return Screened { weights, misfits } }
   }
 }
 
 fn unmarked(samples: [Sample], misfits: [Misfit?]) -> List<Sample> {
+  require misfits.size == samples.size
+  claim result == range_list(0, samples.size).filter(i => misfits[i] is none).map(i => samples[i])
+
   var kept = List<Sample>()
   for i, sample in samples {
     if misfits[i] is none { kept.push(sample) }
@@ -46,6 +81,15 @@ fn unmarked(samples: [Sample], misfits: [Misfit?]) -> List<Sample> {
 
 // Returns whether it marked any.
 fn mark_misfits(edit misfits: List<Misfit?>, samples: [Sample], weights: Weights) -> Bool {
+  require misfits.size == samples.size
+  claim misfits.size == samples.size
+  claim result or misfits == old misfits
+  claim every i, sample in samples {
+    if misfits[i] is none {
+      (old misfits)[i] is none and is_near(sample.net_kg, weights.expected_kg(sample))
+    }
+  }
+
   var found = false
   for i, sample in samples {
     if misfits[i] is none and compare(sample.net_kg, weights.expected_kg(sample)) is some(misfit) {

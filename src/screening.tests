@@ -1,4 +1,3 @@
-import ./fit { Lifted }
 import ./state { Kg }
 import ./towns { mixed_loads, plain_load }
 

@@ -102,6 +102,7 @@ spec fn TicketView.is_true_to(self, state: State) -> Bool {
 
 fn view(load: Load) -> TicketView {
   claim result.id == load.entry.id and result.status == load.status()
+  claim result.flag == load.flag and result.expected_kg == load.expected_kg
   claim every state: State {
     if load.entry.is_true_to(state) { result.is_true_to(state) }
   }
