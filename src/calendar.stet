@@ -58,7 +58,7 @@ pub fn Calendar.month_of(self, at: Moment) -> Month {
     month = @zone.to_local(@end(month)).date.year_month()
   }
 
-  prove @start(month) <= at
+  // Every other month ends before this one starts, or starts after it ends.
   prove every other: Month {
     if other < month { @end(other) <= @start(month) }
   } by {

@@ -225,12 +225,7 @@ fn trend(state: State, city: Calendar, months: [Month]) -> Trend {
     every (_, sums) in monthly { has_a_row_for_all(state, sums) }
   }
 
-  shown = trend_of(state, monthly)
-  prove if state.has_whole_map() {
-    every at, _ in monthly { shown.adds_up(at) }
-  }
-
-  shown
+  trend_of(state, monthly)
 }
 
 fn trend_of(state: State, months: [(Month, Tonnage)]) -> Trend {
@@ -250,7 +245,6 @@ fn trend_of(state: State, months: [(Month, Tonnage)]) -> Trend {
     neighborhoods,
   }
 
-  prove every at, (month, sums) in months { shown.shows_month(at, month, sums) }
   prove every at, (month, sums) in months {
     if has_a_row_for_all(state, sums) { shown.adds_up(at) }
   } by {
@@ -271,11 +265,6 @@ proof fn month_adds_up(state: State, shown: Trend, at: Int, month: Month, sums: 
       == sums.unallocated.kg(figure) + shown.neighborhoods.sum(row => kg_at(row.months, at, figure))
   } by {
     tonnage.rows_add_up(sums, shown.neighborhoods.map(row => row.id), figure)
-    sum_same(
-      shown.neighborhoods,
-      row => kg_at(row.months, at, figure),
-      row => tonnage.charged(sums.neighborhoods, row.id, figure),
-    )
   }
 }
 

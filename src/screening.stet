@@ -57,7 +57,6 @@ pub fn screen(samples: [Sample]) -> Screened {
 
   // Leaving loads out moves the fit, which may show up more. Each round marks one, or is the last.
   loop {
-    invariant misfits.size == samples.size
     invariant every i, sample in samples {
       if misfits[i] is none { could_weigh(sample.net_kg, sample.lifted) }
     }

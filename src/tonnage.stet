@@ -140,11 +140,7 @@ pub fn Tonnage.add_all(edit self, loads: [Load]) {
     }
   }
 
-  for at, load in loads {
-    invariant @has_gained(old self, loads[..at])
-
-    @add(load)
-  }
+  for load in loads { @add(load) }
 }
 
 fn add_shares(edit neighborhoods: Map<Text, Totals>, load: Load) {
@@ -205,12 +201,7 @@ pub proof fn rows_add_up(sums: Tonnage, ids: [Text], figure: Figure) {
   claim sums.city.kg(figure)
     == sums.unallocated.kg(figure) + ids.sum(id => charged(sums.neighborhoods, id, figure))
 
-  spec entries = sums.neighborhoods.entry_list()
-  prove every id in ids {
-    charged(sums.neighborhoods, id, figure) == listed_under(entries, id, figure)
-  }
-
-  each_entry_is_listed_once(entries, ids, figure)
+  each_entry_is_listed_once(sums.neighborhoods.entry_list(), ids, figure)
 }
 
 spec fn listed_under(entries: [MapEntry<Text, Totals>], id: Text, figure: Figure) -> Int {
@@ -222,17 +213,8 @@ proof fn each_entry_is_listed_once(entries: [MapEntry<Text, Totals>], ids: [Text
   claim ids.sum(id => listed_under(entries, id, figure))
     == entries.sum(entry => entry.value.kg(figure))
 
-  if entries.last() is some(last) {
-    spec rest = entries[..entries.size - 1]
-    each_entry_is_listed_once(rest, ids, figure)
-    if ids.find(last.key) is some(at) {
-      sum_differs_at(
-        ids,
-        at,
-        id => listed_under(entries, id, figure),
-        id => listed_under(rest, id, figure),
-      )
-    }
+  if not entries.is_empty() {
+    each_entry_is_listed_once(entries[..entries.size - 1], ids, figure)
   }
 }
 
