@@ -8,7 +8,7 @@ import ./calendar { Calendar, Month }
 import ./fit { Lifted, Sample, Weights }
 import ./screening { Misfit }
 import ./shares { Allocation }
-import ./state { LiftCount, Liters, Standing, State, Stream, Ticket, Verdict, Weighing }
+import ./state { Bin, LiftCount, Liters, Standing, State, Stream, Ticket, Verdict, Weighing }
 
 // For a route that settles months, which in a large city takes longer than most requests may.
 pub const route_options = http.Options { slow: :cut }
@@ -56,8 +56,27 @@ pub spec fn Entry.is_true_to(self, state: State) -> Bool {
     and every bins in @lifted { has_bins_in(state, ticket, bins.neighborhood) }
 }
 
+// How many of these bins are of one size, and in one neighborhood.
+spec fn count_of(
+  state: State,
+  bins: [MapEntry<Bin, LiftCount>],
+  neighborhood: Text,
+  liters: Int,
+) -> Int {
+  bins.sum(entry => {
+    is_there =
+      state.streets.row(entry.key.street) is some(street) and street.neighborhood == neighborhood
+    if is_there and entry.key.liters == liters { entry.value } else { 0 }
+  })
+}
+
 fn locate(state: State, id: Str) -> Entry {
   claim result.id == id and result.is_true_to(state)
+  claim if state.tickets.row(id) is some(stored) {
+    every bins in result.lifted {
+      bins.count == count_of(state, stored.bins.entry_list(), bins.neighborhood, bins.liters)
+    }
+  }
 
   ticket = state.tickets.get(id) else panic("an index has only stored tickets")
   var counts = Map<(Text, Liters), LiftCount>(), unknown = Set<Text>(), lifts = 0
@@ -72,6 +91,12 @@ fn locate(state: State, id: Str) -> Entry {
     invariant counts.size == 0
       or any done, _ in ticket.bins { state.streets.row(done.street) is not none }
     invariant every (neighborhood, _), _ in counts { has_bins_in(state, ticket, neighborhood) }
+    invariant every place: Text {
+      every liters: Liters {
+        (counts.get((place, liters)) else 0) + count_of(state, _rest.entry_list(), place, liters)
+          == count_of(state, ticket.bins.entry_list(), place, liters)
+      }
+    }
 
     lifts += count
     if state.streets.get(bin.street) is some(street) {

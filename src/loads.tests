@@ -59,3 +59,34 @@ test "a load with a street that isn't on the map is in review until it is" {
     expect mended.text_at("status") == "allocated" and mended.int_at("shares.1.kg") == 750
   })
 }
+
+test "every bin counts by its size, whichever of a neighborhood's streets it's on" {
+  with_server(() => {
+    city = new_city()
+    _ = lift(city.t1, february(1, 7), "Pier Rd", 10, liters: 120)
+    _ = lift(city.t1, february(1, 8), "Elm St", 20)
+    _ = lift(city.t1, february(1, 9), "Oak St", 30)
+    _ = lift(city.t1, february(1, 10), "Oak St", 2, liters: 1100)
+    _ = weigh(city.scale, "1", "T1", february(1, 12), 1540)
+
+    // With one load to go by, every bin is taken to hold the same for each liter, which is 100 g.
+    ticket = city.sue.get("/tickets/1")
+    expect ticket.json_at("shares")
+      == `[{"neighborhood":"north","kg":1420},{"neighborhood":"south","kg":120}]`
+    expect ["loaded_kg", "empty_kg", "net_kg", "expected_kg", "lifts"].map(at => ticket.int_at(at))
+      == [11_540, 10_000, 1540, 1540, 62]
+  })
+}
+
+test "a rejected load is still fitted with the recycling" {
+  with_server(() => {
+    city = new_city()
+    city.collect(1, 50, 50, 1500)
+    city.collect(2, 50, 50, 600, "recycling")
+    weights = city.sue.get("/reports/bin-weights?month=2027-02")
+    expect weights.int_at("recycling.bins.0.grams") == 6000
+
+    expect city.scale.put("/tickets/2/rejection", `{}`).status() == 204
+    expect city.sue.get("/reports/bin-weights?month=2027-02").body == weights.body
+  })
+}

@@ -52,7 +52,9 @@ test "a period is this month unless it's given, and is at most five years" {
     sue = busy_city().sue
     latest = sue.get("/reports/tonnage")
     expect latest.text_at("from") == "2027-03" and latest.int_at("city.garbage_kg") == 0
-    expect sue.get("/reports/tonnage?from=2022-04").int_at("city.garbage_kg") == 1540
+    longest = sue.get("/reports/tonnage?from=2022-04")
+    expect longest.int_at("city.garbage_kg") == 1540
+    expect longest.text_at("from") == "2022-04" and longest.text_at("to") == "2027-03"
     for query in ["from=2022-03", "from=2027-02&to=2027-01", "to=2027-13", "to=0000-01"] {
       expect sue.get("/reports/tonnage?{query}").status() == 400
     }
@@ -86,6 +88,8 @@ test "a trend shows one neighborhood's recycling rising, though every load is mi
 
     trend = city.sue.get("/reports/trend")
     expect trend.int_at("city.size") == 12 and trend.text_at("city.11.month") == "2027-03"
+    expect trend.text_at("neighborhoods.1.id") == "south"
+      and trend.text_at("neighborhoods.1.name") == "South Shore"
     expect trend.int_at("city.9.recycling_kg") == 5000
       and trend.int_at("city.10.recycling_kg") == 7000
     for (place, month, truth) in [(0, 9, 2000), (0, 10, 4000), (1, 9, 3000), (1, 10, 3000)] {
