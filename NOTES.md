@@ -11,6 +11,8 @@
   a boundary is redrawn, past months are shown by the new boundary.
 - **Does any truck carry garbage and recycling at once?** Here none does. A lift doesn't say which
   it is, so a load is whatever its ticket says.
+- **Should a load whose streets are all off the map be in the supervisors' queue?** Here it's flagged,
+  but it's listed as `unallocated` and not as `in_review`, since it has no shares to accept.
 
 ## Rules that must always hold
 1. A load's neighborhood shares add up exactly to its net kilograms, and none is negative.

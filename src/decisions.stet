@@ -10,7 +10,7 @@ import ./state { database, Id, Note, Remark, Review, State, Ticket, Verdict }
 
 pub fn add_routes(edit router: http.Router<Text>) {
   router.write("PUT /tickets/:id/review", review)
-  router.write("POST /tickets/:id/void", void)
+  router.with(grouping.route_options, group => group.write("POST /tickets/:id/void", void))
   router.write("PUT /tickets/:id/rejection", reject)
   router.write("DELETE /tickets/:id/rejection", withdraw_rejection)
 }

@@ -2,11 +2,16 @@
 // Routes and neighborhoods play no part, so a truck may go anywhere or cover for another.
 //
 // Lifts and tickets can arrive in any order, so each ticket's bins are mended as either arrives.
+import server/http
 import ./state { Bin, LiftCount, LiftKey, Remark, State, Ticket, Weighing }
 
 // A half-full truck may be parked over a long weekend. Older lifts are from a ticket that's
 // missing.
 const max_time_on_truck = 96h
+
+// For a route that adds or voids a ticket. That counts up to two loads, and the rules count them
+// again, which for the largest takes about the one second that a change usually gets.
+pub const route_options = http.Options { cpu: 5s }
 
 pub fn ticket_for(state: State, truck: Str, lifted_at: Moment) -> Text? {
   by_truck = state.tickets.all_by(it => it.truck)

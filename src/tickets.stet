@@ -12,7 +12,7 @@ import ./shares { Share }
 import ./state { database, Id, Kg, Remark, Review, State, Stream, Ticket, Weighing }
 
 pub fn add_routes(edit router: http.Router<Text>) {
-  router.write("POST /tickets", post)
+  router.with(grouping.route_options, group => group.write("POST /tickets", post))
   router.with(loads.route_options, group => {
     group.read("GET /tickets", list)
     group.read("GET /tickets/:id", show)

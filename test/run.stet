@@ -11,6 +11,7 @@ const batch_size = 1000
 
 // A load's lifts may fall on five dates, and a truck may post ten batches for each.
 const batches = 50
+const next_batches = 40  // The next load's first date is already full.
 const weighed_at = Moment.from_seconds(1_767_960_000)  // 2026-01-09 at noon
 
 data Issued is Json { token: Text }
@@ -60,8 +61,8 @@ fn with_key(admin: web.Client, role: Str, name: Str) -> web.Client {
 fn street(number: Int) -> Text { "{number}".pad_end(200, 'x') }
 
 // Every lift has a street and a size of its own, which is the most that a load can store.
-fn post_batch(truck: web.Client, batch: Int) {
-  at = weighed_at - 24h * (batch / 10)
+fn post_batch(truck: web.Client, batch: Int, load_ends: Moment = weighed_at) {
+  at = load_ends - 24h * (batch / 10)
   lifts = List.filled_by(batch_size, i => {
     number = batch * batch_size + i
     Lift { id: "{number}".pad_end(64, 'x'), at, street: street(number), liters: number + 1 }
@@ -70,8 +71,8 @@ fn post_batch(truck: web.Client, batch: Int) {
   _ = truck.post("/lifts", :json(json.object().put("lifts", lifts).finish()))
 }
 
-fn post_ticket(scale: web.Client, id: Str, at: Moment) {
-  ticket = NewTicket { id, truck: "T1", at, stream: "garbage", loaded_kg: 200_000, empty_kg: 0 }
+fn post_ticket(scale: web.Client, id: Str, at: Moment, kg: Int = 200_000) {
+  ticket = NewTicket { id, truck: "T1", at, stream: "garbage", loaded_kg: kg, empty_kg: 0 }
   _ = scale.post("/tickets", :json(json.encode(ticket)))
 }
 
@@ -98,6 +99,11 @@ fn main() {
   (truck, scale) = (with_key(admin, "truck", "T1"), with_key(admin, "scale", "dump"))
   draw_map(admin)
 
+  // The truck's next load is posted first, so each ticket below has two huge loads to regroup.
+  next_at = weighed_at + 96h
+  for batch in 0..next_batches { post_batch(truck, batch, next_at) }
+  post_ticket(scale, "next", next_at, kg: 0)
+
   // One batch is late, and the ticket is voided and replaced, so each way of grouping is tried.
   for batch in 1..batches { post_batch(truck, batch) }
   post_ticket(scale, "wrong", weighed_at)
@@ -111,6 +117,10 @@ fn main() {
 
   ticket = admin.get_json<Ticket>("/tickets/right")
   if ticket.lifts != batches * batch_size { panic("a lift was lost or counted twice") }
+  if admin.get_json<Ticket>("/tickets/next").lifts != next_batches * batch_size {
+    panic("the next load has the wrong lifts")
+  }
+
   if ticket.shares.size != batches or ticket.shares.sum(share => share.kg) != 200_000 {
     panic("the shares don't add up")
   }
