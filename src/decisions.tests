@@ -62,6 +62,35 @@ test "a review lapses when the load's lifts change, and only then" {
   })
 }
 
+// Ticket 6 is ten times too heavy, but that isn't judged, since New Way isn't on the map.
+fn city_with_unjudged_load(elm_bins: Int) -> City {
+  city = city_with_heavy_load()
+  _ = lift(city.t1, february(6, 14), "Elm St", elm_bins)
+  _ = lift(city.t1, february(6, 15), "New Way", 100 - elm_bins)
+  _ = weigh(city.scale, "6", "T1", february(6, 16), 15_000)
+  city
+}
+
+fn map_new_way(city: City) {
+  expect city.sue.post("/neighborhoods/south/streets", `{"streets":["New Way"]}`).status() == 200
+}
+
+test "accepting a load's unknown street doesn't accept a weight that hadn't been judged" {
+  with_server(() => {
+    city = city_with_unjudged_load(elm_bins: each(99, 0))
+    verdict = `{"verdict":"accept","revision":1}`
+    expect city.sue.put("/tickets/6/review", verdict).status() == 204
+    expect status_of(city, "6") != "in_review"
+
+    map_new_way(city)
+    expect city.sue.get("/tickets/6").text_at("flag") == "too_heavy"
+    expect status_of(city, "6") == "in_review"
+
+    expect city.sue.put("/tickets/6/review", verdict).status() == 204
+    expect status_of(city, "6") == "allocated"
+  })
+}
+
 test "a void ticket stays on record, and gives its lifts to the one that replaces it" {
   with_server(() => {
     city = city_with_heavy_load()
