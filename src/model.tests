@@ -60,6 +60,7 @@ data Ticket {
   is_rejected: Bool = false,
   revision: Int = 1,
   verdict: Verdict? = none,
+  was_on_map: Bool = true,  // Whether all its streets were on the map when it was last reviewed.
 }
 
 // A ticket's id is its position.
@@ -78,6 +79,10 @@ fn Model.lifts_of(self, ticket: Ticket) -> List<Lift> {
       and not was_emptied
       and not ticket.is_void
   })
+}
+
+fn Model.is_on_map(self, ticket: Ticket) -> Bool {
+  @lifts_of(ticket).all(lift => @map.has(lift.street))
 }
 
 data SentLift is Json { id: Text, at: Text, street: Text, liters: Int = 1100 }
@@ -101,6 +106,7 @@ fn Model.act(edit self, city: City, action: Action) {
     }
     :decide(choice, decision) => if not @tickets.is_empty() {
       id = Int(choice) % @tickets.size
+      if decision is :review(_) { @tickets[id].was_on_map = @is_on_map(@tickets[id]) }
       @tickets[id].decide(city, "/tickets/{id}", decision)
     }
     :map(street, some(place)) => {
@@ -186,7 +192,7 @@ fn Model.check_ticket(self, ticket: Ticket, shown: Shown) {
   expect shown.shares.sum(share => share.kg) == if places.is_empty() { 0 } else { ticket.kg }
 
   grams_a_liter = F64(ticket.kg) * 1000.0 / (F64(lifts.size) * 1100.0)
-  if lifts.any(lift => not @map.has(lift.street)) {
+  if not @is_on_map(ticket) {
     expect shown.flag == "unknown_streets"
   } else if places.is_empty() {
     expect shown.flag is none
@@ -196,12 +202,14 @@ fn Model.check_ticket(self, ticket: Ticket, shown: Shown) {
     expect shown.flag == "too_light"
   }
 
+  // A supervisor who was shown unknown streets hasn't been shown a wrong weight, nor the reverse.
+  is_accepted = ticket.verdict == :accept and ticket.was_on_map == @is_on_map(ticket)
   expect shown.status
     == if ticket.is_void {
       "void"
     } else if places.is_empty() {
       "unallocated"
-    } else if shown.flag is not none and ticket.verdict is none {
+    } else if shown.flag is not none and not is_accepted {
       "in_review"
     } else {
       "allocated"
@@ -323,4 +331,17 @@ const opening: List<Action> = [
 test "the server agrees with a plain model" (actions: Actions) {
   set_time_limit(120s)
   run(opening + actions)
+}
+
+// Ticket 1 is far too heavy, and has a bin on Pier Rd.
+const reviews_and_map_changes: List<Action> = [
+  :decide(1, :review(:accept)),
+  :decide(1, :review(:set_aside)),
+  :map(:pier, none),
+  :map(:pier, :north),
+]
+
+test "it agrees for reviews and changes to the map, in any order" {
+  set_time_limit(120s)
+  run(opening + List.filled_by(3, _ => each(reviews_and_map_changes)))
 }
