@@ -40,6 +40,7 @@ fn review(by: Supervisor, request: Request, id: Id, new: NewReview) -> Response 
       verdict: new.verdict,
       revision: new.revision,
       remark: remark(tx, new.note),
+      had_unknown_streets: state.has_unknown_streets(ticket),
     }
 
     state.tickets.put(id, ticket)

@@ -31,6 +31,12 @@ pub spec fn is_reviewed_as(standing: Standing, verdict: Verdict) -> Bool {
     and review.verdict == verdict
 }
 
+// Accepting a load's unknown streets doesn't accept its weight, nor the reverse.
+pub spec fn is_accepted_with(standing: Standing, flag: Flag?) -> Bool {
+  is_reviewed_as(standing, :accept)
+    and standing.review?.had_unknown_streets == (flag == :unknown_streets)
+}
+
 pub spec fn has_bins_in(state: State, ticket: Ticket, neighborhood: Str) -> Bool {
   any bin, _ in ticket.bins {
     state.streets.row(bin.street) is some(street) and street.neighborhood == neighborhood
@@ -128,6 +134,11 @@ fn Entry.sample(self) -> Sample? {
   Sample { net_kg: @weighing.net_kg(), lifted: @lifted }
 }
 
+fn Entry.is_accepted(self) -> Bool {
+  @standing.verdict() == :accept
+    and @standing.review?.had_unknown_streets == not @unknown_streets.is_empty()
+}
+
 pub type Flag = unknown_streets | too_heavy | too_light
 pub Flag is Json
 
@@ -149,7 +160,7 @@ pub type Load {
   }
 
   // A load with a street that isn't on the map, or with an implausible weight, is flagged.
-  claim @flag is not none or @entry.unknown_streets.is_empty()
+  claim (@flag == :unknown_streets) == not @entry.unknown_streets.is_empty()
   claim if @flag is none and not @entry.lifted.is_empty() {
     screening.could_weigh(@allocation.net_kg, @entry.lifted)
       and if @expected_kg is some(kg) { screening.is_near(@allocation.net_kg, kg) } else { true }
@@ -160,18 +171,18 @@ pub fn Load.status(self) -> Status {
   claim (result == :void) == is_void
   claim (result == :unallocated) == (not is_void and @entry.lifted.is_empty())
 
-  // Nothing but a review at its present revision takes a flagged load out of the queue.
+  // Only accepting its present revision and kind of flag takes a flagged load out of the queue.
   claim (result == :in_review)
     == (not is_void
       and not @entry.lifted.is_empty()
       and @flag is not none
-      and not is_reviewed_as(@entry.standing, :accept))
+      and not is_accepted_with(@entry.standing, @flag))
 
   if @entry.standing.voided is not none {
     :void
   } else if @allocation.shares.is_empty() {
     :unallocated
-  } else if @flag is none or @entry.standing.verdict() == :accept {
+  } else if @flag is none or @entry.is_accepted() {
     :allocated
   } else {
     :in_review
@@ -232,9 +243,10 @@ fn settle(entry: Entry, fitted: StreamFit) -> Load {
 
   weights = fitted.weights
   flag: Flag? = match fitted.misfits.get(entry.id) {
+    _ if not entry.unknown_streets.is_empty() => :unknown_streets
     some(:too_heavy) => :too_heavy
     some(:too_light) => :too_light
-    none => if entry.unknown_streets.is_empty() { none } else { :unknown_streets }
+    none => none
   }
 
   expected_kg = if weights.loads > 0 {

@@ -72,7 +72,15 @@ pub Remark is Json
 pub type Verdict = accept | set_aside
 pub Verdict is Json
 
-pub data Review { verdict: Verdict, revision: Int, remark: Remark }
+// A load's weight isn't judged while it has unknown streets. So `had_unknown_streets` says which of
+// the two the supervisor was shown, and an acceptance doesn't cover the other.
+pub data Review {
+  verdict: Verdict,
+  revision: Int,
+  remark: Remark,
+  had_unknown_streets: Bool = false,
+}
+
 pub Review is Json
 
 // What has happened to a ticket since it was posted. `revision` goes up when its lifts change.
@@ -124,6 +132,12 @@ pub spec fn State.has_whole_map(self) -> Bool {
   every key: Text {
     if @streets.row(key) is some(street) { @neighborhoods.row(street.neighborhood) is not none }
   }
+}
+
+pub fn State.has_unknown_streets(self, ticket: Ticket) -> Bool {
+  claim result == any bin, _ in ticket.bins { @streets.row(bin.street) is none }
+
+  ticket.bins.any((bin, _) => not @streets.has(bin.street))
 }
 
 pub proof fn a_new_map_is_whole() { claim State {}.has_whole_map() }

@@ -87,11 +87,13 @@ spec fn TicketView.is_true_to(self, state: State) -> Bool {
   ticket = state.tickets.row(@id) else return false
   is_void = ticket.standing.voided is not none
   is_shared = not loads.has_nothing_to_share_by(state, ticket)
-  is_waiting = @flag is not none and not loads.is_reviewed_as(ticket.standing, :accept)
+  is_waiting = @flag is not none and not loads.is_accepted_with(ticket.standing, @flag)
 
   (@status == :void) == is_void
     and (@status == :unallocated) == (not is_void and not is_shared)
     and (@status == :in_review) == (not is_void and is_shared and is_waiting)
+    and (@flag == :unknown_streets)
+      == (any bin, _ in ticket.bins { state.streets.row(bin.street) is none })
     and @revision == ticket.standing.revision
     and @net_kg == ticket.weighing.loaded_kg - ticket.weighing.empty_kg
     and @shares.sum(share => share.kg) == (if is_shared { @net_kg } else { 0 })
