@@ -43,7 +43,8 @@
   month, which can move other loads' shares and flags, most of all early in the month.
 - A review lapses if the load's lifts change. A new review replaces the last.
 - Accepting a load that has unknown streets covers only that flag, and accepting one that's all on the
-  map covers only its weight. So a change to the map can put an accepted load back in the queue.
+  map covers only its weight. So a change to the map can put an accepted load back in the queue. A
+  review that's sent without `flag` is taken to be about the load as it is when the review arrives.
 - A rejected load is shared out by the recycling bins' weights.
 - Voiding is final. A void ticket stays listed, counts for nothing, and its lifts go to the truck's
   next ticket.

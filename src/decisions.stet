@@ -6,6 +6,7 @@ import server/saved_state { Tx }
 import server/verbs { Verbs }
 import ./access { ScaleOrSupervisor, Supervisor }
 import ./grouping
+import ./loads { Flag }
 import ./state { database, Id, Note, Remark, Review, State, Ticket, Verdict }
 
 pub fn add_routes(edit router: http.Router<Text>) {
@@ -23,8 +24,8 @@ fn open_ticket(state: State, id: Str) -> Ticket {
   ticket
 }
 
-// `revision` is the one that the supervisor looked at.
-data NewReview is Json { verdict: Verdict, revision: Int, note: Note = "" }
+// `revision` and `flag` are those that the supervisor looked at.
+data NewReview is Json { verdict: Verdict, revision: Int, flag: Flag?, note: Note = "" }
 
 fn review(by: Supervisor, request: Request, id: Id, new: NewReview) -> Response {
   database.write(request, by.caller, (state, tx) => {
@@ -36,11 +37,16 @@ fn review(by: Supervisor, request: Request, id: Id, new: NewReview) -> Response 
       )
     }
 
+    had_unknown_streets = state.has_unknown_streets(ticket)
+    if new.flag is some(flag) and (flag == :unknown_streets) != had_unknown_streets {
+      fail error.conflict("the map has changed, so look at the load again", code: "stale_flag")
+    }
+
     ticket.standing.review = Review {
       verdict: new.verdict,
       revision: new.revision,
       remark: remark(tx, new.note),
-      had_unknown_streets: state.has_unknown_streets(ticket),
+      had_unknown_streets,
     }
 
     state.tickets.put(id, ticket)

@@ -1,3 +1,4 @@
+import tasks
 import server/scenarios
 import ./scenes { City, february, lift, new_city, weigh, with_key, with_server }
 
@@ -88,6 +89,28 @@ test "accepting a load's unknown street doesn't accept a weight that hadn't been
 
     expect city.sue.put("/tickets/6/review", verdict).status() == 204
     expect status_of(city, "6") == "allocated"
+  })
+}
+
+test "a review that races with a change to the map never accepts a weight that it didn't see" {
+  with_server(() => {
+    city = city_with_unjudged_load(elm_bins: 99)
+    stale = `{"verdict":"accept","revision":1,"flag":"unknown_streets"}`
+    _ = simulate(only: [], () => tasks.map_index(2, i => match i {
+      0 => expect city.sue.put("/tickets/6/review", stale).status() is 204 | 409
+      else => map_new_way(city)
+    }))
+
+    expect city.sue.put("/tickets/6/review", stale).text_at("error") == "stale_flag"
+    expect status_of(city, "6") == "in_review"
+
+    fresh = `{"verdict":"accept","revision":1,"flag":"too_heavy"}`
+    expect city.sue.put("/tickets/6/review", fresh).status() == 204
+    expect status_of(city, "6") == "allocated"
+
+    _ = city.sue.delete("/streets/New%20Way")
+    expect city.sue.put("/tickets/6/review", fresh).text_at("error") == "stale_flag"
+    expect city.sue.put("/tickets/6/review", stale).status() == 204
   })
 }
 
