@@ -153,3 +153,17 @@ test "a rejected recycling load keeps its shares and counts as garbage, until th
     expect city.sue.get("/tickets/1").text_at("counted_as") == "recycling"
   })
 }
+
+test "a rejected load still counts as garbage after its weight is mended" {
+  with_server(() => {
+    city = new_city()
+    city.collect(1, 75, 25, 8000, "recycling")
+    expect city.scale.put("/tickets/1/rejection", `{"note":"diapers"}`).status() == 204
+    expect city.sue.post("/tickets/1/void", `{"note":"typo"}`).status() == 204
+    expect weigh(city.scale, "1b", "T1", february(1, 16), 800, "recycling").status() == 201
+
+    report = city.sue.get("/reports/tonnage?to=2027-02")
+    expect report.int_at("city.recycling_kg") == 0 and report.int_at("city.garbage_kg") == 800
+    expect city.sue.get("/tickets/1b").text_at("rejection.note") == "diapers"
+  })
+}
