@@ -63,8 +63,13 @@ data Ticket {
   was_on_map: Bool = true,  // Whether all its streets were on the map when it was last reviewed.
 }
 
-// A ticket's id is its position.
-data Model { lifts: List<Lift> = [], tickets: List<Ticket> = [], map: Map<Street, Place> }
+// A ticket's id is its position. The plant rejects a load, whichever ticket that has.
+data Model {
+  lifts: List<Lift> = [],
+  tickets: List<Ticket> = [],
+  map: Map<Street, Place>,
+  rejected_loads: Set<(Truck, Time)> = Set(),
+}
 
 fn Model.lifts_of(self, ticket: Ticket) -> List<Lift> {
   @lifts.filter(lift => {
@@ -102,12 +107,20 @@ fn Model.act(edit self, city: City, action: Action) {
       is_taken = @tickets.any(it => it.truck == truck and it.time == time and not it.is_void)
       reply = weigh(city.scale, "{@tickets.size}", truck.title, time.at, weight.kg, stream.name)
       expect reply.status() == if is_taken { 409 } else { 201 }
-      if not is_taken { @tickets.push(Ticket { truck, time, stream, kg: weight.kg }) }
+      is_rejected = stream == :recycling and @rejected_loads.has((truck, time))
+      if not is_taken {
+        @tickets.push(Ticket { truck, time, stream, kg: weight.kg, is_rejected })
+      }
     }
     :decide(choice, decision) => if not @tickets.is_empty() {
       id = Int(choice) % @tickets.size
       if decision is :review(_) { @tickets[id].was_on_map = @is_on_map(@tickets[id]) }
       @tickets[id].decide(city, "/tickets/{id}", decision)
+      Ticket { truck, time, stream, is_void, is_rejected, .. } = @tickets[id]
+      if stream == :recycling and not is_void {
+        _ = @rejected_loads.swap_remove((truck, time))
+        if is_rejected { @rejected_loads.add((truck, time)) }
+      }
     }
     :map(street, some(place)) => {
       streets = json.object().put("streets", [street.title]).finish()
@@ -344,4 +357,21 @@ const reviews_and_map_changes: List<Action> = [
 test "it agrees for reviews and changes to the map, in any order" {
   set_time_limit(120s)
   run(opening + List.filled_by(3, _ => each(reviews_and_map_changes)))
+}
+
+// Ticket 4 is rejected, and each replacement is then the last ticket.
+test "it agrees however often a rejected load's ticket is replaced" {
+  set_time_limit(120s)
+  var actions = copy opening
+  for id in 4..6 {
+    actions.push(:decide(u8(id), :void))
+    actions.push(:weigh(:t2, :next_day, each(Stream.all), :huge))
+    actions.push(:decide(u8(id + 1), each(Decision.reject, :withdraw, :review(:accept))))
+  }
+
+  // Another truck's load at that time, and this one's at another, were never rejected.
+  run(
+    actions
+      + [:weigh(:t1, :next_day, :recycling, :huge), :weigh(:t2, :too_early, :recycling, :huge)]
+  )
 }
