@@ -45,7 +45,8 @@
 - Accepting a load that has unknown streets covers only that flag, and accepting one that's all on the
   map covers only its weight. So a change to the map can put an accepted load back in the queue. A
   review that's sent without `flag` is taken to be about the load as it is when the review arrives.
-- A rejected load is shared out by the recycling bins' weights.
+- A rejected load is shared out by the recycling bins' weights. Its rejection passes to a recycling
+  ticket that replaces its void one, with the same truck and time.
 - Voiding is final. A void ticket stays listed, counts for nothing, and its lifts go to the truck's
   next ticket.
 - The recycling rate is recycling over recycling plus garbage, by weight, or null if both are 0. The

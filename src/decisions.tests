@@ -167,3 +167,20 @@ test "a rejected load still counts as garbage after its weight is mended" {
     expect city.sue.get("/tickets/1b").text_at("rejection.note") == "diapers"
   })
 }
+
+test "a withdrawn rejection doesn't come back with a later ticket, whatever the ids are" {
+  with_server(() => {
+    city = new_city()
+    city.collect(1, 75, 25, 8000, "recycling")
+    _ = city.scale.put("/tickets/1/rejection", `{}`)
+    _ = city.sue.post("/tickets/1/void", `{}`)
+
+    second = each("0", "2")
+    _ = weigh(city.scale, second, "T1", february(1, 16), 80, "recycling")
+    expect city.sue.delete("/tickets/{second}/rejection").status() == 204
+    expect city.sue.post("/tickets/{second}/void", `{}`).status() == 204
+
+    _ = weigh(city.scale, "third", "T1", february(1, 16), 800, "recycling")
+    expect city.sue.get("/tickets/third").text_at("counted_as") == "recycling"
+  })
+}

@@ -3,7 +3,7 @@
 //
 // Lifts and tickets can arrive in any order, so each ticket's bins are mended as either arrives.
 import server/http
-import ./state { Bin, LiftCount, LiftKey, Remark, State, Ticket, Weighing }
+import ./state { Bin, LiftCount, LiftKey, Remark, Standing, State, Ticket, Weighing }
 
 // A half-full truck may be parked over a long weekend. Older lifts are from a ticket that's
 // missing.
@@ -50,8 +50,26 @@ pub fn add_lifts(edit state: State, lifts: Map<LiftKey, Bin>) {
 pub fn add_ticket(edit state: State, id: Str, weighing: Weighing) {
   // If this ticket is late, the truck's next one has been holding its lifts.
   next = ticket_for(state, weighing.truck, weighing.at)
-  state.tickets.insert(id, Ticket { weighing, bins: bins_in(state, weighing) })
+  standing = Standing { rejection: earlier_rejection(state, weighing) }
+  state.tickets.insert(id, Ticket { weighing, bins: bins_in(state, weighing), standing })
   if next is some(next_id) { recount(edit state, next_id) }
+}
+
+// The plant rejects a load and not its ticket, so a rejection passes to the ticket's replacement.
+// That has the same truck and time, and the last recycling ticket to be voided has the last word.
+fn earlier_rejection(state: State, weighing: Weighing) -> Remark? {
+  if weighing.stream != :recycling { return none }
+  var last_voided = Moment.epoch(), rejection: Remark? = none
+  for row in state.tickets.all_by(it => it.time).under(weighing.at) {
+    ticket = row.value()
+    if ticket.weighing.truck != weighing.truck or ticket.weighing.stream != :recycling { continue }
+    if ticket.standing.voided is some(voided) and voided.at >= last_voided {
+      last_voided = voided.at
+      rejection = ticket.standing.rejection
+    }
+  }
+
+  rejection
 }
 
 // The ticket's lifts go to the truck's next one, as if it had never been posted.
