@@ -13,6 +13,7 @@ const batch_size = 1000
 const batches = 50
 const next_batches = 40  // The next load's first date is already full.
 const weighed_at = Moment.from_seconds(1_767_960_000)  // 2026-01-09 at noon
+const flood_starts = Moment.from_seconds(1_759_320_000)  // 2025-10-01 at noon
 
 data Issued is Json { token: Text }
 data Lift is Json { id: Text, at: Moment, street: Text, liters: Int }
@@ -93,6 +94,24 @@ fn draw_map(admin: web.Client) {
   }
 }
 
+// For a month, a truck posts all the lifts that it may, each on an unknown street of its own. The
+// names are of a character that takes three times the room once it's in a street's key.
+fn flood_a_month(truck: web.Client, scale: web.Client) {
+  for day in 0..31 {
+    at = flood_starts + 24h * day
+    for batch in 0..10 {
+      lifts = List.filled_by(batch_size, i => {
+        id = "{(day * 10 + batch) * batch_size + i}"
+        Lift { id, at, street: id + "\u{1D160}".repeat(48), liters: 240 }
+      })
+
+      _ = truck.post("/lifts", :json(json.object().put("lifts", lifts).finish()))
+    }
+
+    post_ticket(scale, "flood-{day}", at, kg: 1000)
+  }
+}
+
 fn main() {
   var server = start()
   admin = client(admin_token)
@@ -132,6 +151,12 @@ fn main() {
   }
 
   _ = admin.get("/reports/trend?from=2022-01&to=2026-12")
+
+  flood_a_month(truck, scale)
+  if admin.get_json<Report>("/reports/tonnage?from=2025-10&to=2025-10").city.garbage_kg != 31_000 {
+    panic("the flooded month doesn't add up")
+  }
+
   _ = admin.get("/tickets?limit=1000")
   if exec.stop(server, :term, 30s) is not :exited(0) { panic("the server didn't stop cleanly") }
 }
