@@ -13,6 +13,10 @@ import ./state { Bin, LiftCount, Liters, Standing, State, Stream, Ticket, Verdic
 // For a route that settles months, which in a large city takes longer than most requests may.
 pub const route_options = http.Options { slow: :cut }
 
+// A read holds all of a month's tickets at once, and a truck can send any number of street names.
+const max_named_streets = 20
+pub type NamedStreets = List<Text> where it.size <= max_named_streets
+
 // A ticket whose lifts have been found on the map. `lifted` leaves out those on unknown streets,
 // and is empty if a supervisor has set the lifts aside.
 pub data Entry {
@@ -21,7 +25,7 @@ pub data Entry {
   standing: Standing,
   lifts: Int,
   lifted: List<Lifted>,
-  unknown_streets: List<Text>,
+  unknown_streets: NamedStreets,
 }
 
 // Whether a supervisor gave this verdict on the ticket as it is now.

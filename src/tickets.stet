@@ -6,7 +6,7 @@ import server/verbs { Verbs }
 import ./access { Official, ScaleHouse }
 import ./calendar { Calendar, Month }
 import ./grouping
-import ./loads { Flag, Load, Status }
+import ./loads { Flag, Load, NamedStreets, Status }
 import ./paging { Page, PageSize }
 import ./shares { Share }
 import ./state { database, Id, Kg, Remark, Review, State, Stream, Ticket, Weighing }
@@ -71,7 +71,7 @@ data TicketView {
   flag: Flag?,
   expected_kg: Int?,
   lifts: Int,
-  unknown_streets: List<Text>,
+  unknown_streets: NamedStreets,
   shares: List<Share>,
   revision: Int,
   review: Review?,
