@@ -37,6 +37,7 @@
   fit is refined, so a flag near the line may not quite match the `expected_kg` that's shown.
 - A load with a street that isn't on the map is flagged `unknown_streets`, and its weight isn't
   judged. All of it is shared among the streets that are on the map. With none, it's unallocated.
+  A ticket names the first 20 such streets, and `unknown_street_count` says how many there are.
 - A flagged load is left out of the fit even after it's accepted. A month with no usable loads is
   shared out by bin volume.
 - A load is in the month that it was weighed in. Months are never closed: each new ticket refits its

@@ -25,7 +25,8 @@ pub data Entry {
   standing: Standing,
   lifts: Int,
   lifted: List<Lifted>,
-  unknown_streets: NamedStreets,
+  unknown_streets: NamedStreets,  // The first few, in order.
+  unknown_street_count: Size,
 }
 
 // Whether a supervisor gave this verdict on the ticket as it is now.
@@ -127,7 +128,8 @@ fn locate(state: State, id: Str) -> Entry {
     standing: ticket.standing,
     lifts,
     lifted,
-    unknown_streets: unknown.keys().sorted(),
+    unknown_streets: unknown.keys().sorted().first_items(max_named_streets),
+    unknown_street_count: unknown.size,
   }
 }
 

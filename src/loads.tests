@@ -60,6 +60,21 @@ test "a load with a street that isn't on the map is in review until it is" {
   })
 }
 
+test "a ticket names its first 20 unknown streets, and counts them all" {
+  with_server(() => {
+    city = new_city()
+    for i in reverse 0..22 { _ = lift(city.t1, february(1, i), "Lane {i.zero_pad(2)}", 2) }
+    _ = weigh(city.scale, "1", "T1", february(1, 23), 1500)
+    ticket = city.sue.get("/tickets/1")
+    expect ticket.int_at("unknown_streets.size") == 20
+    expect ticket.text_at("unknown_streets.19") == "lane 19"
+    expect ticket.int_at("unknown_street_count") == 22
+
+    _ = city.sue.post("/neighborhoods/south/streets", `{"streets":["Lane 00","Lane 01"]}`)
+    expect city.sue.get("/tickets/1").text_at("unknown_streets.19") == "lane 21"
+  })
+}
+
 test "every bin counts by its size, whichever of a neighborhood's streets it's on" {
   with_server(() => {
     city = new_city()

@@ -72,6 +72,7 @@ data TicketView {
   expected_kg: Int?,
   lifts: Int,
   unknown_streets: NamedStreets,
+  unknown_street_count: Int,
   shares: List<Share>,
   revision: Int,
   review: Review?,
@@ -124,6 +125,7 @@ fn view(load: Load) -> TicketView {
     expected_kg: load.expected_kg,
     lifts: load.entry.lifts,
     unknown_streets: load.entry.unknown_streets,
+    unknown_street_count: load.entry.unknown_street_count,
     shares: load.allocation.shares,
     revision: load.entry.standing.revision,
     review: load.entry.standing.review,
