@@ -2,62 +2,20 @@
 // takes.
 import exec
 import json { Json }
-import settings
 import web
+import ./built {
+  add_neighborhoods, admin_token, client, Lift, post_ticket, Report, start, with_key,
+}
 
-const admin_token = "a-long-token-for-the-admin"
-const neighborhoods = 1000
 const batch_size = 1000
 
 // A load's lifts may fall on five dates, and a truck may post ten batches for each.
 const batches = 50
 const next_batches = 40  // The next load's first date is already full.
 const weighed_at = Moment.from_seconds(1_767_960_000)  // 2026-01-09 at noon
-const flood_starts = Moment.from_seconds(1_759_320_000)  // 2025-10-01 at noon
-
-data Issued is Json { token: Text }
-data Lift is Json { id: Text, at: Moment, street: Text, liters: Int }
-
-data NewTicket is Json {
-  id: Text,
-  truck: Text,
-  at: Moment,
-  stream: Text,
-  loaded_kg: Int,
-  empty_kg: Int,
-}
 
 data Share is Json { kg: Int }
 data Ticket is Json { lifts: Int, shares: List<Share> }
-data Figures is Json { garbage_kg: Int }
-data Report is Json { city: Figures, neighborhoods: List<Figures> }
-
-fn start() -> exec.Child {
-  program = settings.program("PROGRAM") else panic("PROGRAM isn't set")
-  options = exec.Start {
-    output: :pipe,
-    env: [exec.Variable { name: "ADMIN_TOKEN", value: admin_token }],
-    overrides: exec.any_environment(),
-  }
-
-  :started(server) = exec.start(program, options) else panic("the server didn't start")
-  if Exec.stream(server, :output)?.next() is none { panic("the server didn't start") }
-  server
-}
-
-fn client(take token: Text) -> web.Client {
-  url = settings.url("URL") else panic("URL isn't set")
-  web.Client { site: web.site(url), auth: web.bearer_from_secret(token, url) }
-}
-
-fn with_key(admin: web.Client, role: Str, name: Str) -> web.Client {
-  client(
-    admin.post_json<Issued>(
-      "/keys",
-      json.object().put("role", role).put("name", name).finish(),
-    ).token
-  )
-}
 
 fn street(number: Int) -> Text { "{number}".pad_end(200, 'x') }
 
@@ -72,43 +30,14 @@ fn post_batch(truck: web.Client, batch: Int, load_ends: Moment = weighed_at) {
   _ = truck.post("/lifts", :json(json.object().put("lifts", lifts).finish()))
 }
 
-fn post_ticket(scale: web.Client, id: Str, at: Moment, kg: Int = 200_000) {
-  ticket = NewTicket { id, truck: "T1", at, stream: "garbage", loaded_kg: kg, empty_kg: 0 }
-  _ = scale.post("/tickets", :json(json.encode(ticket)))
-}
-
 fn draw_map(admin: web.Client) {
-  for id in 0..neighborhoods {
-    _ = admin.request("/neighborhoods/{id}", web.Request {
-      method: "PUT",
-      body: :json(`{"name":"A place"}`),
-    })
-  }
-
+  add_neighborhoods(admin)
   for batch in 0..batches {
     streets = List.filled_by(batch_size, i => street(batch * batch_size + i))
     _ = admin.post(
       "/neighborhoods/{batch}/streets",
       :json(json.object().put("streets", streets).finish()),
     )
-  }
-}
-
-// For a month, a truck posts all the lifts that it may, each on an unknown street of its own. The
-// names are of a character that takes three times the room once it's in a street's key.
-fn flood_a_month(truck: web.Client, scale: web.Client) {
-  for day in 0..31 {
-    at = flood_starts + 24h * day
-    for batch in 0..10 {
-      lifts = List.filled_by(batch_size, i => {
-        id = "{(day * 10 + batch) * batch_size + i}"
-        Lift { id, at, street: id + "\u{1D160}".repeat(48), liters: 240 }
-      })
-
-      _ = truck.post("/lifts", :json(json.object().put("lifts", lifts).finish()))
-    }
-
-    post_ticket(scale, "flood-{day}", at, kg: 1000)
   }
 }
 
@@ -151,12 +80,6 @@ fn main() {
   }
 
   _ = admin.get("/reports/trend?from=2022-01&to=2026-12")
-
-  flood_a_month(truck, scale)
-  if admin.get_json<Report>("/reports/tonnage?from=2025-10&to=2025-10").city.garbage_kg != 31_000 {
-    panic("the flooded month doesn't add up")
-  }
-
   _ = admin.get("/tickets?limit=1000")
   if exec.stop(server, :term, 30s) is not :exited(0) { panic("the server didn't stop cleanly") }
 }

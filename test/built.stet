@@ -1,0 +1,64 @@
+// Helpers for the scripts that run the built server.
+import exec
+import json { Json }
+import settings
+import web
+
+pub const admin_token = "a-long-token-for-the-admin"
+
+data Issued is Json { token: Text }
+pub data Lift is Json { id: Text, at: Moment, street: Text, liters: Int }
+
+data NewTicket is Json {
+  id: Text,
+  truck: Text,
+  at: Moment,
+  stream: Text,
+  loaded_kg: Int,
+  empty_kg: Int,
+}
+
+pub data Figures is Json { garbage_kg: Int }
+pub data Report is Json { city: Figures, neighborhoods: List<Figures> }
+
+pub fn start() -> exec.Child {
+  program = settings.program("PROGRAM") else panic("PROGRAM isn't set")
+  options = exec.Start {
+    output: :pipe,
+    env: [exec.Variable { name: "ADMIN_TOKEN", value: admin_token }],
+    overrides: exec.any_environment(),
+  }
+
+  :started(server) = exec.start(program, options) else panic("the server didn't start")
+  if Exec.stream(server, :output)?.next() is none { panic("the server didn't start") }
+  server
+}
+
+pub fn client(take token: Text) -> web.Client {
+  url = settings.url("URL") else panic("URL isn't set")
+  web.Client { site: web.site(url), auth: web.bearer_from_secret(token, url) }
+}
+
+pub fn with_key(admin: web.Client, role: Str, name: Str) -> web.Client {
+  client(
+    admin.post_json<Issued>(
+      "/keys",
+      json.object().put("role", role).put("name", name).finish(),
+    ).token
+  )
+}
+
+pub fn post_ticket(scale: web.Client, id: Str, at: Moment, kg: Int = 200_000) {
+  ticket = NewTicket { id, truck: "T1", at, stream: "garbage", loaded_kg: kg, empty_kg: 0 }
+  _ = scale.post("/tickets", :json(json.encode(ticket)))
+}
+
+// Adds as many as there may be.
+pub fn add_neighborhoods(admin: web.Client) {
+  for id in 0..1000 {
+    _ = admin.request("/neighborhoods/{id}", web.Request {
+      method: "PUT",
+      body: :json(`{"name":"A place"}`),
+    })
+  }
+}
