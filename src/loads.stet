@@ -2,16 +2,25 @@
 //
 // None of this is stored. It's worked out from the tickets and the map at each read, so it can't be
 // out of date. Each month is fitted by itself, so that a trend isn't averaged away.
+import error
 import json { Json }
-import server/http
+import server/http { Request, Response }
 import ./calendar { Calendar, Month }
 import ./fit { Lifted, Sample, Weights }
 import ./screening { Misfit }
 import ./shares { Allocation }
-import ./state { Bin, LiftCount, Liters, Standing, State, Stream, Ticket, Verdict, Weighing }
+import ./state {
+  Bin, database, LiftCount, Liters, Standing, State, Stream, Ticket, Verdict, Weighing,
+}
 
 // For a route that settles months, which in a large city takes longer than most requests may.
 pub const route_options = http.Options { slow: :cut }
+
+// How such a route replies. Only work inside the read may go past the request's CPU limit, so the
+// JSON is written there too.
+pub fn reply<T: Json>(request: Request, answer: fn(State) -> T fails error.Error) -> Response {
+  database.read(request, state => http.json_of(200, answer(state)))
+}
 
 // A read holds all of a month's tickets at once, and a truck can send any number of street names.
 const max_named_streets = 20

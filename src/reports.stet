@@ -2,13 +2,13 @@
 import error
 import format
 import json { Json }
-import server/http { Request }
+import server/http { Request, Response }
 import server/verbs { Verbs }
 import ./access { Official }
 import ./calendar { Calendar, Month }
 import ./fit { Weights }
 import ./loads
-import ./state { database, State }
+import ./state { State }
 import ./tonnage { Figure, Percent, Tonnage, Totals }
 
 pub fn add_routes(edit router: http.Router<Text>) {
@@ -173,10 +173,10 @@ fn Period.months(self, city: Calendar, now: Moment, usual_size: Int) -> List<Mon
   })
 }
 
-fn show_tonnage(_: Official, request: Request, period: Period) -> Report {
+fn show_tonnage(_: Official, request: Request, period: Period) -> Response {
   city = calendar.given()
   months = period.months(city, Clock.now(), usual_size: 1)
-  database.read(request, state => report(state, city, months))
+  loads.reply(request, state => report(state, city, months))
 }
 
 data Point is Json { month: Month, figures: format.Flat<Figures> }
@@ -268,10 +268,10 @@ proof fn month_adds_up(state: State, shown: Trend, at: Int, month: Month, sums: 
   }
 }
 
-fn show_trend(_: Official, request: Request, period: Period) -> Trend {
+fn show_trend(_: Official, request: Request, period: Period) -> Response {
   city = calendar.given()
   months = period.months(city, Clock.now(), usual_size: 12)
-  database.read(request, state => trend(state, city, months))
+  loads.reply(request, state => trend(state, city, months))
 }
 
 data OneMonth is http.Query { month: Month? }
@@ -281,10 +281,10 @@ data BinWeight is Json { neighborhood: Text, liters: Int, grams: Int }
 data StreamWeights is Json { loads: Int, bins: List<BinWeight> }
 data BinWeights is Json { month: Month, garbage: StreamWeights, recycling: StreamWeights }
 
-fn show_bin_weights(_: Official, request: Request, wanted: OneMonth) -> BinWeights {
+fn show_bin_weights(_: Official, request: Request, wanted: OneMonth) -> Response {
   city = calendar.given()
   month = wanted.month else city.month_of(Clock.now())
-  database.read(request, state => {
+  loads.reply(request, state => {
     settled = loads.settle_month(state, city, month)
     BinWeights {
       month,

@@ -134,9 +134,9 @@ fn view(load: Load) -> TicketView {
   }
 }
 
-fn show(_: Official, request: Request, id: Id) -> TicketView {
+fn show(_: Official, request: Request, id: Id) -> Response {
   city = calendar.given()
-  database.read(request, state => find(state, city, id))
+  loads.reply(request, state => find(state, city, id))
 }
 
 fn find(state: State, city: Calendar, id: Str) -> TicketView {
@@ -156,9 +156,9 @@ data Wanted is http.Query { status: Status?, month: Month?, cursor: Id?, limit: 
 // A page ends after settling this many months, even if it isn't full.
 const max_months_per_page = 12
 
-fn list(_: Official, request: Request, wanted: Wanted) -> Page<TicketView> {
+fn list(_: Official, request: Request, wanted: Wanted) -> Response {
   city = calendar.given()
-  database.read(request, state => page(state, city, wanted))
+  loads.reply(request, state => page(state, city, wanted))
 }
 
 // A ticket's place in the list is its time and its id. A cursor is the id of the last one seen.
