@@ -98,12 +98,29 @@ fn locate(state: State, id: Str) -> Entry {
     }
   }
 
+  // No bin that's on the map is left out, unless the lifts have been set aside.
+  claim if state.tickets.row(id) is some(stored) and not result.lifted.is_empty() {
+    every bin, _ in stored.bins {
+      if state.streets.row(bin.street) is some(street) {
+        any bins in result.lifted {
+          bins.neighborhood == street.neighborhood and bins.liters == bin.liters
+        }
+      }
+    }
+  }
+
   ticket = state.tickets.get(id) else panic("an index has only stored tickets")
   var counts = Map<(Text, Liters), LiftCount>(), unknown = Set<Text>(), lifts = 0
   for bin, count in ticket.bins {
     invariant every done, _ in ticket.bins {
       _rest.has(done)
         or if state.streets.row(done.street) is none { unknown.size > 0 } else { counts.size > 0 }
+    }
+
+    invariant every done, _ in ticket.bins {
+      if not _rest.has(done) and state.streets.row(done.street) is some(street) {
+        counts.has((street.neighborhood, done.liters))
+      }
     }
 
     invariant unknown.size == 0
