@@ -1,6 +1,10 @@
 # Notes
 
 ## Open questions about the spec
+- **Should a neighborhood's only load of the month be judged against earlier months?** Here it's
+  judged by a fit that it's part of, so it mostly sets its own `expected_kg`. Such a load can be four
+  times the city's usual weight, or a tenth of it, and not be flagged, which falls short of rule 6.
+  Judging it by other loads alone would flag more good ones where bins really are heavy or light.
 - **Does an implausible load count before it's reviewed?** Here it does, since its weight is real.
   Reports say how many of each figure's kilograms are still in review.
 - **Is a rejected load weighed again at the dump?** Here it's assumed not to be. If it is, the
@@ -13,6 +17,15 @@
   it is, so a load is whatever its ticket says.
 - **Should a load whose streets are all off the map be in the supervisors' queue?** Here it's flagged,
   but it's listed as `unallocated` and not as `in_review`, since it has no shares to accept.
+- **Should accepting a load that has no flag cover a later one?** Here it covers a later `too_heavy` or
+  `too_light`, since the supervisor saw the same weight and lifts. Otherwise it would be queued again.
+- **Should a ticket say which void one it replaces?** Here it's known by its truck and time. So if
+  either was the mistake, a rejected load counts as recycling until it's rejected again.
+- **How large a city has to be served?** Here each read settles its months afresh, and has 30 s. A
+  month of 200 trucks takes 1 to 2 s, so their trend could be one or two years long, but not five.
+  More would take stored results.
+- **How far back may a truck post?** Here it's to 2000, and lifts are never removed. So a truck's key
+  can fill the disk, unless it's revoked in time.
 
 ## Rules that must always hold
 1. A load's neighborhood shares add up exactly to its net kilograms, and none is negative.
@@ -29,12 +42,13 @@
 - A lift at the very time of a ticket is in that load. One with no ticket in the next 96 hours is in
   no load. A truck can't have two tickets at one time, unless one is void.
 - Ids and truck names are 1 to 64 letters, digits, dashes or underscores, and their case counts.
-  Street names ignore case and extra spaces.
+  Street names ignore case and extra spaces, but a no-break space inside one isn't taken for a space.
 - A time before 2000, or over an hour ahead of the server, is refused. So is an empty weight above the
   loaded one. A net weight of 0 is taken.
 - A load is flagged `too_heavy` or `too_light` if it's under 5 or over 500 grams for each liter of its
   bins, or is more than 100 kg outside 2/3 to 3/2 of what they typically weigh. That's judged as the
-  fit is refined, so a flag near the line may not quite match the `expected_kg` that's shown.
+  fit is refined, and a flag stays. So one that's near the line, or in a neighborhood with few loads,
+  may not match the `expected_kg` that's shown.
 - A load with a street that isn't on the map is flagged `unknown_streets`, and its weight isn't
   judged. All of it is shared among the streets that are on the map. With none, it's unallocated.
   A ticket names the first 20 such streets, and `unknown_street_count` says how many there are.
@@ -48,6 +62,7 @@
   review that's sent without `flag` is taken to be about the load as it is when the review arrives.
 - A rejected load is shared out by the recycling bins' weights. Its rejection passes to a recycling
   ticket that replaces its void one, with the same truck and time.
+- A rejection gets 404 until its ticket is posted. One that's sent again after it was withdrawn counts.
 - Voiding is final. A void ticket stays listed, counts for nothing, and its lifts go to the truck's
   next ticket.
 - The recycling rate is recycling over recycling plus garbage, by weight, or null if both are 0. The

@@ -62,7 +62,7 @@ pub fn Calendar.month_of(self, at: Moment) -> Month {
   prove every other: Month {
     if other < month { @end(other) <= @start(month) }
   } by {
-    ends_first(self, other, month)
+    ends_first(self, other, month)  // The mirror of the step below.
   }
 
   prove every other: Month {
