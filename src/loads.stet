@@ -13,11 +13,12 @@ import ./state {
   Bin, database, LiftCount, Liters, Standing, State, Stream, Ticket, Verdict, Weighing,
 }
 
-// For a route that settles months, which in a large city takes longer than most requests may.
-pub const route_options = http.Options { slow: :cut }
+// For a route that settles months, which in a large city takes longer than most requests may. With
+// a time limit of its own, the CPU limit is on each stretch of its work, and not on the total.
+pub const route_options = http.Options { time_limit: 30s }
 
-// How such a route replies. Only work inside the read may go past the request's CPU limit, so the
-// JSON is written there too.
+// How such a route replies. The JSON may be large, so it's written in the read, which takes turns
+// with other requests.
 pub fn reply<T: Json>(request: Request, answer: fn(State) -> T fails error.Error) -> Response {
   database.read(request, state => http.json_of(200, answer(state)))
 }

@@ -25,8 +25,8 @@ fn main() {
     _ = admin.post("/neighborhoods/{id}/streets", :json(streets))
   }
 
-  for number in 0..200 {
-    add_load(truck, scale, number)
+  for first in 0..200 by 3 {
+    for number in first..first + 3 { add_load(truck, scale, number) }
     began = Clock.monotonic()
     _ = admin.get("/reports/trend?from=2022-01&to=2026-12")
     _ = admin.get("/reports/bin-weights?month=2025-10")
