@@ -63,11 +63,11 @@ test "a review lapses when the load's lifts change, and only then" {
   })
 }
 
-// Ticket 6 is ten times too heavy, but that isn't judged, since New Way isn't on the map.
+// Ticket 6 weighs more than its bins could, but that isn't judged, since New Way isn't on the map.
 fn city_with_unjudged_load(elm_bins: Int) -> City {
-  city = city_with_heavy_load()
+  city = new_city()
   _ = lift(city.t1, february(6, 14), "Elm St", elm_bins)
-  _ = lift(city.t1, february(6, 15), "New Way", 100 - elm_bins)
+  _ = lift(city.t1, february(6, 15), "New Way", 1)
   _ = weigh(city.scale, "6", "T1", february(6, 16), 15_000)
   city
 }
@@ -78,7 +78,7 @@ fn map_new_way(city: City) {
 
 test "accepting a load's unknown street doesn't accept a weight that hadn't been judged" {
   with_server(() => {
-    city = city_with_unjudged_load(elm_bins: each(99, 0))
+    city = city_with_unjudged_load(elm_bins: each(1, 0))
     verdict = `{"verdict":"accept","revision":1}`
     expect city.sue.put("/tickets/6/review", verdict).status() == 204
     expect status_of(city, "6") != "in_review"
@@ -94,7 +94,7 @@ test "accepting a load's unknown street doesn't accept a weight that hadn't been
 
 test "a review that races with a change to the map never accepts a weight that it didn't see" {
   with_server(() => {
-    city = city_with_unjudged_load(elm_bins: 99)
+    city = city_with_unjudged_load(elm_bins: 1)
     stale = `{"verdict":"accept","revision":1,"flag":"unknown_streets"}`
     _ = simulate(only: [], () => tasks.map_index(2, i => match i {
       0 => expect city.sue.put("/tickets/6/review", stale).status() is 204 | 409
