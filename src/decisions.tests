@@ -1,6 +1,6 @@
 import tasks
-import server/scenarios
-import ./scenes { City, february, lift, new_city, weigh, with_key, with_server }
+import server/scenarios { Reply }
+import ./scenes { City, february, lift, new_city, weigh, with_key, with_server, with_utc_city }
 
 with scenarios
 
@@ -182,5 +182,82 @@ test "a withdrawn rejection doesn't come back with a later ticket, whatever the 
 
     _ = weigh(city.scale, "third", "T1", february(1, 16), 800, "recycling")
     expect city.sue.get("/tickets/third").text_at("counted_as") == "recycling"
+  })
+}
+
+// Posts a ticket for 3,000 kg of recycling, at some minutes past 09:00 on October 1.
+fn post_load(city: City, id: Str, truck: Str, minute: Int, replaces: Str? = none) -> Reply {
+  at = "2026-10-01T09:{minute.zero_pad(2)}:00Z"
+  weigh(city.scale, id, truck, at, 3000, "recycling", replaces)
+}
+
+fn void_rejected_r1(city: City) {
+  expect lift(city.t1, "2026-10-01T08:30:00Z", "A St", 400).status() == 200
+  expect post_load(city, "r1", "T1", 0).status() == 201
+  expect city.scale.put("/tickets/r1/rejection", `{}`).status() == 204
+  expect city.sue.post("/tickets/r1/void", `{}`).status() == 204
+}
+
+test "a rejected load still counts as garbage after its time and then its truck are mended" {
+  with_utc_city(city => {
+    void_rejected_r1(city)
+    expect post_load(city, "r2", "T1", 1, replaces: "r1").status() == 201
+    r2 = city.sue.get("/tickets/r2")
+    expect r2.text_at("replaces") == "r1" and r2.text_at("counted_as") == "garbage"
+    expect r2.json_at("shares") == `[{"neighborhood":"a","kg":3000}]`
+    expect city.sue.get("/tickets/r1").json_at("replaces") == "null"
+
+    expect city.sue.post("/tickets/r2/void", `{}`).status() == 204
+    expect post_load(city, "r3", "T2", 1, replaces: "r2").status() == 201
+    r3 = city.sue.get("/tickets/r3")
+    expect r3.text_at("status") == "unallocated" and r3.text_at("counted_as") == "garbage"
+
+    report = city.sue.get("/reports/tonnage?from=2026-10&to=2026-10")
+    expect ["garbage_kg", "rejected_kg", "recycling_kg"].map(at => report.int_at("city.{at}"))
+      == [3000, 3000, 0]
+  })
+}
+
+test "only a void ticket is replaced, only once, and a repeat doesn't bring its rejection back" {
+  with_utc_city(city => {
+    void_rejected_r1(city)
+    expect post_load(city, "r2", "T1", 1, replaces: "r1").status() == 201
+    expect city.sue.post("/tickets/r2/void", `{}`).status() == 204
+    expect post_load(city, "r3", "T2", 1, replaces: "r2").status() == 201
+
+    for (named, code) in [
+      ("r1", "already_replaced"),
+      ("r3", "not_void"),
+      ("nope", "no_such_ticket"),
+      ("r4", "no_such_ticket"),
+    ] {
+      refused = post_load(city, "r4", "T1", 30, replaces: named)
+      expect refused.status() == 409 and refused.text_at("error") == code
+      expect city.sue.get("/tickets/r4").status() == 404
+    }
+
+    expect post_load(city, "r3", "T2", 1, replaces: "r2").status() == 200
+    for differs in [post_load(city, "r3", "T2", 1), post_load(city, "r3", "T2", 1, "r1")] {
+      expect differs.status() == 409 and differs.text_at("error") == "ticket_differs"
+    }
+
+    expect city.sue.delete("/tickets/r3/rejection").status() == 204
+    expect post_load(city, "r3", "T2", 1, replaces: "r2").status() == 200
+    scenarios.kill()
+    scenarios.start([])
+    expect city.sue.get("/tickets/r3").text_at("counted_as") == "recycling"
+    expect post_load(city, "r4", "T1", 30, replaces: "r2").text_at("error") == "already_replaced"
+  })
+}
+
+test "of the tickets that name a void one at once, just one replaces it" {
+  with_utc_city(city => {
+    void_rejected_r1(city)
+    statuses = simulate(only: [], () => tasks.map_index(3, i => {
+      post_load(city, "new-{i}", "T2", i, replaces: "r1").status()
+    }))
+
+    expect statuses.sorted() == [201, 409, 409]
+    expect city.sue.get("/reports/tonnage?to=2026-10").int_at("city.rejected_kg") == 3000
   })
 }

@@ -5,13 +5,11 @@ import ./main
 
 const admin_token = "a-long-token-for-the-admin"
 
-pub fn with_server(scene: fn()) {
-  scenarios.run(
-    main.main,
-    settings: ["ADMIN_TOKEN={admin_token}", "TIME_ZONE=America/Chicago"],
-    scene,
-  )
+fn with_server_in(zone: Str, scene: fn()) {
+  scenarios.run(main.main, settings: ["ADMIN_TOKEN={admin_token}", "TIME_ZONE={zone}"], scene)
 }
+
+pub fn with_server(scene: fn()) { with_server_in("America/Chicago", scene) }
 
 pub fn with_token(name: Str, token: Str) -> TestClient {
   as_user(name).with_header("authorization", "Bearer {token}")
@@ -58,21 +56,38 @@ pub fn weigh(
   at: Str,
   net_kg: Int,
   stream: Str = "garbage",
+  replaces: Str? = none,
 ) -> Reply {
-  ticket = json.object().put("id", id).put("truck", truck).put("at", at).put("stream", stream)
+  var ticket = json.object().put("id", id).put("truck", truck).put("at", at).put("stream", stream)
+  if replaces is some(void_id) { ticket = ticket.put("replaces", void_id) }
   scale.post("/tickets", ticket.put("loaded_kg", 10_000 + net_kg).put("empty_kg", 10_000).finish())
 }
 
-// A city with the map above, two trucks and a scale house.
+// A city with a map, two trucks and a scale house.
 pub data City { sue: TestClient, t1: TestClient, t2: TestClient, scale: TestClient }
 
-pub fn new_city() -> City {
+fn city_of(sue: TestClient) -> City {
   City {
-    sue: draw_map(),
+    sue,
     t1: with_key("truck", "T1"),
     t2: with_key("truck", "T2"),
     scale: with_key("scale", "dump"),
   }
+}
+
+pub fn new_city() -> City { city_of(draw_map()) }
+
+// Runs a scene in a city that keeps UTC, with A St in neighborhood a and B St in b.
+pub fn with_utc_city(scene: fn(City)) {
+  with_server_in("UTC", () => {
+    sue = with_key("supervisor", "sue")
+    for (id, streets) in [("a", `{"streets":["A St"]}`), ("b", `{"streets":["B St"]}`)] {
+      expect sue.put("/neighborhoods/{id}", `{"name":"A place"}`).status() == 201
+      expect sue.post("/neighborhoods/{id}/streets", streets).status() == 200
+    }
+
+    scene(city_of(sue))
+  })
 }
 
 // T1 lifts 240-liter bins in the two neighborhoods, and gets a ticket whose id is the day.
