@@ -41,10 +41,11 @@ type Stream = garbage | recycling
 type Verdict = accept | set_aside
 type Decision = review(Verdict) | void | reject | withdraw
 
-// A decision's number picks one of the tickets so far.
+// A decision's number picks one of the tickets so far. A replacement's may also pick its own id.
 type Action =
   | lift(Truck, Time, Street)
   | weigh(Truck, Time, Stream, Weight)
+  | replace(u8, Truck, Time, Stream)
   | decide(u8, Decision)
   | map(Street, Place?)
   | crash
@@ -56,6 +57,7 @@ data Ticket {
   time: Time,
   stream: Stream,
   kg: Int,
+  replaces: Int? = none,
   is_void: Bool = false,
   is_rejected: Bool = false,
   revision: Int = 1,
@@ -103,24 +105,17 @@ fn Model.act(edit self, city: City, action: Action) {
       expect driver.post("/lifts", batch.finish()).status() == 200
       @lifts.push(Lift { id, truck, time, street })
     }
-    :weigh(truck, time, stream, weight) => {
-      is_taken = @tickets.any(it => it.truck == truck and it.time == time and not it.is_void)
-      reply = weigh(city.scale, "{@tickets.size}", truck.title, time.at, weight.kg, stream.name)
-      expect reply.status() == if is_taken { 409 } else { 201 }
-      is_rejected = stream == :recycling and @rejected_loads.has((truck, time))
-      if not is_taken {
-        @tickets.push(Ticket { truck, time, stream, kg: weight.kg, is_rejected })
-      }
+    :weigh(truck, time, stream, weight) =>
+      @post(city, Ticket { truck, time, stream, kg: weight.kg })
+    :replace(choice, truck, time, stream) => {
+      replaces = Int(choice) % (@tickets.size + 1)
+      @post(city, Ticket { truck, time, stream, kg: Weight.ordinary.kg, replaces })
     }
     :decide(choice, decision) => if not @tickets.is_empty() {
       id = Int(choice) % @tickets.size
       if decision is :review(_) { @tickets[id].was_on_map = @is_on_map(@tickets[id]) }
       @tickets[id].decide(city, "/tickets/{id}", decision)
-      Ticket { truck, time, stream, is_void, is_rejected, .. } = @tickets[id]
-      if stream == :recycling and not is_void {
-        _ = @rejected_loads.swap_remove((truck, time))
-        if is_rejected { @rejected_loads.add((truck, time)) }
-      }
+      @note_rejection(id)
     }
     :map(street, some(place)) => {
       streets = json.object().put("streets", [street.title]).finish()
@@ -142,6 +137,33 @@ fn Model.act(edit self, city: City, action: Action) {
       @tickets[id].revision += 1
       @tickets[id].verdict = none
     }
+  }
+}
+
+fn Model.post(edit self, city: City, new: Ticket) {
+  Ticket { truck, time, stream, kg, replaces, .. } = new
+  var is_refused = @tickets.any(it => it.truck == truck and it.time == time and not it.is_void)
+  var was_rejected = @rejected_loads.has((truck, time))
+  if replaces is some(named) {
+    is_refused =
+      is_refused or @tickets.get(named)?.is_void != true or @tickets.any(it => it.replaces == named)
+    was_rejected = @tickets.get(named)?.is_rejected == true
+  }
+
+  id = @tickets.size
+  named_id = replaces.map(named => "{named}")
+  reply = weigh(city.scale, "{id}", truck.title, time.at, kg, stream.name, named_id)
+  expect reply.status() == if is_refused { 409 } else { 201 }
+  if is_refused { return }
+  @tickets.push(Ticket { ..new, is_rejected: stream == :recycling and was_rejected })
+  @note_rejection(id)
+}
+
+fn Model.note_rejection(edit self, id: Int) {
+  Ticket { truck, time, stream, is_void, is_rejected, .. } = @tickets[id]
+  if stream == :recycling and not is_void {
+    _ = @rejected_loads.swap_remove((truck, time))
+    if is_rejected { @rejected_loads.add((truck, time)) }
   }
 }
 
@@ -172,6 +194,7 @@ data Share is Json { neighborhood: Text, kg: Int }
 data Shown is Json {
   id: Text,
   net_kg: Int,
+  replaces: Text?,
   counted_as: Text,
   status: Text,
   flag: Text?,
@@ -195,6 +218,7 @@ fn Model.check_ticket(self, ticket: Ticket, shown: Shown) {
   lifts = @lifts_of(ticket)
   expect (shown.net_kg, shown.lifts, shown.revision) == (ticket.kg, lifts.size, ticket.revision)
   expect shown.counted_as == if ticket.is_rejected { "garbage" } else { ticket.stream.name }
+  expect shown.replaces == ticket.replaces.map(named => "{named}")
 
   places = Place.all.filter(place => {
     ticket.verdict != :set_aside and lifts.any(lift => @map.get(lift.street) == place)
@@ -374,4 +398,25 @@ test "it agrees however often a rejected load's ticket is replaced" {
     actions
       + [:weigh(:t1, :next_day, :recycling, :huge), :weigh(:t2, :too_early, :recycling, :huge)]
   )
+}
+
+// Each replacement of the rejected ticket 4 mends its time, its truck, its stream or none of them.
+// The last ticket names none, and has the truck and time that 4 had.
+test "it agrees for a chain of tickets that name the one they replace" {
+  set_time_limit(120s)
+  var actions = copy opening
+  for id in 4..6 {
+    (truck, time, stream) = each(
+      (Truck.t2, Time.next_day, Stream.recycling),
+      (:t2, :noon, :recycling),
+      (:t1, :next_day, :recycling),
+      (:t2, :next_day, :garbage),
+    )
+
+    actions.push(:decide(u8(id), :void))
+    actions.push(:replace(u8(id), truck, time, stream))
+    if id == 4 and each(false, true) { actions.push(:decide(5, :withdraw)) }
+  }
+
+  run(actions + [:decide(6, :void), :weigh(:t2, :next_day, :recycling, :ordinary)])
 }
