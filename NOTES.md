@@ -19,8 +19,6 @@
   but it's listed as `unallocated` and not as `in_review`, since it has no shares to accept.
 - **Should accepting a load that has no flag cover a later one?** Here it covers a later `too_heavy` or
   `too_light`, since the supervisor saw the same weight and lifts. Otherwise it would be queued again.
-- **Should a ticket say which void one it replaces?** Here it's known by its truck and time. So if
-  either was the mistake, a rejected load counts as recycling until it's rejected again.
 - **How large a city has to be served?** Here each read settles its months afresh, and has 30 s. A
   month of 200 trucks takes 1 to 2 s, so their trend could be one or two years long, but not five.
   More would take stored results.
@@ -29,7 +27,8 @@
 
 ## Rules that must always hold
 1. A load's neighborhood shares add up exactly to its net kilograms, and none is negative.
-2. A recycling load rejected at the plant counts as garbage.
+2. A recycling load rejected at the plant counts as garbage. It does so through any chain of recycling
+   tickets that name the one they replace, until a supervisor withdraws the rejection.
 3. A ticket with no matching lifts stays unallocated and visible.
 4. A neighborhood is only charged for a load that lifted its bins, whichever truck came.
 5. No kilogram is lost or counted twice, however late, often or out of order things are posted.
@@ -38,7 +37,7 @@
 
 ## Other rules
 - A lift is known by its truck, its time and its id. The same lift or ticket again changes nothing,
-  and one that differs gets 409.
+  and one that differs gets 409. That includes a ticket whose `replaces` differs or is left out.
 - A lift at the very time of a ticket is in that load. One with no ticket in the next 96 hours is in
   no load. A truck can't have two tickets at one time, unless one is void.
 - Ids and truck names are 1 to 64 letters, digits, dashes or underscores, and their case counts.
@@ -60,8 +59,11 @@
 - Accepting a load that has unknown streets covers only that flag, and accepting one that's all on the
   map covers only its weight. So a change to the map can put an accepted load back in the queue. A
   review that's sent without `flag` is taken to be about the load as it is when the review arrives.
-- A rejected load is shared out by the recycling bins' weights. Its rejection passes to a recycling
-  ticket that replaces its void one, with the same truck and time.
+- A rejected load is shared out by the recycling bins' weights.
+- A recycling ticket with no `replaces` takes the rejection of the last recycling ticket to be voided
+  with the same truck and time. That doesn't count as naming it.
+- A garbage ticket is never rejected, so a recycling ticket that names one starts with no rejection.
+- A ticket stays named even if its replacement is voided, so the next one names that replacement.
 - A rejection gets 404 until its ticket is posted. One that's sent again after it was withdrawn counts.
 - Voiding is final. A void ticket stays listed, counts for nothing, and its lifts go to the truck's
   next ticket.

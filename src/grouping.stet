@@ -3,7 +3,7 @@
 //
 // Lifts and tickets can arrive in any order, so each ticket's bins are mended as either arrives.
 import server/http
-import ./state { Bin, LiftCount, LiftKey, Remark, Standing, State, Ticket, Weighing }
+import ./state { Bin, Id, LiftCount, LiftKey, Remark, Standing, State, Ticket, Weighing }
 
 // A half-full truck may be parked over a long weekend. Older lifts are from a ticket that's
 // missing.
@@ -46,19 +46,22 @@ pub fn add_lifts(edit state: State, lifts: Map<LiftKey, Bin>) {
   }
 }
 
-// The id has to be new, and the truck can't have another ticket at the same time.
-pub fn add_ticket(edit state: State, id: Str, weighing: Weighing) {
+// The id has to be new, and the truck can't have another ticket at the same time. Any ticket that
+// it `replaces` has to be void, and not named by another.
+pub fn add_ticket(edit state: State, id: Str, weighing: Weighing, replaces: Id? = none) {
   // If this ticket is late, the truck's next one has been holding its lifts.
   next = ticket_for(state, weighing.truck, weighing.at)
-  standing = Standing { rejection: earlier_rejection(state, weighing) }
-  state.tickets.insert(id, Ticket { weighing, bins: bins_in(state, weighing), standing })
+  standing = Standing { rejection: earlier_rejection(state, weighing, replaces) }
+  state.tickets.insert(id, Ticket { weighing, bins: bins_in(state, weighing), standing, replaces })
   if next is some(next_id) { recount(edit state, next_id) }
 }
 
 // The plant rejects a load and not its ticket, so a rejection passes to the ticket's replacement.
-// That has the same truck and time, and the last recycling ticket to be voided has the last word.
-fn earlier_rejection(state: State, weighing: Weighing) -> Remark? {
+fn earlier_rejection(state: State, weighing: Weighing, replaces: Id?) -> Remark? {
   if weighing.stream != :recycling { return none }
+  if replaces is some(void_id) { return stored(state, void_id).standing.rejection }
+
+  // One that names no ticket goes by the last recycling one to be voided with its truck and time.
   var last_voided = Moment.epoch(), rejection: Remark? = none
   for row in state.tickets.all_by(it => it.time).under(weighing.at) {
     ticket = row.value()

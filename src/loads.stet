@@ -33,6 +33,7 @@ pub data Entry {
   id: Text,
   weighing: Weighing,
   standing: Standing,
+  replaces: Text?,
   lifts: Int,
   lifted: List<Lifted>,
   unknown_streets: NamedStreets,  // The first few, in order.
@@ -153,6 +154,7 @@ fn locate(state: State, id: Str) -> Entry {
     id,
     weighing: ticket.weighing,
     standing: ticket.standing,
+    replaces: ticket.replaces,
     lifts,
     lifted,
     unknown_streets: unknown.keys().sorted().first_items(max_named_streets),

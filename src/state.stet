@@ -101,9 +101,14 @@ pub data Ticket {
   weighing: Weighing,
   bins: Map<Bin, LiftCount> = Map(),  // The load's lifts, which grouping.stet keeps up to date.
   standing: Standing = Standing {},
+  replaces: Id? = none,  // The void ticket that it was posted to mend, if it named one.
 }
 
-pub data TicketIndexes { truck: store.Index<(Text, Moment)>, time: store.Index<(Moment, Text)> }
+pub data TicketIndexes {
+  truck: store.Index<(Text, Moment)>,
+  time: store.Index<(Moment, Text)>,
+  replaces: store.Index<Text>,
+}
 
 TicketIndexes is store.Indexes<Text, Ticket> {
   fn add_keys(edit self, id: Text, ticket: Ticket) {
@@ -113,6 +118,7 @@ TicketIndexes is store.Indexes<Text, Ticket> {
     }
 
     @time.add((ticket.weighing.at, id))
+    if ticket.replaces is some(void_id) { @replaces.add_unique(void_id) }
   }
 }
 

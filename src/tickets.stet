@@ -26,13 +26,14 @@ data NewTicket is Json {
   stream: Stream,
   loaded_kg: Kg,
   empty_kg: Kg,
+  replaces: Id?,
 }
 
 data Receipt is Json { id: Text, net_kg: Int }
 
 // The same ticket may be posted again, as after a lost reply.
 fn post(by: ScaleHouse, request: Request, new: NewTicket) -> Response {
-  NewTicket { id, truck, at, stream, loaded_kg, empty_kg } = new
+  NewTicket { id, truck, at, stream, loaded_kg, empty_kg, replaces } = new
   if empty_kg > loaded_kg {
     fail error.with_field(
       error.bad_request("is more than loaded_kg", code: "bad_weights"),
@@ -44,7 +45,10 @@ fn post(by: ScaleHouse, request: Request, new: NewTicket) -> Response {
   receipt = Receipt { id, net_kg: weighing.net_kg() }
   database.write(request, by.caller, (state, tx) => {
     if state.tickets.get(id) is some(known) {
-      if known.weighing == weighing { return http.json_of(200, receipt) }
+      if known.weighing == weighing and known.replaces == replaces {
+        return http.json_of(200, receipt)
+      }
+
       fail error.conflict("a different ticket has that id", code: "ticket_differs")
     }
 
@@ -53,9 +57,22 @@ fn post(by: ScaleHouse, request: Request, new: NewTicket) -> Response {
       fail error.conflict("the truck has another ticket at that time", code: "already_weighed")
     }
 
-    grouping.add_ticket(edit state, id, weighing)
+    if replaces is some(void_id) { check_replaceable(state, void_id) }
+    grouping.add_ticket(edit state, id, weighing, replaces)
     http.json_of(201, receipt)
   })
+}
+
+fn check_replaceable(state: State, id: Str) {
+  ticket = state.tickets.get(id)
+    else fail error.conflict("the ticket to replace doesn't exist", code: "no_such_ticket")
+  if ticket.standing.voided is none {
+    fail error.conflict("the ticket to replace isn't void", code: "not_void")
+  }
+
+  if state.tickets.count_by(it => it.replaces, id) > 0 {
+    fail error.conflict("another ticket already replaces that one", code: "already_replaced")
+  }
 }
 
 data TicketView {
@@ -66,6 +83,7 @@ data TicketView {
   loaded_kg: Int,
   empty_kg: Int,
   net_kg: Int,
+  replaces: Text?,
   counted_as: Stream,
   status: Status,
   flag: Flag?,
@@ -119,6 +137,7 @@ fn view(load: Load) -> TicketView {
     loaded_kg,
     empty_kg,
     net_kg: load.allocation.net_kg,
+    replaces: load.entry.replaces,
     counted_as: load.counted_as(),
     status: load.status(),
     flag: load.flag,
