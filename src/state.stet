@@ -197,13 +197,16 @@ pub State is saved_state.Stored {
       tx.keeps_rule("a ticket is never removed, reweighed or brought back from void", tickets_stay)
     proved require kept_tickets_stay
 
-    reviews_fit = tickets.all_changes(before.tickets, (_, was, now) => {
-      if now is some(ticket) { keeps_reviews_honest(was, ticket) } else { true }
+    decisions_hold = tickets.all_changes(before.tickets, (_, was, now) => {
+      ticket = now else return true
+      keeps_reviews_honest(was, ticket) and keeps_rejection_with_load(before, was, ticket)
     })
 
-    kept_reviews_fit =
-      tx.keeps_rule("a review covers only the bins that were reviewed", reviews_fit)
-    proved require kept_reviews_fit
+    kept_decisions_hold = tx.keeps_rule(
+      "a review covers only the bins that were reviewed, and a rejection stays with its load",
+      decisions_hold,
+    )
+    proved require kept_decisions_hold
 
     _ = tickets.all_changes(before.tickets, (_, was, now) => {
       guard_ticket(was, now, edit tx)
@@ -227,6 +230,12 @@ fn guard_ticket(was: Ticket?, now: Ticket?, edit tx: Tx) {
       and was?.standing.voided == now?.standing.voided)
   tx.guard_rule("only a supervisor reviews or voids a ticket", by_supervisor)
 
+  stays_rejected = was?.standing.rejection is none or now?.standing.rejection is not none
+  tx.guard_rule(
+    "only a supervisor withdraws a rejection",
+    stays_rejected or access.supervises(tx.role),
+  )
+
   only_recycling = now?.standing.rejection is none or now?.weighing.stream == :recycling
   tx.guard_rule("only a recycling load is rejected", only_recycling)
 }
@@ -239,4 +248,18 @@ fn keeps_reviews_honest(was: Ticket?, now: Ticket) -> Bool {
   (now.standing.review == earlier.standing.review or now.standing.review?.revision == revision)
     and (now.standing.revision > revision
       or (now.standing.revision == revision and now.bins == earlier.bins))
+}
+
+// A recycling replacement starts with the rejection of the void ticket that it names. Neither that
+// rejection nor the name can change afterwards, so no link of a chain loses it.
+fn keeps_rejection_with_load(before: State, was: Ticket?, now: Ticket) -> Bool {
+  if was is some(earlier) {
+    return now.replaces == earlier.replaces
+      and (earlier.standing.voided is none or now.standing.rejection == earlier.standing.rejection)
+  }
+
+  void_id = now.replaces else return true
+  replaced = before.tickets.get(void_id) else return false
+  replaced.standing.voided is not none
+    and (now.weighing.stream == :garbage or now.standing.rejection == replaced.standing.rejection)
 }

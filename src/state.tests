@@ -4,8 +4,8 @@
 const noon = Moment.from_seconds(1_800_000_000)
 const evening = noon + 6h  // No ticket here is this late, so a lift at this time is in no load.
 
-fn ticket(at: Moment, loaded_kg: Kg) -> Ticket {
-  Ticket { weighing: Weighing { truck: "T1", at, stream: :garbage, loaded_kg, empty_kg: 0 } }
+fn ticket(at: Moment, loaded_kg: Kg, stream: Stream = :garbage) -> Ticket {
+  Ticket { weighing: Weighing { truck: "T1", at, stream, loaded_kg, empty_kg: 0 } }
 }
 
 fn bin(liters: Liters) -> Bin { Bin { street: "elm", liters } }
@@ -22,6 +22,17 @@ fn is_allowed(role: Role, make_edit: fn(edit State)) -> Bool {
   before.tickets.put("void", Ticket {
     ..ticket(noon - 1h, 900),
     standing: Standing { voided: remark() },
+  })
+
+  rejected = Ticket {
+    ..ticket(noon - 2h, 900, :recycling),
+    standing: Standing { rejection: remark() },
+  }
+
+  before.tickets.put("rejected", rejected)
+  before.tickets.put("rejected-void", Ticket {
+    ..rejected,
+    standing: Standing { rejection: remark(), voided: remark() },
   })
 
   var after = copy before, tx = saved_state.fake_tx(access.caller_id(role, "T1"), noon, role.code)
@@ -109,4 +120,27 @@ test "a lift isn't saved unless its ticket's bins have it, nor a bin without its
   })
 
   expect is_saved == (adds_lift == adds_bin)
+}
+
+test "a replacement names a void ticket, and starts with its rejection or lack of one" {
+  (named, is_rejected) = (each("void", "rejected-void", "rejected", "nope"), each(true, false))
+  standing = Standing { rejection: if is_rejected { remark() } else { none } }
+  new = Ticket { ..ticket(noon + 1h, 900, :recycling), standing, replaces: named }
+  expect is_allowed(:scale, state => state.tickets.put("2", new))
+    == (named == if is_rejected { "rejected-void" } else { "void" })
+}
+
+test "nobody changes which ticket is replaced" {
+  expect not is_allowed(each(Role.all), state => {
+    _ = state.tickets.update("1", row => { row.replaces = "void" })
+  })
+}
+
+test "only a supervisor withdraws a rejection, and not from a void ticket" {
+  (role, id) = (each(Role.all), each("rejected", "rejected-void"))
+  is_withdrawn = is_allowed(role, state => {
+    _ = state.tickets.update(id, row => { row.standing.rejection = none })
+  })
+
+  expect is_withdrawn == (role == :supervisor and id == "rejected")
 }
