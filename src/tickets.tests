@@ -1,5 +1,5 @@
 import server/scenarios { TestClient }
-import ./scenes { february, lift, new_city, weigh, with_key, with_server }
+import ./scenes { City, february, lift, new_city, weigh, with_key, with_server, with_utc_city }
 
 with scenarios
 
@@ -91,5 +91,73 @@ test "a time finer than a millisecond, or in another zone, is still a repeat aft
     expect lift(city.t1, again, "Elm St", 1).int_at("repeated") == 1
     expect weigh(city.scale, "1", "T1", again, 20).status() == 200
     expect city.sue.get("/tickets/1").int_at("lifts") == 1
+  })
+}
+
+// T1 takes a load to the plant in October's last hour, and is next weighed at the dump.
+fn weigh_twice(city: City, again_at: Str) {
+  expect lift(city.t1, "2026-10-31T22:30:00Z", "A St", 400).status() == 200
+  expect weigh(city.scale, "r1", "T1", "2026-10-31T23:00:00Z", 3000, "recycling").status() == 201
+  expect weigh(city.scale, "g1", "T1", again_at, 2980).status() == 201
+  expect flag_of(city, "g1") == "null"
+  expect city.scale.put("/tickets/r1/rejection", `{}`).status() == 204
+}
+
+fn flag_of(city: City, id: Str) -> Text { city.sue.get("/tickets/{id}").json_at("flag") }
+
+fn november_garbage(city: City) -> Int {
+  city.sue.get("/reports/tonnage?to=2026-11").int_at("city.garbage_kg")
+}
+
+test "a rejected load's second weighing is flagged, and counts until it's voided" {
+  with_utc_city(city => {
+    weigh_twice(city, again_at: "2026-11-01T01:00:00Z")
+    expect flag_of(city, "g1") == `"maybe_reweighed"`
+    expect city.sue.get("/tickets/g1").text_at("status") == "unallocated"
+    expect pages(city.sue, "flag=maybe_reweighed") == "g1"
+    expect november_garbage(city) == 2980
+
+    expect city.sue.post("/tickets/g1/void", `{}`).status() == 204
+    expect pages(city.sue, "flag=maybe_reweighed") == ""
+    expect november_garbage(city) == 0
+  })
+}
+
+test "a ticket isn't taken for a second weighing once its lifts arrive" {
+  with_utc_city(city => {
+    weigh_twice(city, again_at: "2026-11-01T01:00:00Z")
+    expect flag_of(city, "g1") == `"maybe_reweighed"`
+    expect lift(city.t1, "2026-11-01T00:30:00Z", "A St", 1).status() == 200
+    expect flag_of(city, "g1") == `"too_heavy"`
+
+    // It still has lifts when they've been set aside.
+    expect city.sue.put("/tickets/g1/review", `{"verdict":"set_aside","revision":2}`).status()
+      == 204
+    expect flag_of(city, "g1") == "null"
+  })
+}
+
+test "a second weighing is at most 96 hours after the first" {
+  (at, flag) = each(("2026-11-04T23:00:00Z", `"maybe_reweighed"`), ("2026-11-04T23:00:01Z", "null"))
+  with_utc_city(city => {
+    weigh_twice(city, again_at: at)
+    expect flag_of(city, "g1") == flag
+  })
+}
+
+test "tickets can be narrowed to a flag, alone or with a status and a month" {
+  with_utc_city(city => {
+    weigh_twice(city, again_at: "2026-11-01T01:00:00Z")
+    _ = lift(city.t2, "2026-10-05T08:30:00Z", "New Way", 10)
+    _ = weigh(city.scale, "off", "T2", "2026-10-05T09:00:00Z", 150)
+    _ = lift(city.t2, "2026-11-05T08:20:00Z", "New Way", 10)
+    _ = lift(city.t2, "2026-11-05T08:30:00Z", "A St", 10)
+    _ = weigh(city.scale, "partly-off", "T2", "2026-11-05T09:00:00Z", 300)
+
+    expect pages(city.sue, "flag=unknown_streets&limit=1") == "off | partly-off"
+    expect pages(city.sue, "flag=unknown_streets&status=unallocated") == "off"
+    expect pages(city.sue, "flag=unknown_streets&month=2026-11") == "partly-off"
+    expect pages(city.sue, "flag=maybe_reweighed&month=2026-10") == ""
+    expect city.sue.get("/tickets?flag=odd").status() == 400
   })
 }
