@@ -92,6 +92,19 @@ fn Model.is_on_map(self, ticket: Ticket) -> Bool {
   @lifts_of(ticket).all(lift => @map.has(lift.street))
 }
 
+fn Model.may_be_reweighed(self, ticket: Ticket) -> Bool {
+  earlier = @tickets.filter(other => {
+    other.truck == ticket.truck and not other.is_void and other.time.hour < ticket.time.hour
+  })
+
+  previous = earlier.max_by(other => other.time.hour) else return false
+  ticket.stream == :garbage
+    and not ticket.is_void
+    and @lifts_of(ticket).is_empty()
+    and previous.is_rejected
+    and ticket.time.hour - previous.time.hour <= 96.0
+}
+
 data SentLift is Json { id: Text, at: Text, street: Text, liters: Int = 1100 }
 
 // Takes the action in both the model and the server.
@@ -231,12 +244,16 @@ fn Model.check_ticket(self, ticket: Ticket, shown: Shown) {
   grams_a_liter = F64(ticket.kg) * 1000.0 / (F64(lifts.size) * 1100.0)
   if not @is_on_map(ticket) {
     expect shown.flag == "unknown_streets"
+  } else if @may_be_reweighed(ticket) {
+    expect shown.flag == "maybe_reweighed"
   } else if places.is_empty() {
     expect shown.flag is none
   } else if grams_a_liter > 500.0 {
     expect shown.flag == "too_heavy"
   } else if grams_a_liter < 5.0 {
     expect shown.flag == "too_light"
+  } else {
+    expect shown.flag is none or shown.flag == "too_heavy" or shown.flag == "too_light"
   }
 
   // A supervisor who was shown unknown streets hasn't been shown a wrong weight, nor the reverse.
@@ -264,6 +281,10 @@ fn Model.check_tickets(self, city: City) -> List<Shown> {
   for id, ticket in @tickets { @check_ticket(ticket, by_id[id]) }
   for status in ["allocated", "in_review", "unallocated", "void"] {
     expect listed(city, "status={status}&limit=2") == all.filter(it => it.status == status)
+  }
+
+  for flag in ["unknown_streets", "too_heavy", "too_light", "maybe_reweighed"] {
+    expect listed(city, "flag={flag}&limit=2") == all.filter(it => it.flag == flag)
   }
 
   for month in 1..=2 {
@@ -419,4 +440,30 @@ test "it agrees for a chain of tickets that name the one they replace" {
   }
 
   run(actions + [:decide(6, :void), :weigh(:t2, :next_day, :recycling, :ordinary)])
+}
+
+// Ticket 1 is weighed 96 hours after the rejected ticket 0, and in the next month.
+const second_weighing: List<Action> = [
+  :weigh(:t1, :four_days_back, :recycling, :ordinary),
+  :weigh(:t1, :midnight, :garbage, :ordinary),
+  :decide(0, :reject),
+]
+
+const changes_to_a_second_weighing: List<Action> = [
+  :decide(0, :withdraw),
+  :decide(0, :void),
+  :decide(1, :void),
+  :decide(1, :review(:accept)),
+  :decide(2, :void),
+  :lift(:t1, :midnight, :new_way),
+  :weigh(:t1, :last_moment, :garbage, :ordinary),
+  :weigh(:t1, :last_moment, :recycling, :ordinary),
+  :weigh(:t2, :last_moment, :garbage, :ordinary),
+  :replace(0, :t1, :too_early, :recycling),
+  :replace(0, :t1, :last_moment, :recycling),
+]
+
+test "it agrees on what may be a second weighing, whatever happens around it" {
+  set_time_limit(120s)
+  run(second_weighing + List.filled_by(2, _ => each(changes_to_a_second_weighing)))
 }
