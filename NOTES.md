@@ -7,8 +7,6 @@
   Judging it by other loads alone would flag more good ones where bins really are heavy or light.
 - **Does an implausible load count before it's reviewed?** Here it does, since its weight is real.
   Reports say how many of each figure's kilograms are still in review.
-- **Is a rejected load weighed again at the dump?** Here it's assumed not to be. If it is, the
-  second ticket has no lifts and stays unallocated, and has to be voided or the city counts it twice.
 - **What about a street that runs through two neighborhoods?** A lift has only a street, so a street
   belongs to one neighborhood. Such a street needs a name for each stretch.
 - **Should moving a street change past figures?** Here it does, which suits mending a mistake. After
@@ -31,9 +29,11 @@
    tickets that name the one they replace, until a supervisor withdraws the rejection.
 3. A ticket with no matching lifts stays unallocated and visible.
 4. A neighborhood is only charged for a load that lifted its bins, whichever truck came.
-5. No kilogram is lost or counted twice, however late, often or out of order things are posted.
+5. No kilogram is lost or counted twice, however late, often or out of order things are posted. A load
+   that's weighed twice has two tickets, and both count until one is voided.
 6. An implausible load is put before a supervisor, and doesn't skew the typical bin weights.
 7. Only a truck posts its lifts, only the scale house posts weights, and only a supervisor reviews.
+8. A flag never changes the city's kilograms of garbage or recycling.
 
 ## Other rules
 - A lift is known by its truck, its time and its id. The same lift or ticket again changes nothing,

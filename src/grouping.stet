@@ -22,6 +22,14 @@ pub fn ticket_for(state: State, truck: Str, lifted_at: Moment) -> Text? {
     .first()
 }
 
+// The truck's last ticket that isn't void, in the four days before this weighing.
+pub fn previous_ticket(state: State, weighing: Weighing) -> Ticket? {
+  Weighing { truck, at, .. } = weighing
+  by_truck = state.tickets.all_by(it => it.truck)
+  earlier = by_truck.from((truck, at - max_time_on_truck)).before((truck, at))
+  earlier.reversed().limit(1).values().first()
+}
+
 // None of the lifts may be stored already.
 pub fn add_lifts(edit state: State, lifts: Map<LiftKey, Bin>) {
   for key, bin in lifts {
@@ -106,11 +114,9 @@ fn set_bins(edit state: State, id: Str, take bins: Map<Bin, LiftCount>) {
 // Counts what the truck lifted between its previous ticket and this weighing.
 fn bins_in(state: State, weighing: Weighing) -> Map<Bin, LiftCount> {
   Weighing { truck, at, .. } = weighing
-  oldest = at - max_time_on_truck
-  earlier = state.tickets.all_by(it => it.truck).from((truck, oldest)).before((truck, at))
-  lifts = match earlier.reversed().limit(1).values().first() {
+  lifts = match previous_ticket(state, weighing) {
     some(previous) => state.lifts.all().after((truck, previous.weighing.at))
-    none => state.lifts.all().from((truck, oldest))
+    none => state.lifts.all().from((truck, at - max_time_on_truck))
   }
 
   var bins = Map<Bin, LiftCount>()

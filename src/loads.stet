@@ -7,6 +7,7 @@ import json { Json }
 import server/http { Request, Response }
 import ./calendar { Calendar, Month }
 import ./fit { Lifted, Sample, Weights }
+import ./grouping
 import ./screening { Misfit }
 import ./shares { Allocation }
 import ./state {
@@ -38,6 +39,7 @@ pub data Entry {
   lifted: List<Lifted>,
   unknown_streets: NamedStreets,  // The first few, in order.
   unknown_street_count: Size,
+  may_be_reweighed: Bool,
 }
 
 // Whether a supervisor gave this verdict on the ticket as it is now.
@@ -66,6 +68,10 @@ pub spec fn has_nothing_to_share_by(state: State, ticket: Ticket) -> Bool {
     or every bin, _ in ticket.bins { state.streets.row(bin.street) is none }
 }
 
+pub spec fn is_garbage_with_no_lifts(ticket: Ticket) -> Bool {
+  ticket.weighing.stream == :garbage and ticket.standing.voided is none and ticket.bins.size == 0
+}
+
 // Whether the entry says what's stored about its ticket.
 pub spec fn Entry.is_true_to(self, state: State) -> Bool {
   opaque
@@ -76,6 +82,7 @@ pub spec fn Entry.is_true_to(self, state: State) -> Bool {
     and @unknown_streets.is_empty()
       == (every bin, _ in ticket.bins { state.streets.row(bin.street) is not none })
     and every bins in @lifted { has_bins_in(state, ticket, bins.neighborhood) }
+    and (not @may_be_reweighed or is_garbage_with_no_lifts(ticket))
 }
 
 // How many of these bins are of one size, and in one neighborhood.
@@ -159,7 +166,16 @@ fn locate(state: State, id: Str) -> Entry {
     lifted,
     unknown_streets: unknown.keys().sorted().first_items(max_named_streets),
     unknown_street_count: unknown.size,
+    may_be_reweighed: may_be_reweighed(state, ticket),
   }
+}
+
+// A load that the plant turns away may be weighed again at the dump, with nothing lifted between.
+fn may_be_reweighed(state: State, ticket: Ticket) -> Bool {
+  ticket.weighing.stream == :garbage
+    and ticket.standing.voided is none
+    and ticket.bins.is_empty()
+    and grouping.previous_ticket(state, ticket.weighing)?.standing.rejection is not none
 }
 
 // Returns none unless all that's in the load is known, since only then does its weight tell
@@ -174,7 +190,7 @@ fn Entry.is_accepted(self) -> Bool {
     and @standing.review?.had_unknown_streets == not @unknown_streets.is_empty()
 }
 
-pub type Flag = unknown_streets | too_heavy | too_light
+pub type Flag = unknown_streets | too_heavy | too_light | maybe_reweighed
 pub Flag is Json
 
 pub type Status = allocated | in_review | unallocated | void
@@ -196,6 +212,7 @@ pub type Load {
 
   // A load with a street that isn't on the map, or with an implausible weight, is flagged.
   claim (@flag == :unknown_streets) == not @entry.unknown_streets.is_empty()
+  claim if @flag == :maybe_reweighed { @entry.may_be_reweighed }
   claim if @flag is none and not @entry.lifted.is_empty() {
     screening.could_weigh(@allocation.net_kg, @entry.lifted)
       and if @expected_kg is some(kg) { screening.is_near(@allocation.net_kg, kg) } else { true }
@@ -279,6 +296,7 @@ fn settle(entry: Entry, fitted: StreamFit) -> Load {
   weights = fitted.weights
   flag: Flag? = match fitted.misfits.get(entry.id) {
     _ if not entry.unknown_streets.is_empty() => :unknown_streets
+    _ if entry.may_be_reweighed => :maybe_reweighed
     some(:too_heavy) => :too_heavy
     some(:too_light) => :too_light
     none => none

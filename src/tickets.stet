@@ -113,6 +113,7 @@ spec fn TicketView.is_true_to(self, state: State) -> Bool {
     and (@status == :in_review) == (not is_void and is_shared and is_waiting)
     and (@flag == :unknown_streets)
       == (any bin, _ in ticket.bins { state.streets.row(bin.street) is none })
+    and (@flag != :maybe_reweighed or loads.is_garbage_with_no_lifts(ticket))
     and @revision == ticket.standing.revision
     and @net_kg == ticket.weighing.loaded_kg - ticket.weighing.empty_kg
     and @shares.sum(share => share.kg) == (if is_shared { @net_kg } else { 0 })
@@ -170,7 +171,17 @@ fn find(state: State, city: Calendar, id: Str) -> TicketView {
 }
 
 // With no `month`, the list has every ticket there has been, so an old one can't drop out of sight.
-data Wanted is http.Query { status: Status?, month: Month?, cursor: Id?, limit: PageSize = 100 }
+data Wanted is http.Query {
+  status: Status?,
+  flag: Flag?,
+  month: Month?,
+  cursor: Id?,
+  limit: PageSize = 100,
+}
+
+fn Wanted.matches(self, load: Load) -> Bool {
+  (@status is none or @status == load.status()) and (@flag is none or @flag == load.flag)
+}
 
 // A page ends after settling this many months, even if it isn't full.
 const max_months_per_page = 12
@@ -186,7 +197,9 @@ type Place = (Moment, Text)
 fn page(state: State, city: Calendar, wanted: Wanted) -> Page<TicketView> {
   claim if succeeds {
     every item in result.items {
-      item.is_true_to(state) and (wanted.status is none or wanted.status == item.status)
+      item.is_true_to(state)
+        and (wanted.status is none or wanted.status == item.status)
+        and (wanted.flag is none or wanted.flag == item.flag)
     }
   }
 
@@ -206,7 +219,7 @@ fn page(state: State, city: Calendar, wanted: Wanted) -> Page<TicketView> {
     for load in loads.settle_month(state, city, month).loads {
       place: Place = (load.entry.weighing.at, load.entry.id)
       if place <= seen { continue }
-      if wanted.status is none or wanted.status == load.status() {
+      if wanted.matches(load) {
         if items.size == wanted.limit { return Page { items, next: seen.1 } }
         items.push(view(load))
       }
