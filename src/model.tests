@@ -1,7 +1,7 @@
 // Compares the whole server with a plain model of NOTES.md, after each of a list of actions.
 //
-// The model has no fit. So it takes the size of each share, and whether an ordinary weight is
-// flagged, from the list of tickets. It works out all else by itself, and uses none of the code.
+// The model has no fit. So it takes the size of each share, and whether the fit flags a weight,
+// from the list of tickets. It works out all else by itself, and uses none of the code.
 import json { Json }
 import server/scenarios { Reply, kill, start }
 import ./scenes { City, new_city, weigh, with_server }
@@ -34,6 +34,7 @@ table Time       | at: Str                    | hour: F64 | month: Int {
 table Weight | kg: Int {
   nothing    | 0
   ordinary   | 101
+  heavy      | 5000
   huge       | 20_003
 }
 
@@ -44,6 +45,7 @@ type Decision = review(Verdict) | void | reject | withdraw
 // A decision's number picks one of the tickets so far. A replacement's may also pick its own id.
 type Action =
   | lift(Truck, Time, Street)
+  | lift_many(Truck, Time, Street)
   | weigh(Truck, Time, Stream, Weight)
   | replace(u8, Truck, Time, Stream)
   | decide(u8, Decision)
@@ -105,19 +107,46 @@ fn Model.may_be_reweighed(self, ticket: Ticket) -> Bool {
     and ticket.time.hour - previous.time.hour <= 96.0
 }
 
+fn Model.bins_in(self, ticket: Ticket, place: Place) -> Int {
+  @lifts_of(ticket).count(lift => @map.get(lift.street) == place)
+}
+
+fn Model.grams_a_liter(self, ticket: Ticket) -> F64 {
+  F64(ticket.kg) * 1000.0 / (F64(@lifts_of(ticket).size) * 1100.0)
+}
+
+// The flag of a ticket whose weight is judged, if it's a lone load outside its band.
+fn Model.lone_flag(self, ticket: Ticket) -> Text? {
+  loads = @tickets.filter(other => {
+    other.time.month == ticket.time.month
+      and other.stream == ticket.stream
+      and @is_on_map(other)
+      and other.verdict != :set_aside
+      and 5.0 <= @grams_a_liter(other) <= 500.0
+  })
+
+  others = loads.filter(other => other != ticket)
+  own_places = Place.all.filter(place => {
+    @bins_in(ticket, place) > others.sum(other => @bins_in(other, place))
+  })
+
+  bins = @lifts_of(ticket).size
+  if loads.size < 3 or 2 * own_places.sum(place => @bins_in(ticket, place)) <= bins { return none }
+  median = loads.sorted_by(load => @grams_a_liter(load))[(loads.size - 1) / 2]
+  usual_kg = F64(median.kg * bins) / F64(@lifts_of(median).size)
+  if F64(ticket.kg) > 2.0 * usual_kg + 100.0 { return "too_heavy" }
+  if F64(ticket.kg) < usual_kg / 2.0 - 100.0 { return "too_light" }
+  none
+}
+
 data SentLift is Json { id: Text, at: Text, street: Text, liters: Int = 1100 }
 
 // Takes the action in both the model and the server.
 fn Model.act(edit self, city: City, action: Action) {
   held = @tickets.map(ticket => @lifts_of(ticket))
   match action {
-    :lift(truck, time, street) => {
-      id = "{@lifts.size}"
-      batch = json.object().put("lifts", [SentLift { id, at: time.at, street: street.title }])
-      driver = if truck == :t1 { city.t1 } else { city.t2 }
-      expect driver.post("/lifts", batch.finish()).status() == 200
-      @lifts.push(Lift { id, truck, time, street })
-    }
+    :lift(truck, time, street) => @lift(city, truck, time, street, 1)
+    :lift_many(truck, time, street) => @lift(city, truck, time, street, 40)
     :weigh(truck, time, stream, weight) =>
       @post(city, Ticket { truck, time, stream, kg: weight.kg })
     :replace(choice, truck, time, stream) => {
@@ -151,6 +180,14 @@ fn Model.act(edit self, city: City, action: Action) {
       @tickets[id].verdict = none
     }
   }
+}
+
+fn Model.lift(edit self, city: City, truck: Truck, time: Time, street: Street, count: Size) {
+  new = List.filled_by(count, i => Lift { id: "{@lifts.size + i}", truck, time, street })
+  sent = new.map(lift => SentLift { id: lift.id, at: time.at, street: street.title })
+  driver = if truck == :t1 { city.t1 } else { city.t2 }
+  expect driver.post("/lifts", json.object().put("lifts", sent).finish()).status() == 200
+  @lifts.extend(new)
 }
 
 fn Model.post(edit self, city: City, new: Ticket) {
@@ -241,7 +278,7 @@ fn Model.check_ticket(self, ticket: Ticket, shown: Shown) {
     == places.map(place => place.name).join(" ")
   expect shown.shares.sum(share => share.kg) == if places.is_empty() { 0 } else { ticket.kg }
 
-  grams_a_liter = F64(ticket.kg) * 1000.0 / (F64(lifts.size) * 1100.0)
+  grams_a_liter = @grams_a_liter(ticket)
   if not @is_on_map(ticket) {
     expect shown.flag == "unknown_streets"
   } else if @may_be_reweighed(ticket) {
@@ -252,6 +289,8 @@ fn Model.check_ticket(self, ticket: Ticket, shown: Shown) {
     expect shown.flag == "too_heavy"
   } else if grams_a_liter < 5.0 {
     expect shown.flag == "too_light"
+  } else if @lone_flag(ticket) is some(flag) {
+    expect shown.flag == flag
   } else {
     expect shown.flag is none or shown.flag == "too_heavy" or shown.flag == "too_light"
   }
@@ -466,4 +505,30 @@ const changes_to_a_second_weighing: List<Action> = [
 test "it agrees on what may be a second weighing, whatever happens around it" {
   set_time_limit(120s)
   run(second_weighing + List.filled_by(2, _ => each(changes_to_a_second_weighing)))
+}
+
+// Ticket 2 is south's only load, and much heavier or lighter than the two in north. Ticket 3 is in
+// south too, but vouches for it only if it's of the same month and stream, and its weight is
+// judged.
+test "it agrees on a lone load, whatever else was lifted in its neighborhood" {
+  set_time_limit(120s)
+  (usual, odd) = each((Weight.heavy, Weight.huge), (:huge, :heavy))
+  (time, stream, weight) = each(
+    (Time.noon, Stream.garbage, odd),
+    (Time.last_moment, Stream.garbage, odd),
+    (Time.noon, Stream.recycling, odd),
+    (:noon, :garbage, :ordinary),
+  )
+
+  run([
+    :lift_many(:t1, :midnight, :elm),
+    :weigh(:t1, :midnight, :garbage, usual),
+    :lift_many(:t1, :noon, :elm),
+    :weigh(:t1, :noon, :garbage, usual),
+    :lift_many(:t1, :next_day, :pier),
+    :weigh(:t1, :next_day, :garbage, odd),
+    :lift_many(:t2, time, :pier),
+    :weigh(:t2, time, stream, weight),
+    each(Action.decide(3, :review(:set_aside)), :decide(3, :void), :lift(:t2, time, :new_way)),
+  ])
 }

@@ -1,5 +1,6 @@
 // Finds the loads whose weight is implausible, and fits bin weights to the others.
 import ./fit { Lifted, Sample, Weights }
+import ./lone
 
 pub type Misfit = too_heavy | too_light
 
@@ -39,6 +40,11 @@ pub spec fn could_weigh(net_kg: Int, lifted: [Lifted]) -> Bool {
   5 * liters <= 1000 * net_kg <= 500 * liters
 }
 
+// The loads that a lone one is compared with.
+pub spec fn possible(samples: [Sample]) -> [Sample] {
+  samples.filter(sample => could_weigh(sample.net_kg, sample.lifted))
+}
+
 pub fn screen(samples: [Sample]) -> Screened {
   claim result.misfits.size == samples.size
 
@@ -48,6 +54,10 @@ pub fn screen(samples: [Sample]) -> Screened {
       could_weigh(sample.net_kg, sample.lifted)
         and is_near(sample.net_kg, result.weights.expected_kg(sample))
     }
+  }
+
+  claim every i, sample in samples {
+    if result.misfits[i] is none { lone.passes(sample, possible(samples)) }
   }
 
   claim identical(result.weights, fit.least_squares(unmarked(samples, result.misfits)))
