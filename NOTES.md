@@ -1,10 +1,6 @@
 # Notes
 
 ## Open questions about the spec
-- **Should a neighborhood's only load of the month be judged against earlier months?** Here it's
-  judged by a fit that it's part of, so it mostly sets its own `expected_kg`. Such a load can be four
-  times the city's usual weight, or a tenth of it, and not be flagged, which falls short of rule 6.
-  Judging it by other loads alone would flag more good ones where bins really are heavy or light.
 - **Does an implausible load count before it's reviewed?** Here it does, since its weight is real.
   Reports say how many of each figure's kilograms are still in review.
 - **What about a street that runs through two neighborhoods?** A lift has only a street, so a street
@@ -31,7 +27,8 @@
 4. A neighborhood is only charged for a load that lifted its bins, whichever truck came.
 5. No kilogram is lost or counted twice, however late, often or out of order things are posted. A load
    that's weighed twice has two tickets, and both count until one is voided.
-6. An implausible load is put before a supervisor, and doesn't skew the typical bin weights.
+6. An implausible load is put before a supervisor, and doesn't skew the typical bin weights. So a lone
+   load outside its band is flagged, and has no part in them.
 7. Only a truck posts its lifts, only the scale house posts weights, and only a supervisor reviews.
 8. A flag never changes the city's kilograms of garbage or recycling.
 
@@ -48,6 +45,8 @@
   bins, or is more than 100 kg outside 2/3 to 3/2 of what they typically weigh. That's judged as the
   fit is refined, and a flag stays. So one that's near the line, or in a neighborhood with few loads,
   may not match the `expected_kg` that's shown.
+- Lone loads are judged before the fit, by a median that counts them and isn't rounded. It's the lower
+  if two are in the middle.
 - A load with a street that isn't on the map is flagged `unknown_streets`, and its weight isn't
   judged. All of it is shared among the streets that are on the map. With none, it's unallocated.
   A ticket names the first 20 such streets, and `unknown_street_count` says how many there are.

@@ -1,11 +1,71 @@
 // A load that's most of what was lifted in its neighborhoods sets their bin weights, so the fit
 // can't tell whether it's wrong. Such a lone load is judged by the median load instead.
 import ./fit { Sample }
+import ./screening { Misfit, slack_kg }
+
+// With fewer loads than this, the median may be the very one that's wrong.
+const min_loads = 3
+
+// What one month's loads of a stream are like: their median, and their liters in each neighborhood.
+pub type Yardstick { median: Sample, liters: Map<Text, Int> }
+
+// Returns none if there are too few loads to judge by.
+pub fn yardstick(loads: [Sample]) -> Yardstick? {
+  if loads.size < min_loads { return none }
+  Yardstick { median: median_of(loads), liters: liters_by_neighborhood(loads) }
+}
+
+// `load` is one of those that the yardstick was made from.
+pub fn Yardstick.judge(self, load: Sample) -> Misfit? {
+  misfit = try compare(load, @median)
+  if @is_lone(load) { misfit } else { none }
+}
+
+// Both sides are multiplied by the median's liters, so that nothing is rounded.
+fn compare(load: Sample, median: Sample) -> Misfit? {
+  usual = median.net_kg * load.liters()
+  if (load.net_kg - slack_kg) * median.liters() > 2 * usual { return :too_heavy }
+  if 2 * (load.net_kg + slack_kg) * median.liters() < usual { return :too_light }
+  none
+}
+
+fn Yardstick.is_lone(self, load: Sample) -> Bool {
+  own = liters_by_neighborhood([load])
+  where_most = load.lifted.sum(bins => {
+    ours = own.get(bins.neighborhood) else 0
+    if 2 * ours > (@liters.get(bins.neighborhood) else 0) { bins.liters * bins.count } else { 0 }
+  })
+
+  2 * where_most > load.liters()
+}
+
+fn liters_by_neighborhood(loads: [Sample]) -> Map<Text, Int> {
+  var liters = Map<Text, Int>()
+  for load in loads {
+    for bins in load.lifted {
+      liters.get_or_insert(bins.neighborhood, 0) += bins.liters * bins.count
+    }
+  }
+
+  liters
+}
+
+fn median_of(loads: [Sample]) -> Sample {
+  require not loads.is_empty()
+
+  var sorted = copy loads
+  sorted.sort_with((a, b) => a.net_kg * b.liters() < b.net_kg * a.liters())
+  sorted[(sorted.size - 1) / 2]
+}
 
 spec fn liters_of(load: Sample) -> Int { load.lifted.sum(bins => bins.liters * bins.count) }
 
 spec fn liters_in(load: Sample, neighborhood: Text) -> Int {
-  load.lifted.sum(bins => if bins.neighborhood == neighborhood { bins.liters * bins.count } else { 0 })
+  load.lifted.sum(bins => if bins.neighborhood == neighborhood {
+    bins.liters * bins.count
+  } else {
+    0
+  })
 }
 
 // Whether over half of its liters are where it lifted more than the rest of `loads` together.
@@ -19,7 +79,9 @@ spec fn is_lone_among(load: Sample, loads: [Sample]) -> Bool {
   2 * where_most > liters_of(load)
 }
 
-spec fn is_denser(a: Sample, b: Sample) -> Bool { a.net_kg * liters_of(b) > b.net_kg * liters_of(a) }
+spec fn is_denser(a: Sample, b: Sample) -> Bool {
+  a.net_kg * liters_of(b) > b.net_kg * liters_of(a)
+}
 
 // Whether it has the middle grams per liter, or the lower of the two that are in the middle.
 spec fn is_median_of(median: Sample, loads: [Sample]) -> Bool {

@@ -5,7 +5,7 @@ import ./lone
 pub type Misfit = too_heavy | too_light
 
 // Truck scales read in steps of 10 or 20 kg, and a few bins may hold anything.
-const slack_kg = 100
+pub const slack_kg = 100
 
 // A load is implausible if it weighs over 3/2 or under 2/3 of what its bins usually do.
 fn compare(net_kg: Int, expected_kg: Int) -> Misfit? {
@@ -62,7 +62,7 @@ pub fn screen(samples: [Sample]) -> Screened {
 
   claim identical(result.weights, fit.least_squares(unmarked(samples, result.misfits)))
 
-  var misfits = samples.map(beyond_any_bin)
+  var misfits = before_fitting(samples)
   _ = mark_misfits(edit misfits, samples, fit.robust(unmarked(samples, misfits)))
 
   // Leaving loads out moves the fit, which may show up more. Each round marks one, or is the last.
@@ -74,6 +74,12 @@ pub fn screen(samples: [Sample]) -> Screened {
     weights = fit.least_squares(unmarked(samples, misfits))
     if not mark_misfits(edit misfits, samples, weights) { return Screened { weights, misfits } }
   }
+}
+
+// The misfits that no fit could be trusted to find, since they'd pull it too far.
+fn before_fitting(samples: [Sample]) -> List<Misfit?> {
+  yardstick = lone.yardstick(samples.filter(sample => beyond_any_bin(sample) is none))
+  samples.map(sample => beyond_any_bin(sample) else (try yardstick).judge(sample))
 }
 
 fn unmarked(samples: [Sample], misfits: [Misfit?]) -> List<Sample> {

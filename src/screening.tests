@@ -29,7 +29,7 @@ test "a neighborhood whose bins are always heavy isn't implausible" {
   expect screen(loads).weights.loads == 33
 }
 
-test "a lone load is implausible only if no bins could weigh that" {
+test "a month's only load is implausible only if no bins could weigh that" {
   expect screen([plain_load("a", 100, 12_000)]).misfits[0] == none
   expect screen([plain_load("a", 100, 12_001)]).misfits[0] == :too_heavy
   expect screen([plain_load("a", 100, 120)]).misfits[0] == none
@@ -60,4 +60,10 @@ test "a load that passes is near its expected weight, and one that doesn't has n
   }
 
   expect screened.weights == fit.least_squares(passed)
+}
+
+test "a load that no bins could weigh isn't one of the three that judge a lone load" {
+  (wild, usual) = (plain_load("b", 400, 24_000), plain_load("a", 400, 6000))
+  expect screen([wild, usual, plain_load("a", 400, 480)]).misfits[0] == :too_heavy
+  expect screen([wild, usual, plain_load("a", 400, 479)]).misfits[0] == none
 }
