@@ -106,14 +106,6 @@ test "a rejected load is still fitted with the recycling" {
   })
 }
 
-// T1 lifts bins on the two streets in October, and gets a ticket whose id is the day.
-fn haul(city: City, day: Int, on_a: Int, on_b: Int, net_kg: Int, stream: Str = "garbage") {
-  date = "2026-10-{day.zero_pad(2)}"
-  expect lift(city.t1, "{date}T08:20:00Z", "A St", on_a).status() == 200
-  expect lift(city.t1, "{date}T08:40:00Z", "B St", on_b).status() == 200
-  expect weigh(city.scale, "{day}", "T1", "{date}T09:00:00Z", net_kg, stream).status() == 201
-}
-
 // Each ticket's flag in order, with "-" for none.
 fn flags(city: City) -> Text {
   page = city.sue.get("/tickets")
@@ -132,8 +124,8 @@ test "a neighborhood's only load is flagged if it's far from the city's median, 
   (kg, flag) =
     each((24_000, "too_heavy"), (12_120, "too_heavy"), (2880, "too_light"), (600, "too_light"))
   with_utc_city(city => {
-    for day in 1..=4 { haul(city, day, 400, 0, 6000) }
-    haul(city, 5, 0, 400, kg)
+    for day in 1..=4 { city.haul(day, 400, 0, 6000) }
+    city.haul(5, 0, 400, kg)
     expect flags(city) == "- - - - {flag}" and fitted_loads(city) == 4
 
     x = city.sue.get("/tickets/5")
@@ -148,28 +140,25 @@ test "a neighborhood's only load is flagged if it's far from the city's median, 
 
 test "a lone load may be 100 kg outside half to twice the median" {
   with_utc_city(city => {
-    for day in 1..=4 { haul(city, day, 400, 0, 6000) }
-    haul(city, 5, 0, 400, each(12_100, 2900))
+    for day in 1..=4 { city.haul(day, 400, 0, 6000) }
+    city.haul(5, 0, 400, each(12_100, 2900))
     expect flags(city) == "- - - - -" and fitted_loads(city) == 5
   })
 }
 
 test "one bin in another load doesn't vouch for a lone one" {
   with_utc_city(city => {
-    haul(city, 1, 399, 1, 6000)
-    for day in 2..=4 { haul(city, day, 400, 0, 6000) }
-    haul(city, 5, 0, 400, 24_000)
+    city.haul(1, 399, 1, 6000)
+    for day in 2..=4 { city.haul(day, 400, 0, 6000) }
+    city.haul(5, 0, 400, 24_000)
     expect flags(city) == "- - - - too_heavy"
   })
 }
 
 test "two heavy loads of one size vouch for each other" {
   with_utc_city(city => {
-    for day in 1..=4 { haul(city, day, 400, 0, 6000) }
-    for day in 5..=6 { haul(city, day, 0, 400, 15_000) }
+    for day in 1..=4 { city.haul(day, 400, 0, 6000) }
+    for day in 5..=6 { city.haul(day, 0, 400, 15_000) }
     expect flags(city) == "- - - - - -"
-
-    report = city.sue.get("/reports/tonnage?to=2026-10")
-    expect report.int_at("city.garbage_kg") == 54_000
   })
 }

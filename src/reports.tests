@@ -1,5 +1,5 @@
 import server/scenarios
-import ./scenes { City, february, lift, new_city, weigh, with_key, with_server }
+import ./scenes { City, february, lift, new_city, weigh, with_key, with_server, with_utc_city }
 
 with scenarios
 
@@ -159,5 +159,25 @@ test "a ticket at the very start or end of a month is counted in that month alon
     trend = city.sue.get("/reports/trend?from=2026-10&to=2026-12")
     expect List.filled_by(3, i => trend.int_at("city.{i}.garbage_kg")) == [1, 110, 1000]
     expect city.sue.get("/reports/tonnage?from=2026-10").int_at("city.garbage_kg") == 1111
+  })
+}
+
+test "a period may be given as one month, but not in both ways" {
+  with_utc_city(city => {
+    for day in 1..=4 { city.haul(day, 400, 0, 6000) }
+    for day in 5..=6 { city.haul(day, 0, 400, 15_000) }
+
+    report = city.sue.get("/reports/tonnage?month=2026-10")
+    expect report.text_at("from") == "2026-10" and report.text_at("to") == "2026-10"
+    expect report.int_at("city.garbage_kg") == 54_000
+
+    trend = city.sue.get("/reports/trend?month=2026-10")
+    expect trend.int_at("city.size") == 1 and trend.text_at("city.0.month") == "2026-10"
+
+    for kind in ["tonnage", "trend"] {
+      for query in ["month=2026-10&to=2026-10", "month=2026-10&from=2026-10", "month=2026-13"] {
+        expect city.sue.get("/reports/{kind}?{query}").status() == 400
+      }
+    }
   })
 }

@@ -96,3 +96,11 @@ pub fn City.collect(self, day: Int, north: Int, south: Int, net_kg: Int, stream:
   expect lift(@t1, february(day, 15), "Pier Rd", south).status() == 200
   expect weigh(@scale, "{day}", "T1", february(day, 16), net_kg, stream).status() == 201
 }
+
+// T1 lifts bins on A St and B St in October 2026, and gets a ticket whose id is the day.
+pub fn City.haul(self, day: Int, on_a: Int, on_b: Int, net_kg: Int) {
+  date = "2026-10-{day.zero_pad(2)}"
+  expect lift(@t1, "{date}T08:20:00Z", "A St", on_a).status() == 200
+  expect lift(@t1, "{date}T08:40:00Z", "B St", on_b).status() == 200
+  expect weigh(@scale, "{day}", "T1", "{date}T09:00:00Z", net_kg).status() == 201
+}
