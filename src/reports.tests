@@ -181,3 +181,16 @@ test "a period may be given as one month, but not in both ways" {
     }
   })
 }
+
+test "every report answers for the month that it's given" (month: Month) {
+  with_server(() => {
+    cal = with_key("council", "cal")
+    for kind in ["tonnage", "trend"] {
+      by_month = cal.get("/reports/{kind}?month={month}")
+      expect by_month.status() == 200
+      expect by_month.body == cal.get("/reports/{kind}?from={month}&to={month}").body
+    }
+
+    expect cal.get("/reports/bin-weights?month={month}").text_at("month") == "{month}"
+  })
+}
