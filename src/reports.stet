@@ -147,7 +147,7 @@ proof fn places_add_up(state: State, sums: Tonnage, figure: Figure) {
 
 const max_months = 60
 
-data Period is http.Query { from: Month?, to: Month? }
+data Period is http.Query { month: Month?, from: Month?, to: Month? }
 
 // Unless it says otherwise, the period ends with this month and has `usual_size` months.
 fn Period.months(self, city: Calendar, now: Moment, usual_size: Int) -> List<Month> {
@@ -157,6 +157,16 @@ fn Period.months(self, city: Calendar, now: Moment, usual_size: Int) -> List<Mon
       and (@from is none or @from == result[0])
       and (@to is none or @to == result[result.size - 1])
       and every at, month in result { result[0].months_until(month) == at }
+  }
+
+  // A `month` is the whole period, and is refused only with `from` or `to`.
+  claim if @month is some(only) {
+    if @from is none and @to is none { succeeds and result == [only] } else { fails }
+  }
+
+  if @month is some(only) {
+    if @from is none and @to is none { return [only] }
+    fail error.bad_request("give month, or from and to, but not both", code: "bad_period")
   }
 
   to = @to else city.month_of(now)
