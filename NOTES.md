@@ -1,24 +1,5 @@
 # Notes
 
-## Open questions about the spec
-- **Does an implausible load count before it's reviewed?** Here it does, since its weight is real.
-  Reports say how many of each figure's kilograms are still in review.
-- **What about a street that runs through two neighborhoods?** A lift has only a street, so a street
-  belongs to one neighborhood. Such a street needs a name for each stretch.
-- **Should moving a street change past figures?** Here it does, which suits mending a mistake. After
-  a boundary is redrawn, past months are shown by the new boundary.
-- **Does any truck carry garbage and recycling at once?** Here none does. A lift doesn't say which
-  it is, so a load is whatever its ticket says.
-- **Should a load whose streets are all off the map be in the supervisors' queue?** Here it's flagged,
-  but it's listed as `unallocated` and not as `in_review`, since it has no shares to accept.
-- **Should accepting a load that has no flag cover a later one?** Here it covers a later `too_heavy` or
-  `too_light`, since the supervisor saw the same weight and lifts. Otherwise it would be queued again.
-- **How large a city has to be served?** Here each read settles its months afresh, and has 30 s. A
-  month of 200 trucks takes 1 to 2 s, so their trend could be one or two years long, but not five.
-  More would take stored results.
-- **How far back may a truck post?** Here it's to 2000, and lifts are never removed. So a truck's key
-  can fill the disk, unless it's revoked in time.
-
 ## Rules that must always hold
 1. A load's neighborhood shares add up exactly to its net kilograms, and none is negative.
 2. A recycling load rejected at the plant counts as garbage. It does so through any chain of recycling
@@ -41,6 +22,11 @@
   Street names ignore case and extra spaces, but a no-break space inside one isn't taken for a space.
 - A time before 2000, or over an hour ahead of the server, is refused. So is an empty weight above the
   loaded one. A net weight of 0 is taken.
+- A truck may post lifts from any time since 2000, and none is ever removed. So a truck's key can fill
+  the disk, unless it's revoked in time.
+- No truck carries garbage and recycling at once. A load is whatever its ticket says.
+- A street is in one neighborhood, so one that runs through two needs a name for each stretch.
+- Moving a street changes past figures too, since every month is shown by today's map.
 - A load is flagged `too_heavy` or `too_light` if it's under 5 or over 500 grams for each liter of its
   bins, or is more than 100 kg outside 2/3 to 3/2 of what they typically weigh. That's judged as the
   fit is refined, and a flag stays. So one that's near the line, or in a neighborhood with few loads,
@@ -48,8 +34,10 @@
 - Lone loads are judged before the fit, by a median that counts them and isn't rounded. It's the lower
   if two are in the middle.
 - A load with a street that isn't on the map is flagged `unknown_streets`, and its weight isn't
-  judged. All of it is shared among the streets that are on the map. With none, it's unallocated.
-  A ticket names the first 20 such streets, and `unknown_street_count` says how many there are.
+  judged. All of it is shared among the streets that are on the map. With none, it's `unallocated`
+  and not `in_review`. A ticket names the first 20 such streets, and `unknown_street_count` says how
+  many there are.
+- A flagged load counts before it's reviewed. Reports say how many kilograms are still in review.
 - A flagged load is left out of the fit even after it's accepted. A month with no usable loads is
   shared out by bin volume.
 - A load is in the month that it was weighed in. Months are never closed: each new ticket refits its
@@ -58,6 +46,7 @@
 - Accepting a load that has unknown streets covers only that flag, and accepting one that's all on the
   map covers only its weight. So a change to the map can put an accepted load back in the queue. A
   review that's sent without `flag` is taken to be about the load as it is when the review arrives.
+- Accepting a load that has no flag covers a later `too_heavy` or `too_light`.
 - A rejected load is shared out by the recycling bins' weights.
 - A recycling ticket with no `replaces` takes the rejection of the last recycling ticket to be voided
   with the same truck and time. That doesn't count as naming it.
@@ -71,3 +60,4 @@
 - A fitted bin weight is kept between 5 and 500 grams a liter.
 - The limits are 50,000 liters for a bin, 200,000 kg for a truck, 10,000 lifts for a truck on one UTC
   date, 1,000 neighborhoods, and 60 months for a report.
+- A read has 30 s. It has to manage two years of trend for 200 trucks, and no more.
