@@ -6,26 +6,32 @@ import ./screening { Misfit, slack_kg }
 // With fewer loads than this, the median may be the very one that's wrong.
 const min_loads = 3
 
+// A load's weight and volume. These are kept apart, so that nothing is rounded.
+data Density { kg: Int, liters: Int } where liters > 0
+
+fn density(load: Sample) -> Density { Density { kg: load.net_kg, liters: load.liters() } }
+
+fn Density.is_below(self, other: Density) -> Bool { @kg * other.liters < other.kg * @liters }
+
 // What one month's loads of a stream are like: their median, and their liters in each neighborhood.
-pub type Yardstick { median: Sample, liters: Map<Text, Int> }
+pub type Yardstick { median: Density, liters: Map<Text, Int> }
 
 // Returns none if there are too few loads to judge by.
 pub fn yardstick(loads: [Sample]) -> Yardstick? {
   if loads.size < min_loads { return none }
-  Yardstick { median: median_of(loads), liters: liters_by_neighborhood(loads) }
+  Yardstick { median: median_of(loads.map(density)), liters: liters_by_neighborhood(loads) }
 }
 
 // `load` is one of those that the yardstick was made from.
 pub fn Yardstick.judge(self, load: Sample) -> Misfit? {
-  misfit = try compare(load, @median)
+  misfit = try compare(density(load), @median)
   if @is_lone(load) { misfit } else { none }
 }
 
-// Both sides are multiplied by the median's liters, so that nothing is rounded.
-fn compare(load: Sample, median: Sample) -> Misfit? {
-  usual = median.net_kg * load.liters()
-  if (load.net_kg - slack_kg) * median.liters() > 2 * usual { return :too_heavy }
-  if 2 * (load.net_kg + slack_kg) * median.liters() < usual { return :too_light }
+fn compare(load: Density, median: Density) -> Misfit? {
+  usual = median.kg * load.liters
+  if (load.kg - slack_kg) * median.liters > 2 * usual { return :too_heavy }
+  if 2 * (load.kg + slack_kg) * median.liters < usual { return :too_light }
   none
 }
 
@@ -50,12 +56,11 @@ fn liters_by_neighborhood(loads: [Sample]) -> Map<Text, Int> {
   liters
 }
 
-fn median_of(loads: [Sample]) -> Sample {
-  require not loads.is_empty()
+fn median_of(take densities: List<Density>) -> Density {
+  require not densities.is_empty()
 
-  var sorted = copy loads
-  sorted.sort_with((a, b) => a.net_kg * b.liters() < b.net_kg * a.liters())
-  sorted[(sorted.size - 1) / 2]
+  densities.sort_with((a, b) => a.is_below(b))
+  densities[(densities.size - 1) / 2]
 }
 
 spec fn liters_of(load: Sample) -> Int { load.lifted.sum(bins => bins.liters * bins.count) }
