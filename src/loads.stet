@@ -8,6 +8,7 @@ import server/http { Request, Response }
 import ./calendar { Calendar, Month }
 import ./fit { Lifted, Sample, Weights }
 import ./grouping
+import ./lone
 import ./screening { Misfit }
 import ./shares { Allocation }
 import ./state {
@@ -250,7 +251,24 @@ pub fn Load.counted_as(self) -> Stream {
 // One stream's bin weights, and its implausible loads by id.
 pub data StreamFit { weights: Weights, misfits: Map<Text, Misfit> }
 
+// The loads of one stream whose weight is judged.
+spec fn samples_of(entries: [Entry], stream: Stream) -> [Sample] {
+  entries.filter_map(entry => if entry.weighing.stream == stream { entry.sample() } else { none })
+}
+
+// Whether it's anything but a lone load outside its band, among the entries of its own stream.
+spec fn Entry.passes_as_lone(self, entries: [Entry]) -> Bool {
+  sample = @sample() else return true
+  lone.passes(sample, screening.possible(samples_of(entries, @weighing.stream)))
+}
+
 fn fit_stream(entries: [Entry], stream: Stream) -> StreamFit {
+  claim every entry in entries {
+    if entry.weighing.stream == stream and not result.misfits.has(entry.id) {
+      entry.passes_as_lone(entries)
+    }
+  }
+
   claim every entry in entries {
     if entry.weighing.stream == stream
         and not result.misfits.has(entry.id)
@@ -263,6 +281,7 @@ fn fit_stream(entries: [Entry], stream: Stream) -> StreamFit {
   var ids = List<Text>(), samples = List<Sample>()
   for at, entry in entries {
     invariant ids.size == samples.size
+    invariant identical(samples[..], samples_of(entries[..at], stream))
     invariant every done in entries[..at] {
       if done.weighing.stream == stream and done.sample() is some(sample) {
         any i in 0..ids.size { ids[i] == done.id and identical(samples[i], sample) }
@@ -288,6 +307,7 @@ fn fit_stream(entries: [Entry], stream: Stream) -> StreamFit {
 
 fn settle(entry: Entry, fitted: StreamFit) -> Load {
   claim identical(result.entry, entry)
+  claim if fitted.misfits.has(entry.id) { result.flag is not none }
   proved require if not fitted.misfits.has(entry.id) and entry.sample() is some(sample) {
     screening.could_weigh(sample.net_kg, sample.lifted)
       and screening.is_near(sample.net_kg, fitted.weights.expected_kg(sample))
@@ -322,6 +342,9 @@ pub fn settle_month(state: State, city: Calendar, month: Month) -> Settled {
   }
 
   claim every load in result.loads { load.entry.is_true_to(state) }
+  claim every load in result.loads {
+    load.flag is not none or load.entry.passes_as_lone(result.loads.map(each => each.entry))
+  }
 
   entries = state.tickets_in(city, month).map(id => locate(state, id))
   (garbage, recycling) = (fit_stream(entries, :garbage), fit_stream(entries, :recycling))
@@ -332,5 +355,7 @@ pub fn settle_month(state: State, city: Calendar, month: Month) -> Settled {
 
   prove every entry in entries { entry.is_true_to(state) }
   prove every i, load in loads { identical(load.entry, entries[i]) }
+  prove identical(loads.map(each => each.entry), entries)
+  prove every i, load in loads { load.flag is not none or entries[i].passes_as_lone(entries) }
   Settled { loads, garbage, recycling }
 }

@@ -2,28 +2,55 @@
 // can't tell whether it's wrong. Such a lone load is judged by the median load instead.
 import ./fit { Sample }
 import ./screening { Misfit, slack_kg }
+import ./state { Kg }
 
 // With fewer loads than this, the median may be the very one that's wrong.
 const min_loads = 3
 
 // A load's weight and volume. These are kept apart, so that nothing is rounded.
-data Density { kg: Int, liters: Int } where liters > 0
+data Density { kg: Kg, liters: Int } where liters > 0
 
 fn density(load: Sample) -> Density { Density { kg: load.net_kg, liters: load.liters() } }
 
-fn Density.is_below(self, other: Density) -> Bool { @kg * other.liters < other.kg * @liters }
+fn is_less(a: Density, b: Density) -> Bool { i128(a.kg) * b.liters < i128(b.kg) * a.liters }
 
 // What one month's loads of a stream are like: their median, and their liters in each neighborhood.
 pub type Yardstick { median: Density, liters: Map<Text, Int> }
 
+pub spec fn Yardstick.is_of(self, loads: [Sample]) -> Bool {
+  opaque
+  loads.size >= 3
+    and (any load in loads {
+      is_median_of(load, loads) and @median.kg == load.net_kg and @median.liters == liters_of(load)
+    })
+    and every place: Text {
+      (@liters.get(place) else 0) == loads.sum(each => liters_in(each, place))
+    }
+}
+
 // Returns none if there are too few loads to judge by.
 pub fn yardstick(loads: [Sample]) -> Yardstick? {
+  claim (result is none) == (loads.size < 3)
+  claim if result is some(made) { made.is_of(loads) }
+
   if loads.size < min_loads { return none }
-  Yardstick { median: median_of(loads.map(density)), liters: liters_by_neighborhood(loads) }
+  densities = loads.map(density)
+  median = median_of(densities)
+  prove every at in 0..loads.size {
+    if densities[at] == median { is_median_of(loads[at], loads) }
+  } by {
+    median_is_a_load(loads, densities, at)
+  }
+
+  Yardstick { median, liters: liters_by_neighborhood(loads) }
 }
 
 // `load` is one of those that the yardstick was made from.
 pub fn Yardstick.judge(self, load: Sample) -> Misfit? {
+  claim every loads: [Sample] {
+    if @is_of(loads) and result is none { passes(load, loads) }
+  }
+
   misfit = try compare(density(load), @median)
   if @is_lone(load) { misfit } else { none }
 }
@@ -36,6 +63,10 @@ fn compare(load: Density, median: Density) -> Misfit? {
 }
 
 fn Yardstick.is_lone(self, load: Sample) -> Bool {
+  claim every loads: [Sample] {
+    if @is_of(loads) { result == is_lone_among(load, loads) }
+  }
+
   own = liters_by_neighborhood([load])
   where_most = load.lifted.sum(bins => {
     ours = own.get(bins.neighborhood) else 0
@@ -46,6 +77,10 @@ fn Yardstick.is_lone(self, load: Sample) -> Bool {
 }
 
 fn liters_by_neighborhood(loads: [Sample]) -> Map<Text, Int> {
+  claim every place: Text {
+    (result.get(place) else 0) == loads.sum(load => liters_in(load, place))
+  }
+
   var liters = Map<Text, Int>()
   for load in loads {
     for bins in load.lifted {
@@ -56,11 +91,19 @@ fn liters_by_neighborhood(loads: [Sample]) -> Map<Text, Int> {
   liters
 }
 
-fn median_of(take densities: List<Density>) -> Density {
+fn median_of(densities: [Density]) -> Density {
   require not densities.is_empty()
+  claim densities.has(result) and result.is_middle_of(densities)
 
-  densities.sort_with((a, b) => a.is_below(b))
-  densities[(densities.size - 1) / 2]
+  var sorted = copy densities
+  prove is_strict_weak_order(densities, (a, b) => is_less(a, b)) by {
+    densities_are_ordered(densities)
+  }
+
+  sorted.sort_with((a, b) => is_less(a, b))
+  middle = (sorted.size - 1) / 2
+  proof middle_of_sorted(densities, sorted, middle)
+  sorted[middle]
 }
 
 spec fn liters_of(load: Sample) -> Int { load.lifted.sum(bins => bins.liters * bins.count) }
@@ -106,4 +149,46 @@ pub spec fn passes(load: Sample, loads: [Sample]) -> Bool {
   loads.size < 3
     or not is_lone_among(load, loads)
     or any median in loads { is_median_of(median, loads) and is_in_band(load, median) }
+}
+
+spec fn Density.is_middle_of(self, all: [Density]) -> Bool {
+  2 * all.count(other => is_less(other, self)) < all.size
+    and 2 * all.count(other => is_less(self, other)) <= all.size
+}
+
+proof fn less_is_transitive(a: Density, b: Density, c: Density) {
+  claim not is_less(a, c) or is_less(a, b) or is_less(b, c)
+}
+
+proof fn densities_are_ordered(all: [Density]) {
+  claim is_strict_weak_order(all, (a, b) => is_less(a, b))
+
+  prove every a in all {
+    every b in all {
+      every c in all { not is_less(a, c) or is_less(a, b) or is_less(b, c) }
+    }
+  } by {
+    less_is_transitive(a, b, c)
+  }
+}
+
+proof fn middle_of_sorted(all: [Density], sorted: [Density], middle: Int) {
+  require is_permutation(sorted, all), sorted.sorted((a, b) => is_less(a, b))
+  require sorted.size > 0, middle == (sorted.size - 1) / 2
+  claim sorted[middle].is_middle_of(all)
+
+  spec median = sorted[middle]
+  prove sorted[middle..].count(other => is_less(other, median)) == 0
+  prove sorted[..middle + 1].count(other => is_less(median, other)) == 0
+  count_join(sorted[..middle], sorted[middle..], other => is_less(other, median))
+  count_join(sorted[..middle + 1], sorted[middle + 1..], other => is_less(median, other))
+}
+
+proof fn median_is_a_load(loads: [Sample], densities: [Density], at: Int) {
+  require densities.size == loads.size, 0 <= at < loads.size, densities[at].is_middle_of(densities)
+  require every i, load in loads {
+    densities[i].kg == load.net_kg and densities[i].liters == liters_of(load)
+  }
+
+  claim is_median_of(loads[at], loads)
 }

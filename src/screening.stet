@@ -68,7 +68,9 @@ pub fn screen(samples: [Sample]) -> Screened {
   // Leaving loads out moves the fit, which may show up more. Each round marks one, or is the last.
   loop {
     invariant every i, sample in samples {
-      if misfits[i] is none { could_weigh(sample.net_kg, sample.lifted) }
+      if misfits[i] is none {
+        could_weigh(sample.net_kg, sample.lifted) and lone.passes(sample, possible(samples))
+      }
     }
 
     weights = fit.least_squares(unmarked(samples, misfits))
@@ -78,6 +80,13 @@ pub fn screen(samples: [Sample]) -> Screened {
 
 // The misfits that no fit could be trusted to find, since they'd pull it too far.
 fn before_fitting(samples: [Sample]) -> List<Misfit?> {
+  claim result.size == samples.size
+  claim every i, sample in samples {
+    if result[i] is none {
+      could_weigh(sample.net_kg, sample.lifted) and lone.passes(sample, possible(samples))
+    }
+  }
+
   yardstick = lone.yardstick(samples.filter(sample => beyond_any_bin(sample) is none))
   samples.map(sample => beyond_any_bin(sample) else (try yardstick).judge(sample))
 }

@@ -76,6 +76,13 @@ spec fn city_part(load: Load, figure: Figure) -> Int {
   if counts_in(load, figure) { weighing.loaded_kg - weighing.empty_kg } else { 0 }
 }
 
+// Whatever two loads' flags are, they add the same to the city if their tickets are the same.
+pub proof fn a_flag_moves_no_kilogram(a: Load, b: Load) {
+  require a.entry.weighing == b.entry.weighing, a.entry.standing == b.entry.standing
+  claim city_part(a, :garbage) == city_part(b, :garbage)
+  claim city_part(a, :recycling) == city_part(b, :recycling)
+}
+
 spec fn unallocated_part(load: Load, figure: Figure) -> Int {
   if load.entry.lifted.is_empty() { city_part(load, figure) } else { 0 }
 }
