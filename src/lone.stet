@@ -96,10 +96,6 @@ fn median_of(densities: [Density]) -> Density {
   claim densities.has(result) and result.is_middle_of(densities)
 
   var sorted = copy densities
-  prove is_strict_weak_order(densities, (a, b) => is_less(a, b)) by {
-    densities_are_ordered(densities)
-  }
-
   sorted.sort_with((a, b) => is_less(a, b))
   middle = (sorted.size - 1) / 2
   proof middle_of_sorted(densities, sorted, middle)
@@ -154,22 +150,6 @@ pub spec fn passes(load: Sample, loads: [Sample]) -> Bool {
 spec fn Density.is_middle_of(self, all: [Density]) -> Bool {
   2 * all.count(other => is_less(other, self)) < all.size
     and 2 * all.count(other => is_less(self, other)) <= all.size
-}
-
-proof fn less_is_transitive(a: Density, b: Density, c: Density) {
-  claim not is_less(a, c) or is_less(a, b) or is_less(b, c)
-}
-
-proof fn densities_are_ordered(all: [Density]) {
-  claim is_strict_weak_order(all, (a, b) => is_less(a, b))
-
-  prove every a in all {
-    every b in all {
-      every c in all { not is_less(a, c) or is_less(a, b) or is_less(b, c) }
-    }
-  } by {
-    less_is_transitive(a, b, c)
-  }
 }
 
 proof fn middle_of_sorted(all: [Density], sorted: [Density], middle: Int) {

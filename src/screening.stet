@@ -67,6 +67,7 @@ pub fn screen(samples: [Sample]) -> Screened {
 
   // Leaving loads out moves the fit, which may show up more. Each round marks one, or is the last.
   loop {
+    // No mark is ever taken back, so what was found before fitting still holds.
     invariant every i, sample in samples {
       if misfits[i] is none {
         could_weigh(sample.net_kg, sample.lifted) and lone.passes(sample, possible(samples))
