@@ -16,6 +16,7 @@ data NewTicket is Json {
   stream: Text,
   loaded_kg: Int,
   empty_kg: Int,
+  replaces: Text?,
 }
 
 pub data Figures is Json { garbage_kg: Int }
@@ -48,8 +49,23 @@ pub fn with_key(admin: web.Client, role: Str, name: Str) -> web.Client {
   )
 }
 
-pub fn post_ticket(scale: web.Client, id: Str, at: Moment, kg: Int = 200_000) {
-  ticket = NewTicket { id, truck: "T1", at, stream: "garbage", loaded_kg: kg, empty_kg: 0 }
+pub fn post_ticket(
+  scale: web.Client,
+  id: Str,
+  at: Moment,
+  kg: Int = 200_000,
+  replaces: Str? = none,
+) {
+  ticket = NewTicket {
+    id,
+    truck: "T1",
+    at,
+    stream: "garbage",
+    loaded_kg: kg,
+    empty_kg: 0,
+    replaces,
+  }
+
   _ = scale.post("/tickets", :json(json.encode(ticket)))
 }
 

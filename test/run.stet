@@ -57,7 +57,10 @@ fn main() {
   post_ticket(scale, "wrong", weighed_at)
   post_batch(truck, 0)
   _ = admin.post("/tickets/wrong/void", :json(`{}`))
-  post_ticket(scale, "right", weighed_at)
+  post_ticket(scale, "right", weighed_at, replaces: "wrong")
+
+  // This has no lifts, so each read of its month also looks at the huge load before it.
+  post_ticket(scale, "again", next_at + 1h, kg: 0)
 
   _ = exec.stop(server, :kill, 0s)
   server = start()
