@@ -191,8 +191,8 @@ fn post_load(city: City, id: Str, truck: Str, minute: Int, replaces: Str? = none
   weigh(city.scale, id, truck, at, 3000, "recycling", replaces)
 }
 
-fn void_rejected_r1(city: City) {
-  expect lift(city.t1, "2026-10-01T08:30:00Z", "A St", 400).status() == 200
+fn void_rejected_r1(city: City, bins: Int = 400) {
+  expect lift(city.t1, "2026-10-01T08:30:00Z", "A St", bins).status() == 200
   expect post_load(city, "r1", "T1", 0).status() == 201
   expect city.scale.put("/tickets/r1/rejection", `{}`).status() == 204
   expect city.sue.post("/tickets/r1/void", `{}`).status() == 204
@@ -252,7 +252,7 @@ test "only a void ticket is replaced, only once, and a repeat doesn't bring its 
 
 test "of the tickets that name a void one at once, just one replaces it" {
   with_utc_city(city => {
-    void_rejected_r1(city)
+    void_rejected_r1(city, bins: 1)
     statuses = simulate(only: [], () => tasks.map_index(3, i => {
       post_load(city, "new-{i}", "T2", i, replaces: "r1").status()
     }))
