@@ -1,6 +1,7 @@
 # Notes
 
 ## Rules that must always hold
+Rules 1 to 8 hold of the live figures, and of an edition as of its publishing.
 1. A load's neighborhood shares add up exactly to its net kilograms, and none is negative.
 2. A recycling load rejected at the plant counts as garbage. It does so through any chain of recycling
    tickets that name the one they replace, until a supervisor withdraws the rejection.
@@ -12,6 +13,9 @@
    load outside its band is flagged, and has no part in them.
 7. Only a truck posts its lifts, only the scale house posts weights, and only a supervisor reviews.
 8. A flag never changes the city's kilograms of garbage or recycling.
+9. An edition is exactly its month's live figures at one moment, and never changes or goes.
+10. In every report, each month counts once, and the neighborhoods and unallocated add up to the city.
+11. A report that uses an edition says whether it's outdated, and publishing changes no live figure.
 
 ## Other rules
 - A lift is known by its truck, its time and its id. The same lift or ticket again changes nothing,
@@ -26,7 +30,7 @@
   the disk, unless it's revoked in time.
 - No truck carries garbage and recycling at once. A load is whatever its ticket says.
 - A street is in one neighborhood, so one that runs through two needs a name for each stretch.
-- Moving a street changes past figures too, since every month is shown by today's map.
+- Moving a street changes past months' live figures too, since they all go by today's map.
 - A load is flagged `too_heavy` or `too_light` if it's under 5 or over 500 grams for each liter of its
   bins, or is more than 100 kg outside 2/3 to 3/2 of what they typically weigh. That's judged as the
   fit is refined, and a flag stays. So one that's near the line, or in a neighborhood with few loads,
@@ -61,3 +65,12 @@
 - The limits are 50,000 liters for a bin, 200,000 kg for a truck, 10,000 lifts for a truck on one UTC
   date, 1,000 neighborhoods, and 60 months for a report.
 - A read has 30 s. It has to manage two years of trend for 200 trucks, and no more.
+- Publishing has 30 s too, and has to manage a month of 200 trucks. Other writes wait while it works
+  out the month, so that none comes between the figures and their saving. Reads go on.
+- A load in review stops publishing even if it weighs nothing.
+- A note that's null counts as missing, and a first edition with none shows `""`. A body that can't
+  be read, or a note of over 1,000 bytes, gets 400 before any of the 409s.
+- A neighborhood that's deleted and added again with the same id is the same neighborhood.
+- A ticket that changes and then changes back isn't listed among its month's changes.
+- Editions keep their figures if `TIME_ZONE` is changed. A ticket that moves to another month is then
+  listed only among that month's changes.
