@@ -14,6 +14,7 @@ import ./decisions
 import ./keys
 import ./lifts
 import ./places
+import ./publishing
 import ./reports
 import ./state { database }
 import ./tickets
@@ -25,6 +26,7 @@ fn add_routes(edit router: http.Router<Text>) {
   tickets.add_routes(edit router)
   decisions.add_routes(edit router)
   reports.add_routes(edit router)
+  publishing.add_routes(edit router)
   router.health("/healthz", () => true)
 }
 

@@ -19,7 +19,7 @@ pub fn add_routes(edit router: http.Router<Text>) {
   })
 }
 
-data Figures {
+pub data Figures {
   garbage_kg: Int,
   recycling_kg: Int,
   recycling_percent: Percent?,
@@ -27,7 +27,7 @@ data Figures {
   in_review_kg: Int,
 }
 
-Figures is Json { writes_null = true }
+pub Figures is Json { writes_null = true }
 
 spec fn Figures.kg(self, figure: Figure) -> Int {
   match figure {
@@ -43,7 +43,7 @@ spec fn Figures.are_of(self, totals: Totals) -> Bool {
     and every figure: Figure { @kg(figure) == totals.kg(figure) }
 }
 
-fn figures(totals: Totals) -> Figures {
+pub fn figures(totals: Totals) -> Figures {
   claim result.are_of(totals)
 
   Totals { garbage_kg, recycling_kg, rejected_kg, in_review_kg } = totals
@@ -56,7 +56,7 @@ fn figures(totals: Totals) -> Figures {
   }
 }
 
-data Row is Json { id: Text, name: Text, figures: format.Flat<Figures> }
+pub data Row is Json { id: Text, name: Text, figures: format.Flat<Figures> }
 
 data Report is Json {
   from: Month,

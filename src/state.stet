@@ -9,6 +9,7 @@ import server/store
 import ./access { Role }
 import ./calendar { Calendar, Month }
 import ./recount
+import ./tonnage { Totals }
 
 // The name of a truck, a ticket, a lift, a neighborhood or a key's holder. It's safe in a path.
 pub type Id = Text where is_id(it), "must be 1 to 64 letters, digits, dashes or underscores"
@@ -122,6 +123,11 @@ TicketIndexes is store.Indexes<Text, Ticket> {
   }
 }
 
+pub data EditionRow { id: Text, name: Text, totals: Totals }
+
+// A month's figures as they were published. The city's are the sum of these.
+pub data Edition { published: Remark, unallocated: Totals, neighborhoods: List<EditionRow> }
+
 pub type State {
   pub keys: store.Table<Text, Key, store.InMemory, KeyIndexes> = store.Table(),
   pub neighborhoods: store.Table<Text, Neighborhood> = store.Table(),
@@ -129,6 +135,7 @@ pub type State {
   pub lifts: store.Table<LiftKey, Bin, store.OnDisk> = store.Table(),
   pub tickets: store.Table<Text, Ticket, store.OnDisk, TicketIndexes> = store.Table(),
   pub streets: store.Table<Text, Street, store.InMemory, StreetIndexes> = store.Table(),
+  pub editions: store.Table<(Month, Int), Edition, store.OnDisk> = store.Table(),  // by number
 }
 
 pub State is store.Tables
@@ -159,7 +166,7 @@ pub State is saved_state.Stored {
 
   fn rules(before: State, after: State, edit tx: Tx) {
     // A new table won't compile until it's listed here.
-    State { keys, neighborhoods, streets, lifts, tickets } = after
+    State { keys, neighborhoods, streets, lifts, tickets, editions } = after
 
     by_admin = keys.all_changes(before.keys, (_, _, _) => tx.role == access.admin_code)
     tx.guard_rule("only the admin changes keys", by_admin)
@@ -214,6 +221,16 @@ pub State is saved_state.Stored {
     })
 
     tx.guard_rule("a ticket's bins are its load's lifts", recount.bins_match_lifts(before, after))
+
+    editions_stay = editions.all_old_rows(before.editions, _ => false)
+    kept_editions_stay = tx.keeps_rule("an edition is never changed or removed", editions_stay)
+    proved require kept_editions_stay
+
+    next_edition = editions.all_changes(before.editions, ((month, number), _, _) => {
+      access.supervises(tx.role) and number == before.editions.count_under(month) + 1
+    })
+
+    tx.guard_rule("only a supervisor publishes, and only a month's next edition", next_edition)
 
     if not tx.skips_proof {
       proved require if before.has_whole_map() { after.has_whole_map() }

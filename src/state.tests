@@ -1,5 +1,6 @@
 // These tests break each rule in `State.rules` on purpose. The routes never do, so nothing else
 // would notice if a rule were weakened.
+import time
 
 const noon = Moment.from_seconds(1_800_000_000)
 const evening = noon + 6h  // No ticket here is this late, so a lift at this time is in no load.
@@ -11,6 +12,12 @@ fn ticket(at: Moment, loaded_kg: Kg, stream: Stream = :garbage) -> Ticket {
 fn bin(liters: Liters) -> Bin { Bin { street: "elm", liters } }
 
 fn remark() -> Remark { Remark { by: "sue", at: noon, note: "" } }
+
+fn month(number: time.Month) -> Month { time.YearMonth { year: 2026, month: number } }
+
+fn edition(garbage_kg: Int) -> Edition {
+  Edition { published: remark(), unallocated: Totals { garbage_kg }, neighborhoods: [] }
+}
 
 // Returns whether the rules let T1 make this edit in that role, to a State with one of everything.
 fn is_allowed(role: Role, make_edit: fn(edit State)) -> Bool {
@@ -34,6 +41,8 @@ fn is_allowed(role: Role, make_edit: fn(edit State)) -> Bool {
     ..rejected,
     standing: Standing { rejection: remark(), voided: remark() },
   })
+
+  before.editions.put((month(10), 1), edition(900))
 
   var after = copy before, tx = saved_state.fake_tx(access.caller_id(role, "T1"), noon, role.code)
   make_edit(edit after)
@@ -143,4 +152,15 @@ test "only a supervisor withdraws a rejection, and not from a void ticket" {
   })
 
   expect is_withdrawn == (role == :supervisor and id == "rejected")
+}
+
+test "only a supervisor publishes, and only a month's next edition" {
+  role = each(Role.all)
+  key = (month(each(9, 10)), each(0, 1, 2, 3))
+  expect is_allowed(role, state => state.editions.put(key, edition(901)))
+    == (role == :supervisor and (key == (month(9), 1) or key == (month(10), 2)))
+}
+
+test "nobody removes an edition" {
+  expect not is_allowed(each(Role.all), state => state.editions.remove((month(10), 1)))
 }

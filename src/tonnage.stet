@@ -1,6 +1,7 @@
 // Adds up settled loads, for the city and for each neighborhood.
 import ./loads { Load }
 import ./shares { Share }
+import ./state { Edition }
 
 // `rejected_kg` is the part of `garbage_kg` that was put out as recycling, and `in_review_kg` is
 // the part of both streams that a supervisor has yet to look at.
@@ -37,6 +38,17 @@ fn Totals.add(edit self, load: Load, kg: Int) {
   if load.entry.standing.rejection is not none { @rejected_kg += kg }
   if load.status() == :in_review { @in_review_kg += kg }
 }
+
+fn Totals.plus(self, other: Totals) -> Totals {
+  Totals {
+    garbage_kg: @garbage_kg + other.garbage_kg,
+    recycling_kg: @recycling_kg + other.recycling_kg,
+    rejected_kg: @rejected_kg + other.rejected_kg,
+    in_review_kg: @in_review_kg + other.in_review_kg,
+  }
+}
+
+pub fn Totals.is_zero(self) -> Bool { self == Totals {} }
 
 pub type Tonnage {
   pub readonly city: Totals = Totals {},
@@ -148,6 +160,26 @@ pub fn Tonnage.add_all(edit self, loads: [Load]) {
   }
 
   for load in loads { @add(load) }
+}
+
+// A neighborhood with no kilograms in the edition isn't charged, so it needs no row in a report.
+pub fn Tonnage.add_edition(edit self, edition: Edition) {
+  @city = @city.plus(edition.unallocated)
+  @unallocated = @unallocated.plus(edition.unallocated)
+  for row in edition.neighborhoods {
+    if not row.totals.is_zero() { @charge(row.id, row.totals) }
+  }
+}
+
+fn Tonnage.charge(edit self, id: Str, totals: Totals) {
+  @neighborhoods[id] = @of(id).plus(totals)
+  @city = @city.plus(totals)
+}
+
+// The ids, in order, of the neighborhoods that aren't charged the same in both.
+pub fn Tonnage.differing(self, other: Tonnage) -> List<Text> {
+  ids = Set.of(@neighborhoods.keys() + other.neighborhoods.keys()).keys()
+  ids.filter(id => @of(id) != other.of(id)).sorted()
 }
 
 fn add_shares(edit neighborhoods: Map<Text, Totals>, load: Load) {

@@ -1,0 +1,67 @@
+// The month that the tests of editions start from. It's October 2026, in a city that keeps UTC.
+import json
+import server/scenarios { Reply }
+import ./scenes { City, lift, weigh, with_key, with_utc_city }
+
+// A truck of the ticket's own name lifts 400 bins, and is weighed. `day` is like "10-05".
+pub fn post_load(city: City, id: Str, day: Str, street: Str, net_kg: Int, stream: Str = "garbage") {
+  expect lift(with_key("truck", id), "2026-{day}T08:15:00Z", street, 400).status() == 200
+  expect weigh(city.scale, id, id, "2026-{day}T09:00:00Z", net_kg, stream).status() == 201
+}
+
+pub fn with_october(scene: fn(City)) {
+  with_utc_city(city => {
+    expect city.sue.put("/neighborhoods/a", `{"name":"Ash"}`).status() == 200
+    expect city.sue.put("/neighborhoods/b", `{"name":"Birch"}`).status() == 200
+    post_load(city, "g1", "10-05", "A St", 6000)
+    post_load(city, "g2", "10-06", "B St", 6000)
+    post_load(city, "r1", "10-07", "A St", 3000, "recycling")
+    scene(city)
+  })
+}
+
+pub fn publish(city: City, note: Str? = none, month: Str = "2026-10") -> Reply {
+  body = note.map(text => json.object().put("note", text).finish()) else "\{}"
+  city.sue.post("/months/{month}/editions", body)
+}
+
+pub fn with_first_edition(scene: fn(City)) {
+  with_october(city => {
+    expect publish(city).status() == 201
+    scene(city)
+  })
+}
+
+pub fn reject_r1(city: City) {
+  expect city.scale.put("/tickets/r1/rejection", `{}`).status() == 204
+}
+
+// Voids g2, and posts two tickets with no lifts, of which g4 is voided too.
+pub fn void_and_add(city: City) {
+  expect city.sue.post("/tickets/g2/void", `{}`).status() == 204
+  expect weigh(city.scale, "g3", "g3", "2026-10-20T09:00:00Z", 500).status() == 201
+  expect weigh(city.scale, "g4", "g4", "2026-10-21T09:00:00Z", 500).status() == 201
+  expect city.sue.post("/tickets/g4/void", `{}`).status() == 204
+}
+
+// Merges b into a, renames a, and adds c.
+pub fn redraw_map(city: City) {
+  expect city.sue.post("/neighborhoods/a/streets", `{"streets":["B St"]}`).status() == 200
+  expect city.sue.delete("/neighborhoods/b").status() == 204
+  expect city.sue.put("/neighborhoods/a", `{"name":"Alder"}`).status() == 200
+  expect city.sue.put("/neighborhoods/c", `{"name":"Cedar"}`).status() == 201
+}
+
+// Adds a lift to g1 and renames b, neither of which moves a kilogram.
+pub fn lift_late_and_rename(city: City) {
+  expect lift(with_key("truck", "g1"), "2026-10-05T08:59:00Z", "A St", 1).status() == 200
+  expect city.sue.put("/neighborhoods/b", `{"name":"Beech"}`).status() == 200
+}
+
+// Each row's id, name and kilograms of garbage.
+pub fn rows(reply: Reply) -> List<Text> {
+  List.filled_by(reply.int_at("neighborhoods.size"), i => {
+    (id, name) = (reply.text_at("neighborhoods.{i}.id"), reply.text_at("neighborhoods.{i}.name"))
+    "{id} {name} {reply.int_at("neighborhoods.{i}.garbage_kg")}"
+  })
+}

@@ -1,0 +1,60 @@
+// A supervisor publishes a month, and the council reads its editions.
+import error
+import format
+import json { Json }
+import server/http { Request, Response }
+import server/verbs { Verbs }
+import ./access { Official, Supervisor }
+import ./calendar { Month }
+import ./editions
+import ./loads
+import ./reports { Figures, figures, Row }
+import ./state { database, Edition, Note, Remark }
+
+pub fn add_routes(edit router: http.Router<Text>) {
+  router.with(loads.route_options, group => {
+    group.write("POST /months/:month/editions", post)
+    group.read("GET /months/:month/editions/:number", show_edition)
+  })
+}
+
+data EditionView is Json {
+  month: Month,
+  edition: Int,
+  published: Remark,
+  city: Figures,
+  unallocated: Figures,
+  neighborhoods: List<Row>,
+}
+
+fn view(month: Month, number: Int, edition: Edition) -> EditionView {
+  EditionView {
+    month,
+    edition: number,
+    published: edition.published,
+    city: figures(editions.tonnage_of(edition).city),
+    unallocated: figures(edition.unallocated),
+    neighborhoods: edition.neighborhoods.map(row => {
+      Row { id: row.id, name: row.name, figures: format.Flat(figures(row.totals)) }
+    }),
+  }
+}
+
+data Reason is Json { note: Note? }
+
+// The month is settled inside the change, so that no other write comes between that and the save.
+fn post(by: Supervisor, request: Request, month: Month, reason: Reason) -> Response {
+  city = calendar.given()
+  database.write(request, by.caller, (state, tx) => {
+    published = Remark { by: tx.user_id, at: tx.now, note: reason.note else "" }
+    saved = editions.publish(edit state, city, month, published)
+    http.json_of(201, view(month, saved.number, saved.edition))
+  })
+}
+
+fn show_edition(_: Official, request: Request, month: Month, number: Int) -> Response {
+  loads.reply(
+    request,
+    state => view(month, number, error.found(state.editions.get((month, number)))),
+  )
+}
