@@ -27,6 +27,10 @@ fn add_up(settled: [Load]) -> Tonnage {
   sums
 }
 
+pub fn live_tonnage(state: State, city: Calendar, month: Month) -> Tonnage {
+  add_up(loads.settle_month(state, city, month).loads)
+}
+
 // The city's figures are the sum of the others, so they can't be the only ones to differ.
 pub fn is_outdated(edition: Edition, live: Tonnage) -> Bool {
   live.unallocated != edition.unallocated or not live.differing(tonnage_of(edition)).is_empty()

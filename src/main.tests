@@ -12,20 +12,20 @@ with scenarios
 
 // A new route fails the next test until it's listed here.
 table allowed(route: Str) -> Str {
-  "GET /healthz"                        => "nobody truck scale council supervisor admin"
+  "GET /healthz"                 => "nobody truck scale council supervisor admin"
   "POST /keys" or "GET /keys" or "DELETE /keys/:id" => "admin"
-  "POST /lifts"                         => "truck"
-  "POST /tickets"                       => "scale"
-  "PUT /tickets/:id/rejection"          => "scale supervisor admin"
+  "POST /lifts"                  => "truck"
+  "POST /tickets"                => "scale"
+  "PUT /tickets/:id/rejection"   => "scale supervisor admin"
   "PUT /tickets/:id/review" or "POST /tickets/:id/void" or "DELETE /tickets/:id/rejection" => "supervisor admin"
   "PUT /neighborhoods/:id" or "DELETE /neighborhoods/:id" => "supervisor admin"
   "POST /neighborhoods/:id/streets" or "DELETE /streets/:name*" => "supervisor admin"
-  "GET /trucks/:truck/lifts"            => "supervisor admin"
+  "GET /trucks/:truck/lifts"     => "supervisor admin"
   "GET /neighborhoods" or "GET /streets" or "GET /tickets" or "GET /tickets/:id" => "council supervisor admin"
   "GET /reports/tonnage" or "GET /reports/trend" or "GET /reports/bin-weights" => "council supervisor admin"
-  "POST /months/:month/editions"        => "supervisor admin"
-  "GET /months/:month/editions/:number" => "council supervisor admin"
-  else                                  => "unlisted"
+  "POST /months/:month/editions" => "supervisor admin"
+  "GET /months/:month" or "GET /months/:month/editions/:number" => "council supervisor admin"
+  else                           => "unlisted"
 }
 
 test "each route admits just its roles" {
@@ -33,7 +33,7 @@ test "each route admits just its roles" {
     keyed = ["truck", "scale", "council", "supervisor"].map(role => (role, with_key(role, "x")))
     callers = [("nobody", anonymous())] + keyed + [("admin", admin())]
     routes = served_routes()
-    expect routes.size >= 24
+    expect routes.size >= 25
     for (method, pattern) in routes {
       path = pattern
         .replace(":name*", "x")

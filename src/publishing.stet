@@ -1,20 +1,22 @@
-// A supervisor publishes a month, and the council reads its editions.
+// A supervisor publishes a month, and the council reads its editions and what has changed since.
 import error
 import format
 import json { Json }
 import server/http { Request, Response }
 import server/verbs { Verbs }
 import ./access { Official, Supervisor }
-import ./calendar { Month }
+import ./calendar { Calendar, Month }
 import ./editions
 import ./loads
 import ./reports { Figures, figures, Row }
-import ./state { database, Edition, Note, Remark }
+import ./state { database, Edition, Note, Remark, State }
+import ./tonnage { Tonnage, Totals }
 
 pub fn add_routes(edit router: http.Router<Text>) {
   router.with(loads.route_options, group => {
     group.write("POST /months/:month/editions", post)
     group.read("GET /months/:month/editions/:number", show_edition)
+    group.read("GET /months/:month", show_month)
   })
 }
 
@@ -57,4 +59,40 @@ fn show_edition(_: Official, request: Request, month: Month, number: Int) -> Res
     request,
     state => view(month, number, error.found(state.editions.get((month, number)))),
   )
+}
+
+data DifferenceRow is Json { id: Text, totals: format.Flat<Totals> }
+data Difference is Json { city: Totals, unallocated: Totals, neighborhoods: List<DifferenceRow> }
+
+fn difference(live: Tonnage, published: Tonnage) -> Difference {
+  Difference {
+    city: live.city.minus(published.city),
+    unallocated: live.unallocated.minus(published.unallocated),
+    neighborhoods: live.differing(published).map(id => {
+      DifferenceRow { id, totals: format.Flat(live.of(id).minus(published.of(id))) }
+    }),
+  }
+}
+
+data Listed is Json { edition: Int, published: Remark }
+data MonthView { month: Month, outdated: Bool, editions: List<Listed>, difference: Difference? }
+MonthView is Json { writes_null = true }
+
+fn month_view(state: State, city: Calendar, month: Month) -> MonthView {
+  last = editions.latest(state, month)
+    else return MonthView { month, outdated: false, editions: [], difference: none }
+  live = editions.live_tonnage(state, city, month)
+  MonthView {
+    month,
+    outdated: editions.is_outdated(last.edition, live),
+    editions: state.editions.all().under(month).map(row => {
+      Listed { edition: row.key().1, published: row.value().published }
+    }),
+    difference: difference(live, editions.tonnage_of(last.edition)),
+  }
+}
+
+fn show_month(_: Official, request: Request, month: Month) -> Response {
+  city = calendar.given()
+  loads.reply(request, state => month_view(state, city, month))
 }

@@ -86,7 +86,8 @@ test "a load in review stops publishing, even if it weighs nothing" {
     post_load(city, "x", "10-08", "A St", kg)
     expect city.sue.get("/tickets/x").text_at("flag") == flag
     expect conflict(publish(city)) == "in_review"
-    expect city.sue.get("/months/2026-10/editions/1").status() == 404
+    expect city.sue.get("/months/2026-10").body
+      == `{"month":"2026-10","outdated":false,"editions":[],"difference":null}`
 
     expect city.sue.put("/tickets/x/review", `{"verdict":"accept","revision":1}`).status() == 204
     first = publish(city)
@@ -124,6 +125,71 @@ test "a month is unchanged until a kilogram moves" {
   with_first_edition(city => {
     lift_late_and_rename(city)
     expect city.sue.put("/neighborhoods/c", `{"name":"Cedar"}`).status() == 201
+    expect city.sue.get("/months/2026-10").json_at("outdated") == "false"
     expect conflict(publish(city, "a late lift")) == "unchanged"
+  })
+}
+
+test "a month lists its own editions, oldest first" {
+  with_october(city => {
+    first = publish(city)
+    reject_r1(city)
+    second = publish(city, "r1 was rejected")
+    expect publish(city, month: each("2026-09", "2026-11")).status() == 201
+
+    month = with_key("council", "cal").get("/months/2026-10")
+    expect month.json_at("outdated") == "false" and month.int_at("editions.size") == 2
+    for i, saved in [first, second] {
+      expect month.int_at("editions.{i}.edition") == i + 1
+      expect month.json_at("editions.{i}.published") == saved.json_at("published")
+    }
+  })
+}
+
+const no_difference = `{"garbage_kg":0,"recycling_kg":0,"rejected_kg":0,"in_review_kg":0}`
+
+test "a late rejection outdates a month, until it's withdrawn" {
+  with_first_edition(city => {
+    reject_r1(city)
+    month = city.sue.get("/months/2026-10")
+    expect month.json_at("outdated") == "true"
+    expect month.json_at("difference.city")
+      == `{"garbage_kg":3000,"recycling_kg":-3000,"rejected_kg":3000,"in_review_kg":0}`
+    expect month.json_at("difference.unallocated") == no_difference
+    expect month.json_at("difference.neighborhoods")
+      == `[{"id":"a","garbage_kg":3000,"recycling_kg":-3000,"rejected_kg":3000,"in_review_kg":0}]`
+
+    expect city.sue.delete("/tickets/r1/rejection").status() == 204
+    restored = city.sue.get("/months/2026-10")
+    expect restored.json_at("outdated") == "false"
+    expect restored.json_at("difference.city") == no_difference
+    expect restored.json_at("difference.neighborhoods") == "[]"
+  })
+}
+
+test "the difference is the live figures less the latest edition's" {
+  with_first_edition(city => {
+    void_and_add(city)
+    month = city.sue.get("/months/2026-10")
+    expect month.int_at("difference.city.garbage_kg") == -5500
+    expect month.int_at("difference.unallocated.garbage_kg") == 500
+    expect month.json_at("difference.neighborhoods")
+      == `[{"id":"b","garbage_kg":-6000,"recycling_kg":0,"rejected_kg":0,"in_review_kg":0}]`
+  })
+}
+
+test "a row that's missing on either side counts as zeros" {
+  with_first_edition(city => {
+    expect city.sue.put("/neighborhoods/B", `{"name":"Beech"}`).status() == 201
+    expect city.sue.post("/neighborhoods/B/streets", `{"streets":["B St"]}`).status() == 200
+    expect city.sue.delete("/neighborhoods/b").status() == 204
+
+    month = city.sue.get("/months/2026-10")
+    expect month.json_at("outdated") == "true" and month.json_at("difference.city") == no_difference
+    expect month.int_at("difference.neighborhoods.size") == 2
+    for i, (id, kg) in [("B", 6000), ("b", -6000)] {
+      expect month.text_at("difference.neighborhoods.{i}.id") == id
+      expect month.int_at("difference.neighborhoods.{i}.garbage_kg") == kg
+    }
   })
 }

@@ -1,4 +1,5 @@
 // Adds up settled loads, for the city and for each neighborhood.
+import json { Json }
 import ./loads { Load }
 import ./shares { Share }
 import ./state { Edition }
@@ -11,6 +12,8 @@ pub data Totals {
   rejected_kg: Int = 0,
   in_review_kg: Int = 0,
 }
+
+pub Totals is Json
 
 // Lets one claim be about all four.
 pub type Figure = garbage | recycling | rejected | in_review
@@ -45,6 +48,15 @@ fn Totals.plus(self, other: Totals) -> Totals {
     recycling_kg: @recycling_kg + other.recycling_kg,
     rejected_kg: @rejected_kg + other.rejected_kg,
     in_review_kg: @in_review_kg + other.in_review_kg,
+  }
+}
+
+pub fn Totals.minus(self, other: Totals) -> Totals {
+  Totals {
+    garbage_kg: @garbage_kg - other.garbage_kg,
+    recycling_kg: @recycling_kg - other.recycling_kg,
+    rejected_kg: @rejected_kg - other.rejected_kg,
+    in_review_kg: @in_review_kg - other.in_review_kg,
   }
 }
 
