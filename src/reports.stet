@@ -6,6 +6,7 @@ import server/http { Request, Response }
 import server/verbs { Verbs }
 import ./access { Official }
 import ./calendar { Calendar, Month }
+import ./editions
 import ./fit { Weights }
 import ./loads
 import ./state { State }
@@ -58,50 +59,100 @@ pub fn figures(totals: Totals) -> Figures {
 
 pub data Row is Json { id: Text, name: Text, figures: format.Flat<Figures> }
 
+data EditionUsed is Json { month: Month, edition: Int, outdated: Bool }
+
 data Report is Json {
   from: Month,
   to: Month,
   city: Figures,
   unallocated: Figures,
   neighborhoods: List<Row>,
+  editions: List<EditionUsed>,
 }
 
-spec fn has_a_row_for_all(state: State, sums: Tonnage) -> Bool {
-  every id, _ in sums.neighborhoods { state.neighborhoods.row(id) is not none }
+// Some months, added up. `names` has each neighborhood with kilograms in one of the `editions`,
+// under its name in the last of those.
+data Tally { sums: Tonnage, editions: List<EditionUsed> = [], names: Map<Text, Text> = Map() }
+
+spec fn has_a_name_for_all(state: State, tally: Tally) -> Bool {
+  every id, _ in tally.sums.neighborhoods {
+    state.neighborhoods.row(id) is not none or tally.names.has(id)
+  }
 }
 
-fn add_month(edit sums: Tonnage, state: State, city: Calendar, month: Month) {
+fn add_live(edit sums: Tonnage, state: State, city: Calendar, month: Month) {
   // Each of the month's loads is added once, and nothing else is.
   claim any loads.settle_month(_, _, asked) returned settled {
     asked == month and sums.has_gained(old sums, settled.loads)
   }
 
-  claim if state.has_whole_map() and has_a_row_for_all(state, old sums) {
-    has_a_row_for_all(state, sums)
-  }
-
   sums.add_all(loads.settle_month(state, city, month).loads)
 }
 
-fn add_up(state: State, city: Calendar, months: [Month]) -> Tonnage {
-  // It adds each of the months in turn.
-  claim add_month.calls.size == months.size
-  claim before add_month(_, _, _, month) { months.get(add_month.calls.size) == month }
-  claim if state.has_whole_map() { has_a_row_for_all(state, result) }
+fn add_month(edit tally: Tally, state: State, city: Calendar, month: Month, live: Bool) {
+  claim if state.has_whole_map() and has_a_name_for_all(state, old tally) {
+    has_a_name_for_all(state, tally)
+  }
 
-  var sums = Tonnage()
-  for month in months { add_month(edit sums, state, city, month) }
-  sums
+  if not live and editions.latest(state, month) is some(last) {
+    outdated = editions.is_outdated(last.edition, editions.live_tonnage(state, city, month))
+    tally.sums.add_edition(last.edition)
+    tally.editions.push(EditionUsed { month, edition: last.number, outdated })
+    for row in last.edition.neighborhoods {
+      if not row.totals.is_zero() { tally.names[row.id] = row.name }
+    }
+  } else {
+    add_live(edit tally.sums, state, city, month)
+  }
 }
 
-fn report(state: State, city: Calendar, months: [Month]) -> Report {
+fn add_up(state: State, city: Calendar, months: [Month], live: Bool) -> Tally {
+  // It adds each of the months in turn.
+  claim add_month.calls.size == months.size
+  claim before add_month(_, _, _, month, is_live) {
+    months.get(add_month.calls.size) == month and is_live == live
+  }
+
+  claim if state.has_whole_map() { has_a_name_for_all(state, result) }
+
+  var tally = Tally { sums: Tonnage() }
+  for month in months { add_month(edit tally, state, city, month, live) }
+  tally
+}
+
+data Place { id: Text, name: Text }
+
+// Whether the places account for all that's allocated.
+spec fn has_a_row_for_all(places: [Place], sums: Tonnage) -> Bool {
+  places.map(place => place.id).all_distinct(id => id)
+    and every id, _ in sums.neighborhoods { places.map(place => place.id).has(id) }
+}
+
+// A report's rows, in order of id: today's neighborhoods, and the deleted ones that it charges.
+fn places_in(state: State, tallies: [Tally]) -> List<Place> {
+  claim every tally in tallies {
+    if has_a_name_for_all(state, tally) { has_a_row_for_all(result, tally.sums) }
+  }
+
+  var names = Map<Text, Text>()
+  for tally in tallies {
+    for id, name in tally.names { names[id] = name }
+  }
+
+  for (id, place) in state.neighborhoods.all().to_list() { names[id] = place.name }
+  names.map((id, name) => Place { id, name }).sorted_by(place => place.id[..])
+}
+
+fn report(state: State, city: Calendar, months: [Month], live: Bool) -> Report {
   require not months.is_empty()
 
-  claim any add_up(_, _, asked) returned totals {
+  claim any add_up(_, _, asked, is_live) returned tally {
     asked == months
-      and result.city.are_of(totals.city)
-      and result.unallocated.are_of(totals.unallocated)
-      and every row in result.neighborhoods { row.figures.value.are_of(totals.of(row.id)) }
+      and is_live == live
+      and result.editions == tally.editions
+      and result.city.are_of(tally.sums.city)
+      and result.unallocated.are_of(tally.sums.unallocated)
+      and every row in result.neighborhoods { row.figures.value.are_of(tally.sums.of(row.id)) }
   }
 
   claim if state.has_whole_map() {
@@ -112,10 +163,11 @@ fn report(state: State, city: Calendar, months: [Month]) -> Report {
     }
   }
 
-  sums = add_up(state, city, months)
-  places = state.neighborhoods.all().to_list()
-  neighborhoods = places.map(((id, place)) => {
-    Row { id, name: place.name, figures: format.Flat(figures(sums.of(id))) }
+  whole = add_up(state, city, months, live)
+  sums = whole.sums
+  places = places_in(state, [whole])
+  neighborhoods = places.map(place => {
+    Row { id: place.id, name: place.name, figures: format.Flat(figures(sums.of(place.id))) }
   })
 
   prove every figure: Figure {
@@ -124,7 +176,7 @@ fn report(state: State, city: Calendar, months: [Month]) -> Report {
         == sums.unallocated.kg(figure) + neighborhoods.sum(row => row.figures.value.kg(figure))
     }
   } by {
-    places_add_up(state, sums, figure)
+    tonnage.rows_add_up(sums, places.map(place => place.id), figure)
   }
 
   Report {
@@ -133,21 +185,14 @@ fn report(state: State, city: Calendar, months: [Month]) -> Report {
     city: figures(sums.city),
     unallocated: figures(sums.unallocated),
     neighborhoods,
+    editions: whole.editions,
   }
-}
-
-proof fn places_add_up(state: State, sums: Tonnage, figure: Figure) {
-  require has_a_row_for_all(state, sums)
-  claim sums.city.kg(figure)
-    == sums.unallocated.kg(figure) + state.neighborhoods.entries()
-      .sum(place => tonnage.charged(sums.neighborhoods, place.0, figure))
-
-  tonnage.rows_add_up(sums, state.neighborhoods.entries().map(place => place.0), figure)
 }
 
 const max_months = 60
 
-data Period is http.Query { month: Month?, from: Month?, to: Month? }
+// With `live`, a report uses no edition.
+data Period is http.Query { month: Month?, from: Month?, to: Month?, live: Bool = false }
 
 // Unless it says otherwise, the period ends with this month and has `usual_size` months.
 fn Period.months(self, city: Calendar, now: Moment, usual_size: Int) -> List<Month> {
@@ -186,15 +231,21 @@ fn Period.months(self, city: Calendar, now: Moment, usual_size: Int) -> List<Mon
 fn show_tonnage(_: Official, request: Request, period: Period) -> Response {
   city = calendar.given()
   months = period.months(city, Clock.now(), usual_size: 1)
-  loads.reply(request, state => report(state, city, months))
+  loads.reply(request, state => report(state, city, months, period.live))
 }
 
 data Point is Json { month: Month, figures: format.Flat<Figures> }
 data Series is Json { id: Text, name: Text, months: List<Point> }
-data Trend is Json { city: List<Point>, unallocated: List<Point>, neighborhoods: List<Series> }
 
-fn series(months: [(Month, Tonnage)], part: fn(Tonnage) -> Totals) -> List<Point> {
-  months.map(((month, sums)) => Point { month, figures: format.Flat(figures(part(sums))) })
+data Trend is Json {
+  city: List<Point>,
+  unallocated: List<Point>,
+  neighborhoods: List<Series>,
+  editions: List<EditionUsed>,
+}
+
+fn series(months: [(Month, Tally)], part: fn(Tonnage) -> Totals) -> List<Point> {
+  months.map(((month, tally)) => Point { month, figures: format.Flat(figures(part(tally.sums))) })
 }
 
 spec fn shows(points: [Point], at: Int, month: Month, totals: Totals) -> Bool {
@@ -220,54 +271,55 @@ spec fn Trend.adds_up(self, at: Int) -> Bool {
   }
 }
 
-fn trend(state: State, city: Calendar, months: [Month]) -> Trend {
+fn trend(state: State, city: Calendar, months: [Month], live: Bool) -> Trend {
   claim result.city.map(point => point.month) == months
-  claim before add_up(_, _, asked) {
-    asked.size == 1 and months.get(add_up.calls.size) == asked[0]
+  claim before add_up(_, _, asked, is_live) {
+    asked.size == 1 and months.get(add_up.calls.size) == asked[0] and is_live == live
   }
 
   claim if state.has_whole_map() {
     every at in 0..months.size { result.adds_up(at) }
   }
 
-  monthly = months.map(month => (month, add_up(state, city, [month])))
+  monthly = months.map(month => (month, add_up(state, city, [month], live)))
+  places = places_in(state, monthly.map(((_, tally)) => tally))
   prove if state.has_whole_map() {
-    every (_, sums) in monthly { has_a_row_for_all(state, sums) }
+    every (_, tally) in monthly { has_a_row_for_all(places, tally.sums) }
   }
 
-  trend_of(state, monthly)
+  trend_of(places, monthly)
 }
 
-fn trend_of(state: State, months: [(Month, Tonnage)]) -> Trend {
+fn trend_of(places: [Place], months: [(Month, Tally)]) -> Trend {
   claim result.city.size == months.size
-  claim every at, (month, sums) in months { result.shows_month(at, month, sums) }
-  claim every at, (_, sums) in months {
-    if has_a_row_for_all(state, sums) { result.adds_up(at) }
+  claim every at, (month, tally) in months { result.shows_month(at, month, tally.sums) }
+  claim every at, (_, tally) in months {
+    if has_a_row_for_all(places, tally.sums) { result.adds_up(at) }
   }
 
-  neighborhoods = state.neighborhoods.all().to_list().map(((id, place)) => {
-    Series { id, name: place.name, months: series(months, sums => sums.of(id)) }
+  neighborhoods = places.map(place => {
+    Series { id: place.id, name: place.name, months: series(months, sums => sums.of(place.id)) }
   })
 
   shown = Trend {
     city: series(months, sums => sums.city),
     unallocated: series(months, sums => sums.unallocated),
     neighborhoods,
+    editions: months.flat_map(((_, tally)) => tally.editions),
   }
 
-  prove every at, (month, sums) in months {
-    if has_a_row_for_all(state, sums) { shown.adds_up(at) }
+  prove every at, (month, tally) in months {
+    if has_a_row_for_all(places, tally.sums) { shown.adds_up(at) }
   } by {
-    month_adds_up(state, shown, at, month, sums)
+    month_adds_up(places, shown, at, month, tally.sums)
   }
 
   shown
 }
 
-proof fn month_adds_up(state: State, shown: Trend, at: Int, month: Month, sums: Tonnage) {
-  require has_a_row_for_all(state, sums), shown.shows_month(at, month, sums)
-  require shown.neighborhoods.map(row => row.id)
-    == state.neighborhoods.entries().map(place => place.0)
+proof fn month_adds_up(places: [Place], shown: Trend, at: Int, month: Month, sums: Tonnage) {
+  require has_a_row_for_all(places, sums), shown.shows_month(at, month, sums)
+  require shown.neighborhoods.map(row => row.id) == places.map(place => place.id)
   claim shown.adds_up(at)
 
   prove every figure: Figure {
@@ -281,7 +333,7 @@ proof fn month_adds_up(state: State, shown: Trend, at: Int, month: Month, sums: 
 fn show_trend(_: Official, request: Request, period: Period) -> Response {
   city = calendar.given()
   months = period.months(city, Clock.now(), usual_size: 12)
-  loads.reply(request, state => trend(state, city, months))
+  loads.reply(request, state => trend(state, city, months, period.live))
 }
 
 data OneMonth is http.Query { month: Month? }

@@ -1,4 +1,5 @@
 import server/scenarios
+import ./october { post_load, publish, redraw_map, reject_r1, rows, with_first_edition }
 import ./scenes { City, february, lift, new_city, weigh, with_key, with_server, with_utc_city }
 
 with scenarios
@@ -192,5 +193,89 @@ test "every report answers for the month that it's given" (month: Month) {
     }
 
     expect cal.get("/reports/bin-weights?month={month}").text_at("month") == "{month}"
+  })
+}
+
+test "the tonnage stays as it was published, and says when that's outdated" {
+  with_first_edition(city => {
+    expect city.sue.get("/reports/tonnage?month=2026-10").json_at("editions")
+      == `[{"month":"2026-10","edition":1,"outdated":false}]`
+
+    reject_r1(city)
+    published = city.sue.get("/reports/tonnage?month=2026-10{each("", "&live=false")}")
+    expect published.json_at("city")
+      == `{"garbage_kg":12000,"recycling_kg":3000,"recycling_percent":20.0,"rejected_kg":0,"in_review_kg":0}`
+    expect published.json_at("editions") == `[{"month":"2026-10","edition":1,"outdated":true}]`
+
+    live = city.sue.get("/reports/tonnage?month=2026-10&live=true")
+    expect live.json_at("city")
+      == `{"garbage_kg":15000,"recycling_kg":0,"recycling_percent":0.0,"rejected_kg":3000,"in_review_kg":0}`
+    expect live.json_at("editions") == "[]"
+    expect city.sue.get("/tickets/r1").text_at("counted_as") == "garbage"
+
+    expect publish(city, "r1 was rejected").status() == 201
+    again = city.sue.get("/reports/tonnage?month=2026-10")
+    expect again.int_at("city.garbage_kg") == 15_000
+    expect again.json_at("editions") == `[{"month":"2026-10","edition":2,"outdated":false}]`
+    expect city.sue.get("/reports/tonnage?month=2026-10&live=true").body == live.body
+  })
+}
+
+test "a period adds its published months to its live ones" {
+  with_first_edition(city => {
+    reject_r1(city)
+    post_load(city, "n1", "11-02", "A St", 5000)
+    report = city.sue.get("/reports/tonnage?from=2026-10&to=2026-11")
+    expect report.json_at("city")
+      == `{"garbage_kg":17000,"recycling_kg":3000,"recycling_percent":15.0,"rejected_kg":0,"in_review_kg":0}`
+    expect report.json_at("editions") == `[{"month":"2026-10","edition":1,"outdated":true}]`
+
+    (live, october_kg, used) =
+      each((false, 12_000, report.json_at("editions")), (true, 15_000, "[]"))
+    trend = city.sue.get("/reports/trend?from=2026-10&to=2026-11&live={live}")
+    expect (trend.int_at("city.0.garbage_kg"), trend.int_at("city.1.garbage_kg"))
+      == (october_kg, 5000)
+    expect trend.json_at("editions") == used
+  })
+}
+
+test "a deleted neighborhood keeps its row while an edition that's used charges it" {
+  with_first_edition(city => {
+    redraw_map(city)
+    path = "/reports/tonnage?month=2026-10"
+    expect rows(city.sue.get(path)) == ["a Alder 6000", "b Birch 6000", "c Cedar 0"]
+    expect rows(city.sue.get("{path}&live=true")) == ["a Alder 12000", "c Cedar 0"]
+    expect rows(city.sue.get("/reports/tonnage?month=2026-11")) == ["a Alder 0", "c Cedar 0"]
+
+    expect publish(city, "b is now in a").status() == 201
+    expect rows(city.sue.get(path)) == ["a Alder 12000", "c Cedar 0"]
+  })
+}
+
+// The months aren't published in order, and b has nothing in the last of them.
+test "a deleted neighborhood has its name in the last month whose edition charges it" {
+  with_first_edition(city => {
+    post_load(city, "s1", "09-02", "B St", 5000)
+    post_load(city, "n1", "11-02", "B St", 4000)
+    for (month, name) in [("11", "Beech"), ("09", "Box"), ("12", "Bay")] {
+      expect city.sue.put("/neighborhoods/b", "\{\"name\":\"{name}\"}").status() == 200
+      expect publish(city, month: "2026-{month}").status() == 201
+    }
+
+    redraw_map(city)
+    report = city.sue.get("/reports/tonnage?from=2026-09&to=2026-12")
+    expect rows(report) == ["a Alder 6000", "b Beech 15000", "c Cedar 0"]
+    expect rows(city.sue.get("/reports/tonnage?month=2026-12")) == ["a Alder 0", "c Cedar 0"]
+
+    trend = city.sue.get("/reports/trend?from=2026-09&to=2026-12")
+    expect trend.text_at("neighborhoods.1.name") == "Beech"
+    expect List.filled_by(4, i => trend.int_at("neighborhoods.1.months.{i}.garbage_kg"))
+      == [5000, 6000, 4000, 0]
+    expect trend.json_at("editions") == report.json_at("editions")
+    expect List.filled_by(4, i => trend.text_at("editions.{i}.month"))
+      == ["2026-09", "2026-10", "2026-11", "2026-12"]
+
+    expect city.sue.put("/neighborhoods/b", `{"name":"Back"}`).status() == 201
+    expect rows(city.sue.get("/reports/tonnage?month=2026-10"))[1] == "b Back 6000"
   })
 }
