@@ -2,6 +2,7 @@
 import error
 import unicode
 import ./calendar { Calendar, Month }
+import ./changes
 import ./loads { Load }
 import ./state { Edition, EditionRow, Remark, State }
 import ./tonnage { Tonnage }
@@ -67,5 +68,6 @@ pub fn publish(edit state: State, city: Calendar, month: Month, published: Remar
 
   edition = Edition { published, unallocated: live.unallocated, neighborhoods }
   state.editions.insert((month, number), edition)
+  state.counted.put(month, changes.counted_loads(settled))
   Numbered { number, edition }
 }

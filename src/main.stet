@@ -10,6 +10,7 @@ import server/saved_state
 import server/saved_state_disk
 import ./access
 import ./calendar
+import ./changes
 import ./decisions
 import ./keys
 import ./lifts
@@ -27,6 +28,7 @@ fn add_routes(edit router: http.Router<Text>) {
   decisions.add_routes(edit router)
   reports.add_routes(edit router)
   publishing.add_routes(edit router)
+  changes.add_routes(edit router)
   router.health("/healthz", () => true)
 }
 

@@ -23,6 +23,7 @@ table allowed(route: Str) -> Str {
   "GET /trucks/:truck/lifts"     => "supervisor admin"
   "GET /neighborhoods" or "GET /streets" or "GET /tickets" or "GET /tickets/:id" => "council supervisor admin"
   "GET /reports/tonnage" or "GET /reports/trend" or "GET /reports/bin-weights" => "council supervisor admin"
+  "GET /months/:month/changes"   => "council supervisor admin"
   "POST /months/:month/editions" => "supervisor admin"
   "GET /months/:month" or "GET /months/:month/editions/:number" => "council supervisor admin"
   else                           => "unlisted"
@@ -33,7 +34,7 @@ test "each route admits just its roles" {
     keyed = ["truck", "scale", "council", "supervisor"].map(role => (role, with_key(role, "x")))
     callers = [("nobody", anonymous())] + keyed + [("admin", admin())]
     routes = served_routes()
-    expect routes.size >= 25
+    expect routes.size >= 26
     for (method, pattern) in routes {
       path = pattern
         .replace(":name*", "x")

@@ -1,4 +1,4 @@
-// A supervisor publishes a month, and the council reads its editions and what has changed since.
+// The routes that publish a month, show its editions and compare the latest with the live figures.
 import error
 import format
 import json { Json }

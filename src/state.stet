@@ -128,6 +128,13 @@ pub data EditionRow { id: Text, name: Text, totals: Totals }
 // A month's figures as they were published. The city's are the sum of these.
 pub data Edition { published: Remark, unallocated: Totals, neighborhoods: List<EditionRow> }
 
+// How a load counted in an edition. The bins that it was shared by are only ever compared, and a
+// month's may be too many to save in one change, so `shared_by` is their hash.
+pub data Counted { counted_as: Stream, lifts: Int, shared_by: [u8; 32] }
+
+// The loads that counted in a month's latest edition, by id. Reports don't need to read these.
+pub data CountedLoads { by_id: Map<Text, Counted> }
+
 pub type State {
   pub keys: store.Table<Text, Key, store.InMemory, KeyIndexes> = store.Table(),
   pub neighborhoods: store.Table<Text, Neighborhood> = store.Table(),
@@ -136,6 +143,7 @@ pub type State {
   pub tickets: store.Table<Text, Ticket, store.OnDisk, TicketIndexes> = store.Table(),
   pub streets: store.Table<Text, Street, store.InMemory, StreetIndexes> = store.Table(),
   pub editions: store.Table<(Month, Int), Edition, store.OnDisk> = store.Table(),  // by number
+  pub counted: store.Table<Month, CountedLoads, store.OnDisk> = store.Table(),
 }
 
 pub State is store.Tables
@@ -166,7 +174,7 @@ pub State is saved_state.Stored {
 
   fn rules(before: State, after: State, edit tx: Tx) {
     // A new table won't compile until it's listed here.
-    State { keys, neighborhoods, streets, lifts, tickets, editions } = after
+    State { keys, neighborhoods, streets, lifts, tickets, editions, counted } = after
 
     by_admin = keys.all_changes(before.keys, (_, _, _) => tx.role == access.admin_code)
     tx.guard_rule("only the admin changes keys", by_admin)
@@ -231,6 +239,12 @@ pub State is saved_state.Stored {
     })
 
     tx.guard_rule("only a supervisor publishes, and only a month's next edition", next_edition)
+
+    with_edition = counted.all_changes(before.counted, (month, _, _) => {
+      editions.count_under(month) > before.editions.count_under(month)
+    })
+
+    tx.guard_rule("what counted in a month changes only as it's published", with_edition)
 
     if not tx.skips_proof {
       proved require if before.has_whole_map() { after.has_whole_map() }

@@ -164,3 +164,13 @@ test "only a supervisor publishes, and only a month's next edition" {
 test "nobody removes an edition" {
   expect not is_allowed(each(Role.all), state => state.editions.remove((month(10), 1)))
 }
+
+test "what counted in a month is saved only with its edition" {
+  published = each(9, 11)
+  is_saved = is_allowed(:supervisor, state => {
+    state.editions.put((month(published), 1), edition(900))
+    state.counted.put(month(9), CountedLoads { by_id: Map() })
+  })
+
+  expect is_saved == (published == 9)
+}

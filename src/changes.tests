@@ -1,0 +1,121 @@
+import codec
+import server/scenarios { kill, start }
+import ./october {
+  lift_late_and_rename, post_load, publish, redraw_map, reject_r1, void_and_add, with_first_edition,
+  with_october,
+}
+import ./scenes { City, lift, weigh, with_key }
+
+with scenarios
+
+// Follows October's pages to the end.
+fn listed(city: City, limit: Int = 100) -> List<Text> {
+  var found = List<Text>(), cursor = ""
+  loop {
+    reply = city.sue.get("/months/2026-10/changes?limit={limit}&cursor={cursor}")
+    expect reply.int_at("items.size") <= limit
+    for i in 0..reply.int_at("items.size") {
+      found.push("{reply.text_at("items.{i}.id")} {reply.text_at("items.{i}.change")}")
+    }
+
+    if reply.json_at("next") == "null" { return found }
+    cursor = reply.text_at("next")
+  }
+}
+
+test "a month with no edition has no changes" {
+  with_october(city => {
+    expect publish(city, month: "2026-09").status() == 201
+    expect with_key("council", "cal").get("/months/2026-10/changes").body
+      == `{"items":[],"next":null}`
+  })
+}
+
+test "a rejection is a change until it's withdrawn or published" {
+  with_first_edition(city => {
+    reject_r1(city)
+    kill()
+    start([])
+    expect listed(city) == ["r1 rejection"]
+
+    is_published = each(false, true)
+    if is_published {
+      expect publish(city, "r1 was rejected").status() == 201
+      expect listed(city).is_empty()
+    }
+
+    expect city.sue.delete("/tickets/r1/rejection").status() == 204
+    expect listed(city).join(",") == if is_published { "r1 rejection" } else { "" }
+  })
+}
+
+test "a ticket that counts in neither isn't listed" {
+  with_first_edition(city => {
+    void_and_add(city)
+    expect listed(city) == ["g2 voided", "g3 added"]
+    expect publish(city, "g2 was wrong").status() == 201
+    expect listed(city).is_empty()
+  })
+}
+
+test "moving a street changes the bins of its loads" {
+  with_first_edition(city => {
+    redraw_map(city)
+    expect listed(city) == ["g2 bins"]
+  })
+}
+
+test "a late lift is a change, even if it moves no kilogram" {
+  with_first_edition(city => {
+    lift_late_and_rename(city)
+    expect listed(city) == ["g1 bins"]
+  })
+}
+
+test "setting a load aside changes its bins, and so does a lift that's off the map" {
+  with_first_edition(city => {
+    expect city.sue.put("/tickets/g1/review", `{"verdict":"set_aside","revision":1}`).status()
+      == 204
+    expect lift(with_key("truck", "g2"), "2026-10-06T08:59:00Z", "New Way", 1).status() == 200
+    expect listed(city) == ["g1 bins", "g2 bins"]
+  })
+}
+
+test "a load whose shares only moved with the fit isn't listed" {
+  with_october(city => {
+    city.haul(10, 200, 200, 6000)
+    expect publish(city).status() == 201
+    published = city.sue.get("/tickets/10").json_at("shares")
+
+    post_load(city, "g5", "10-11", "A St", 7500)
+    expect city.sue.get("/tickets/10").json_at("shares") != published
+    expect listed(city) == ["g5 added"]
+  })
+}
+
+test "changes are in order of time and then of id, each with the first that applies" {
+  with_first_edition(city => {
+    reject_r1(city)
+    expect lift(with_key("truck", "r1"), "2026-10-07T08:59:00Z", "A St", 1).status() == 200
+    void_and_add(city)
+    for (id, at) in [("z", "10-01T00"), ("y", "10-01T00"), ("november", "11-01T00")] {
+      expect weigh(city.scale, id, id, "2026-{at}:00:00Z", 10).status() == 201
+    }
+
+    expect listed(city, each(1, 2, 5))
+      == ["y added", "z added", "g2 voided", "r1 rejection", "g3 added"]
+    for query in ["cursor=nope", "limit=0", "limit=1001"] {
+      expect city.sue.get("/months/2026-10/changes?{query}").status() == 400
+    }
+  })
+}
+
+test "a load's bins are hashed as they were in earlier releases" {
+  lifted = [
+    Lifted { neighborhood: "a", liters: 120, count: 3 },
+    Lifted { neighborhood: "b", liters: 240, count: 1 },
+  ]
+
+  expect codec.hex(hash_of(lifted))
+    == "86b039c46d958c66d7a930b349c582d72f79ed512bc1d0c626f19fc120b96d88"
+}
