@@ -40,7 +40,15 @@ table Weight | kg: Int {
 
 type Stream = garbage | recycling
 type Verdict = accept | set_aside
+type Name = old_town | new_town
 type Decision = review(Verdict) | void | reject | withdraw
+
+// March hasn't ended.
+table Month | number: Int {
+  january   | 1
+  february  | 2
+  march     | 3
+}
 
 // A decision's number picks one of the tickets so far. A replacement's may also pick its own id.
 type Action =
@@ -50,6 +58,8 @@ type Action =
   | replace(u8, Truck, Time, Stream)
   | decide(u8, Decision)
   | map(Street, Place?)
+  | name(Place, Name?)  // With none, it deletes the neighborhood.
+  | publish(Month, has_note: Bool)
   | crash
 
 data Lift { id: Text, truck: Truck, time: Time, street: Street }
@@ -67,12 +77,17 @@ data Ticket {
   was_on_map: Bool = true,  // Whether all its streets were on the map when it was last reviewed.
 }
 
+// An edition is a copy of all that its figures came from, and of the reply that published it.
+data Edition { month: Int, was: Model, shown: List<Shown>, reply: Text }
+
 // A ticket's id is its position. The plant rejects a load, whichever ticket that has.
 data Model {
   lifts: List<Lift> = [],
   tickets: List<Ticket> = [],
   map: Map<Street, Place>,
+  names: Map<Place, Text>,
   rejected_loads: Set<(Truck, Time)> = Set(),
+  editions: List<Edition> = [],
 }
 
 fn Model.lifts_of(self, ticket: Ticket) -> List<Lift> {
@@ -161,13 +176,16 @@ fn Model.act(edit self, city: City, action: Action) {
     }
     :map(street, some(place)) => {
       streets = json.object().put("streets", [street.title]).finish()
-      expect city.sue.post("/neighborhoods/{place.name}/streets", streets).status() == 200
-      @map[street] = place
+      status = city.sue.post("/neighborhoods/{place.name}/streets", streets).status()
+      expect status == if @names.has(place) { 200 } else { 404 }
+      if status == 200 { @map[street] = place }
     }
     :map(street, none) => {
       status = city.sue.delete("/streets/{street.title.percent_encode()}").status()
       expect status == if @map.swap_remove(street) is none { 404 } else { 204 }
     }
+    :name(place, name) => @name(city, place, name)
+    :publish(month, has_note) => @publish(city, month.number, has_note)
     :crash => {
       kill()
       start([])
@@ -179,6 +197,20 @@ fn Model.act(edit self, city: City, action: Action) {
       @tickets[id].revision += 1
       @tickets[id].verdict = none
     }
+  }
+}
+
+fn Model.name(edit self, city: City, place: Place, name: Name?) {
+  path = "/neighborhoods/{place.name}"
+  if name is some(new) {
+    status = city.sue.put(path, json.object().put("name", new.name).finish()).status()
+    expect status == if @names.has(place) { 200 } else { 201 }
+    @names[place] = new.name
+  } else if @map.any((_, home) => home == place) {
+    expect city.sue.delete(path).status() == 409
+  } else {
+    expect city.sue.delete(path).status()
+      == if @names.swap_remove(place) is none { 404 } else { 204 }
   }
 }
 
@@ -379,19 +411,160 @@ fn expect_figures(reply: Reply, path: Str, figures: Figures) {
   }
 }
 
-fn Model.check_reports(self, city: City, shown: [Shown]) {
-  trend = city.sue.get("/reports/trend?from=2027-01&to=2027-02")
-  both_months = city.sue.get("/reports/tonnage?from=2027-01&to=2027-02")
-  for (part, row, series) in [
-    (Part.city, "city", "city"),
-    (:unallocated, "unallocated", "unallocated"),
-    (:neighborhood(:north), "neighborhoods.0", "neighborhoods.0.months"),
-    (:neighborhood(:south), "neighborhoods.1", "neighborhoods.1.months"),
-  ] {
-    expect_figures(both_months, row, @figures(shown, [1, 2], part))
-    expect_figures(trend, "{series}.0", @figures(shown, [1], part))
-    expect_figures(trend, "{series}.1", @figures(shown, [2], part))
+fn Figures.plus(self, other: Figures, times: Int = 1) -> Figures {
+  Figures {
+    garbage_kg: @garbage_kg + times * other.garbage_kg,
+    recycling_kg: @recycling_kg + times * other.recycling_kg,
+    rejected_kg: @rejected_kg + times * other.rejected_kg,
+    in_review_kg: @in_review_kg + times * other.in_review_kg,
   }
+}
+
+const parts: List<Part> = [:city, :unallocated, :neighborhood(:north), :neighborhood(:south)]
+
+// In order of time, and then of id as text.
+fn Model.ids_in(self, month: Int) -> List<Int> {
+  ids = List.filled_by(@tickets.size, id => id).filter(id => @tickets[id].time.month == month)
+  ids.sorted_by(id => (@tickets[id].time.hour, "{id}"))
+}
+
+fn Model.editions_of(self, month: Int) -> List<Edition> {
+  @editions.filter(it => it.month == month)
+}
+
+fn Edition.figures(self, part: Part) -> Figures { @was.figures(@shown, [@month], part) }
+
+fn Model.is_outdated(self, shown: [Shown], month: Int) -> Bool {
+  @editions_of(month).last() is some(edition)
+    and parts.any(part => @figures(shown, [month], part) != edition.figures(part))
+}
+
+// Checks that a reply has just these neighborhoods, and returns where each of its parts is.
+fn paths_in(reply: Reply, names: Map<Place, Text>) -> List<(Part, Text)> {
+  var paths: List<(Part, Text)> = [(:city, "city"), (:unallocated, "unallocated")]
+  expect reply.int_at("neighborhoods.size") == names.size
+  for i, place in Place.all.filter(place => names.has(place)) {
+    expect reply.text_at("neighborhoods.{i}.id") == place.name
+    expect names.get(place) == reply.text_at("neighborhoods.{i}.name")
+    paths.push((:neighborhood(place), "neighborhoods.{i}"))
+  }
+
+  paths
+}
+
+fn Model.publish(edit self, city: City, month: Int, has_note: Bool) {
+  shown = @check_tickets(city)
+  number = @editions_of(month).size + 1
+  reply =
+    city.sue.post("/months/2027-0{month}/editions", if has_note { `{"note":"x"}` } else { `{}` })
+  if month == 3 {
+    expect reply.status() == 409 and reply.text_at("error") == "not_over"
+  } else if @ids_in(month).any(id => shown[id].status == "in_review") {
+    expect reply.status() == 409 and reply.text_at("error") == "in_review"
+  } else if number > 1 and not @is_outdated(shown, month) {
+    expect reply.status() == 409 and reply.text_at("error") == "unchanged"
+  } else if number > 1 and not has_note {
+    expect reply.status() == 400
+  } else {
+    expect reply.status() == 201 and reply.int_at("edition") == number
+    for (part, path) in paths_in(reply, @names) {
+      expect_figures(reply, path, @figures(shown, [month], part))
+    }
+
+    @editions.push(Edition { month, was: Model { ..self, editions: [] }, shown, reply: reply.body })
+  }
+}
+
+data Used is Json { month: Text, edition: Int, outdated: Bool }
+
+fn Model.check_reports(self, city: City, shown: [Shown], live: Bool) {
+  latest = [1, 2].filter_map(month => if live { none } else { @editions_of(month).last() })
+  var names = copy @names
+  for place in Place.all.filter(place => not @names.has(place)) {
+    if latest.last_where(it => it.figures(:neighborhood(place)) != Figures {}) is some(edition) {
+      names[place] = edition.was.names.get(place) else panic("it had a street then")
+    }
+  }
+
+  query = "from=2027-01&to=2027-02{if live { "&live=true" } else { "" }}"
+  trend = city.sue.get("/reports/trend?{query}")
+  both_months = city.sue.get("/reports/tonnage?{query}")
+  expect paths_in(trend, names) == paths_in(both_months, names)
+  for (part, path) in paths_in(both_months, names) {
+    series = if part is :neighborhood(_) { "{path}.months" } else { "{path}" }
+    monthly = [1, 2].map(month => {
+      latest.first_where(it => it.month == month).map(it => it.figures(part))
+        else @figures(shown, [month], part)
+    })
+
+    expect_figures(both_months, path, monthly[0].plus(monthly[1]))
+    expect_figures(trend, "{series}.0", monthly[0])
+    expect_figures(trend, "{series}.1", monthly[1])
+  }
+
+  used = latest.map(it => Used {
+    month: "2027-0{it.month}",
+    edition: @editions_of(it.month).size,
+    outdated: @is_outdated(shown, it.month),
+  })
+
+  for reply in [trend, both_months] { expect reply.json_at("editions") == json.encode(used) }
+}
+
+// All of the model's bins are of one size.
+fn Model.shared_by(self, ticket: Ticket) -> List<Int> {
+  Place.all.map(place => if ticket.verdict == :set_aside { 0 } else { @bins_in(ticket, place) })
+}
+
+fn Model.change_since(self, was: Model, id: Int) -> Text? {
+  now = @tickets[id]
+  if id >= was.tickets.size or was.tickets[id].is_void {
+    return if now.is_void { none } else { "added" }
+  }
+
+  then = was.tickets[id]
+  if now.is_void { return "voided" }
+  if now.is_rejected != then.is_rejected { return "rejection" }
+  if @lifts_of(now).size != was.lifts_of(then).size { return "bins" }
+  if @shared_by(now) != was.shared_by(then) { return "bins" }
+  none
+}
+
+data Changed is Json { id: Text, change: Text }
+
+fn Model.check_month(self, city: City, shown: [Shown], month: Int) {
+  path = "/months/2027-0{month}"
+  (editions, reply) = (@editions_of(month), city.sue.get(path))
+  expect reply.json_at("outdated") == "{@is_outdated(shown, month)}"
+  expect reply.int_at("editions.size") == editions.size
+  for i, edition in editions {
+    expect city.sue.get("{path}/editions/{i + 1}").body == edition.reply
+  }
+
+  changes = city.sue.get("{path}/changes").json_at("items")
+  latest = editions.last() else {
+    expect reply.json_at("difference") == "null" and changes == "[]"
+    return
+  }
+
+  var rows = 0
+  for part in parts {
+    difference = @figures(shown, [month], part).plus(latest.figures(part), times: -1)
+    var at = if part == :city { "difference.city" } else { "difference.unallocated" }
+    if part is :neighborhood(place) {
+      if difference == Figures {} { continue }
+      at = "difference.neighborhoods.{rows}"
+      expect reply.text_at("{at}.id") == place.name
+      rows += 1
+    }
+
+    expect json.decode<Figures>(reply.json_at(at)) == difference
+  }
+
+  expect reply.int_at("difference.neighborhoods.size") == rows
+  expect changes == json.encode(@ids_in(month).filter_map(id => {
+    @change_since(latest.was, id).map(change => Changed { id: "{id}", change })
+  }))
 }
 
 type Actions = List<Action> where it.size <= 24
@@ -399,10 +572,18 @@ type Actions = List<Action> where it.size <= 24
 fn run(actions: [Action]) {
   with_server(() => {
     city = new_city()
-    var model = Model { map: Map.of_pairs([(Street.elm, Place.north), (:pier, :south)]) }
+    var model = Model {
+      map: Map.of_pairs([(Street.elm, Place.north), (:pier, :south)]),
+      names: Map.of_pairs([(Place.north, "North End"), (:south, "South Shore")]),
+    }
+
     for action in actions {
       model.act(city, action)
-      model.check_reports(city, model.check_tickets(city))
+      shown = model.check_tickets(city)
+      model.check_reports(city, shown, live: false)
+      if model.editions.is_empty() { continue }
+      model.check_reports(city, shown, live: true)
+      for month in 1..=2 { model.check_month(city, shown, month) }
     }
   })
 }
@@ -531,4 +712,45 @@ test "it agrees on a lone load, whatever else was lifted in its neighborhood" {
     :weigh(:t2, time, stream, weight),
     each(Action.decide(3, :review(:set_aside)), :decide(3, :void), :lift(:t2, time, :new_way)),
   ])
+}
+
+// Tickets 1 and 4 are those in review, and both are in February.
+const first_editions: List<Action> = [
+  :publish(:january, false),
+  :publish(:february, false),
+  :decide(1, :review(:accept)),
+  :decide(4, :review(:accept)),
+  :name(:south, :old_town),
+  :publish(:february, false),
+]
+
+test "it agrees on whatever follows the publishing of both months" (actions: Actions) {
+  set_time_limit(120s)
+  run(opening + first_editions + actions)
+}
+
+const changes_after_publishing: List<List<Action>> = [
+  [:decide(0, :reject)],
+  [:decide(0, :void), :replace(0, :t1, :midnight, :recycling)],
+  [:decide(4, :review(:set_aside))],
+  [:weigh(:t1, :midnight, :garbage, :nothing)],
+  [:map(:new_way, :north)],
+  [:map(:pier, :north), :name(:south, none)],
+  [:name(:south, :new_town)],
+]
+
+test "it agrees for changes before and after a second edition" {
+  set_time_limit(120s)
+  again: List<Action> = [
+    :publish(:january, false),
+    :publish(:january, true),
+    :publish(:february, true),
+  ]
+  run(
+    opening
+      + first_editions
+      + each(changes_after_publishing)
+      + again
+      + each(changes_after_publishing)
+  )
 }
