@@ -124,6 +124,8 @@ fn set_up_crew(name: Str) -> Customer {
   _ = scale.put("/tickets/{name}-1/rejection", `{}`)
   _ = sue.put("/tickets/{name}-1/review", `{"verdict":"accept","revision":1}`)
   _ = sue.post("/tickets/{name}-2/void", `{}`)
+  _ = sue.post("/months/2027-02/editions", `{"note":"checked"}`)
+  _ = sue.get("/months/2027-02/editions/1")
   Customer { people: [sue, truck, scale, admin()] }
 }
 

@@ -1,9 +1,10 @@
-import server/scenarios { Reply, kill, start, wait }
+import tasks
+import server/scenarios { Reply, kill, power_loss, start, wait }
 import ./october {
   lift_late_and_rename, post_load, publish, redraw_map, reject_r1, rows, void_and_add,
   with_first_edition, with_october,
 }
-import ./scenes { new_city, weigh, with_key, with_server }
+import ./scenes { lift, new_city, weigh, with_key, with_server }
 
 with scenarios
 
@@ -47,7 +48,7 @@ test "a supervisor publishes a month that's over, once" {
 test "a month ends at the city's midnight, and that's checked before what's in review" {
   with_server(() => {
     city = new_city()
-    expect scenes.lift(city.t1, "2027-03-01T07:00:00Z", "Elm St", 1).status() == 200
+    expect lift(city.t1, "2027-03-01T07:00:00Z", "Elm St", 1).status() == 200
     expect weigh(city.scale, "x", "T1", "2027-03-01T08:00:00Z", 9000).status() == 201
 
     // March ends in Chicago at 05:00 UTC.
@@ -191,5 +192,56 @@ test "a row that's missing on either side counts as zeros" {
       expect month.text_at("difference.neighborhoods.{i}.id") == id
       expect month.int_at("difference.neighborhoods.{i}.garbage_kg") == kg
     }
+  })
+}
+
+// Gives October one small load, which is r1, so that many orders of a race can be tried.
+fn with_one_load(scene: fn(scenes.City)) {
+  scenes.with_utc_city(city => {
+    expect lift(city.t1, "2026-10-07T08:00:00Z", "A St", 1).status() == 200
+    expect weigh(city.scale, "r1", "T1", "2026-10-07T09:00:00Z", 10, "recycling").status() == 201
+    scene(city)
+  })
+}
+
+test "of several who publish at once, one does" {
+  with_one_load(city => {
+    replies = simulate(only: [], () => tasks.map_index(3, _ => publish(city, "mine")))
+    expect replies.count(reply => reply.status() == 201) == 1
+    expect replies.all(reply => reply.status() == 201 or conflict(reply) == "unchanged")
+    expect city.sue.get("/months/2026-10").int_at("editions.size") == 1
+  })
+}
+
+test "a rejection that races with publishing is in the edition, or else is shown as a change" {
+  with_one_load(city => {
+    replies = simulate(only: [], () => tasks.map_index(3, i => match i {
+      0 => publish(city)
+      1 => city.scale.put("/tickets/r1/rejection", `{}`)
+      else => city.sue.get("/reports/tonnage?month=2026-10")
+    }))
+
+    is_late = replies[0].int_at("city.rejected_kg") == 0
+    expect replies[0].int_at("neighborhoods.0.recycling_kg") == if is_late { 10 } else { 0 }
+    expect city.sue.get("/months/2026-10").json_at("outdated") == "{is_late}"
+    expect city.sue.get("/months/2026-10/changes").int_at("items.size")
+      == if is_late { 1 } else { 0 }
+    expect replies[2].int_at("city.garbage_kg") + replies[2].int_at("city.recycling_kg") == 10
+  })
+}
+
+test "whatever fails, an edition that was acknowledged is kept, and none is half saved" {
+  set_time_limit(5m)
+  with_one_load(city => {
+    reply = simulate(() => publish(city))
+    power_loss()
+    start([])
+
+    kept = city.sue.get("/months/2026-10/editions/1")
+    if reply.end is :status(201) { expect kept.body == reply.body }
+    expect publish(city).status() == if kept.status() == 200 { 409 } else { 201 }
+    reject_r1(city)
+    expect city.sue.get("/months/2026-10/changes").json_at("items")
+      == `[{"id":"r1","change":"rejection"}]`
   })
 }
