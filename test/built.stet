@@ -55,18 +55,15 @@ pub fn post_ticket(
   at: Moment,
   kg: Int = 200_000,
   replaces: Str? = none,
+  truck: Str = "T1",
 ) {
-  ticket = NewTicket {
-    id,
-    truck: "T1",
-    at,
-    stream: "garbage",
-    loaded_kg: kg,
-    empty_kg: 0,
-    replaces,
-  }
+  ticket = NewTicket { id, truck, at, stream: "garbage", loaded_kg: kg, empty_kg: 0, replaces }
 
   _ = scale.post("/tickets", :json(json.encode(ticket)))
+}
+
+pub fn publish(admin: web.Client, month: Str) -> Report {
+  admin.post_json<Report>("/months/{month}/editions", `{"note":"checked"}`)
 }
 
 // Adds as many as there may be.

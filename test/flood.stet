@@ -3,7 +3,7 @@
 import exec
 import json
 import web
-import ./built { admin_token, client, Lift, post_ticket, Report, start, with_key }
+import ./built { admin_token, client, Lift, post_ticket, publish, Report, start, with_key }
 
 const first_day = Moment.from_seconds(1_759_320_000)  // 2025-10-01 at noon
 
@@ -35,5 +35,7 @@ fn main() {
   }
 
   _ = admin.get("/tickets?limit=1000")
+  if publish(admin, "2025-10").city.garbage_kg != 31_000 { panic("the edition doesn't add up") }
+  _ = admin.get("/months/2025-10/changes")
   if exec.stop(server, :term, 30s) is not :exited(0) { panic("the server didn't stop cleanly") }
 }

@@ -4,7 +4,7 @@ import exec
 import json { Json }
 import web
 import ./built {
-  add_neighborhoods, admin_token, client, Lift, post_ticket, Report, start, with_key,
+  add_neighborhoods, admin_token, client, Lift, post_ticket, publish, Report, start, with_key,
 }
 
 const batch_size = 1000
@@ -15,7 +15,7 @@ const next_batches = 40  // The next load's first date is already full.
 const weighed_at = Moment.from_seconds(1_767_960_000)  // 2026-01-09 at noon
 
 data Share is Json { kg: Int }
-data Ticket is Json { lifts: Int, shares: List<Share> }
+data Ticket is Json { lifts: Int, shares: List<Share>, revision: Int }
 
 fn street(number: Int) -> Text { "{number}".pad_end(200, 'x') }
 
@@ -39,6 +39,15 @@ fn draw_map(admin: web.Client) {
       :json(json.object().put("streets", streets).finish()),
     )
   }
+}
+
+// The huge loads are far too light for their bins.
+fn accept(admin: web.Client, id: Str) {
+  revision = admin.get_json<Ticket>("/tickets/{id}").revision
+  _ = admin.request("/tickets/{id}/review", web.Request {
+    method: "PUT",
+    body: :json(json.object().put("verdict", "accept").put("revision", revision).finish()),
+  })
 }
 
 fn main() {
@@ -84,5 +93,23 @@ fn main() {
 
   _ = admin.get("/reports/trend?from=2022-01&to=2026-12")
   _ = admin.get("/tickets?limit=1000")
+
+  // The longest reports again, now with an edition of 1,000 rows for each of their months.
+  for id in ["right", "next"] { accept(admin, id) }
+  for year in 2021..=2025 {
+    for month in 1..=12 { _ = publish(admin, "{year}-{month.zero_pad(2)}") }
+  }
+
+  if publish(admin, "2026-01").neighborhoods.sum(row => row.garbage_kg) != 200_000 {
+    panic("the edition doesn't add up")
+  }
+
+  if admin.get_json<Report>("/reports/tonnage?from=2021-02&to=2026-01") != report {
+    panic("publishing changed the figures")
+  }
+
+  _ = admin.get("/reports/trend?from=2021-02&to=2026-01")
+  _ = admin.get("/months/2026-01")
+  _ = admin.get("/months/2026-01/changes")
   if exec.stop(server, :term, 30s) is not :exited(0) { panic("the server didn't stop cleanly") }
 }
