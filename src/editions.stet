@@ -10,6 +10,12 @@ import ./tonnage { Tonnage }
 pub data Numbered { number: Int, edition: Edition }
 
 pub fn latest(state: State, month: Month) -> Numbered? {
+  claim (result is none) == (state.editions.count_in(:under(month)) == 0)
+  claim if result is some(last) {
+    last.number == state.editions.count_in(:under(month))
+      and state.editions.row((month, last.number)) == last.edition
+  }
+
   number = state.editions.count_under(month)
   if number == 0 { return none }
   edition = state.editions.get((month, number)) else panic("editions are numbered from 1")
@@ -17,28 +23,86 @@ pub fn latest(state: State, month: Month) -> Numbered? {
 }
 
 pub fn tonnage_of(edition: Edition) -> Tonnage {
+  claim result.is_as_in(edition)
+
   var sums = Tonnage()
   sums.add_edition(edition)
   sums
 }
 
 fn add_up(settled: [Load]) -> Tonnage {
+  claim result.is_sum_of(settled)
+  claim every id, _ in result.neighborhoods {
+    any load in settled {
+      load.allocation.shares.any(share => share.neighborhood == id)
+    }
+  }
+
   var sums = Tonnage()
   sums.add_all(settled)
   sums
 }
 
 pub fn live_tonnage(state: State, city: Calendar, month: Month) -> Tonnage {
+  claim any loads.settle_month(_, _, asked) returned settled {
+    asked == month and result.is_sum_of(settled.loads)
+  }
+
   add_up(loads.settle_month(state, city, month).loads)
 }
 
-// The city's figures are the sum of the others, so they can't be the only ones to differ.
 pub fn is_outdated(edition: Edition, live: Tonnage) -> Bool {
-  live.unallocated != edition.unallocated or not live.differing(tonnage_of(edition)).is_empty()
+  claim result == not live.is_as_in(edition)
+
+  published = tonnage_of(edition)
+  live.city != published.city
+    or live.unallocated != published.unallocated
+    or not live.differing(published).is_empty()
+}
+
+// It has a row for each of today's neighborhoods.
+fn edition_of(state: State, live: Tonnage, published: Remark) -> Edition {
+  claim result.published == published
+  claim if every id, _ in live.neighborhoods { state.neighborhoods.row(id) is not none } {
+    live.is_as_in(result)
+  }
+
+  neighborhoods = state.neighborhoods.all()
+    .to_list()
+    .map(((id, place)) => { EditionRow { id, name: place.name, totals: live.of(id) } })
+
+  edition = Edition { published, unallocated: live.unallocated, neighborhoods }
+  prove if every id, _ in live.neighborhoods { state.neighborhoods.row(id) is not none } {
+    live.is_as_in(edition)
+  } by {
+    tonnage.rows_make_edition(live, edition)
+  }
+
+  edition
 }
 
 // Saves the month's live figures as its next edition.
 pub fn publish(edit state: State, city: Calendar, month: Month, published: Remark) -> Numbered {
+  // What's saved and returned is the sum of the month's loads, of which none is in review.
+  claim if succeeds and (old state).has_whole_map() {
+    any loads.settle_month(_, _, asked) returned settled {
+      asked == month
+        and (every load in settled.loads { load.status() != :in_review })
+        and any add_up(_) returned live {
+          live.is_sum_of(settled.loads) and live.is_as_in(result.edition)
+        }
+    }
+  }
+
+  claim if succeeds {
+    city.end(month) <= published.at
+      and result.number == (old state).editions.count_in(:under(month)) + 1
+      and state.editions.row((month, result.number)) == result.edition
+  }
+
+  // It changes nothing that the live figures come from.
+  claim identical(state, State { ..old state, editions: state.editions, counted: state.counted })
+
   if published.at < city.end(month) {
     fail error.conflict("the month hasn't ended", code: "not_over")
   }
@@ -62,11 +126,7 @@ pub fn publish(edit state: State, city: Calendar, month: Month, published: Remar
     number = last.number + 1
   }
 
-  neighborhoods = state.neighborhoods.all()
-    .to_list()
-    .map(((id, place)) => { EditionRow { id, name: place.name, totals: live.of(id) } })
-
-  edition = Edition { published, unallocated: live.unallocated, neighborhoods }
+  edition = edition_of(state, live, published)
   state.editions.insert((month, number), edition)
   state.counted.put(month, changes.counted_loads(settled))
   Numbered { number, edition }

@@ -10,7 +10,7 @@ import ./editions
 import ./loads
 import ./reports { Figures, figures, Row }
 import ./state { database, Edition, Note, Remark, State }
-import ./tonnage { Tonnage, Totals }
+import ./tonnage { Figure, Tonnage, Totals }
 
 pub fn add_routes(edit router: http.Router<Text>) {
   router.with(loads.route_options, group => {
@@ -30,6 +30,20 @@ data EditionView is Json {
 }
 
 fn view(month: Month, number: Int, edition: Edition) -> EditionView {
+  claim every figure: Figure {
+    result.unallocated.kg(figure) == edition.unallocated.kg(figure)
+      and result.city.kg(figure)
+        == result.unallocated.kg(figure)
+          + result.neighborhoods.sum(row => row.figures.value.kg(figure))
+  }
+
+  claim result.neighborhoods.size == edition.neighborhoods.size
+  claim every at, row in edition.neighborhoods {
+    result.neighborhoods[at].id == row.id
+      and result.neighborhoods[at].name == row.name
+      and result.neighborhoods[at].figures.value.are_of(row.totals)
+  }
+
   EditionView {
     month,
     edition: number,

@@ -9,7 +9,7 @@ import ./calendar { Calendar, Month }
 import ./editions
 import ./fit { Weights }
 import ./loads
-import ./state { State }
+import ./state { Edition, State }
 import ./tonnage { Figure, Percent, Tonnage, Totals }
 
 pub fn add_routes(edit router: http.Router<Text>) {
@@ -30,7 +30,7 @@ pub data Figures {
 
 pub Figures is Json { writes_null = true }
 
-spec fn Figures.kg(self, figure: Figure) -> Int {
+pub spec fn Figures.kg(self, figure: Figure) -> Int {
   match figure {
     :garbage => @garbage_kg
     :recycling => @recycling_kg
@@ -39,7 +39,7 @@ spec fn Figures.kg(self, figure: Figure) -> Int {
   }
 }
 
-spec fn Figures.are_of(self, totals: Totals) -> Bool {
+pub spec fn Figures.are_of(self, totals: Totals) -> Bool {
   tonnage.is_rate_of(@recycling_percent, totals)
     and every figure: Figure { @kg(figure) == totals.kg(figure) }
 }
@@ -86,10 +86,46 @@ fn add_live(edit sums: Tonnage, state: State, city: Calendar, month: Month) {
     asked == month and sums.has_gained(old sums, settled.loads)
   }
 
+  claim if state.has_whole_map() {
+    every id, _ in sums.neighborhoods {
+      (old sums).neighborhoods.has(id) or state.neighborhoods.row(id) is not none
+    }
+  }
+
   sums.add_all(loads.settle_month(state, city, month).loads)
 }
 
+fn add_names(edit names: Map<Text, Text>, edition: Edition) {
+  claim every id, _ in old names { names.has(id) }
+  claim every row in edition.neighborhoods { row.totals.is_zero() or names.has(row.id) }
+
+  for row in edition.neighborhoods {
+    if not row.totals.is_zero() { names[row.id] = row.name }
+  }
+}
+
 fn add_month(edit tally: Tally, state: State, city: Calendar, month: Month, live: Bool) {
+  spec number = if live { 0 } else { state.editions.count_in(:under(month)) }
+
+  // A month counts once: by its live figures, or else by its latest edition.
+  claim if number == 0 {
+    tally.editions == old tally.editions and any loads.settle_month(_, _, asked) returned settled {
+      asked == month and tally.sums.has_gained(old tally.sums, settled.loads)
+    }
+  }
+
+  // An edition that's used is listed, and is called outdated just if a live figure differs.
+  claim if number > 0 {
+    state.editions.row((month, number)) is some(edition)
+      and tally.sums.has_gained_edition(old tally.sums, edition)
+      and any editions.live_tonnage(_, _, asked) returned now {
+        asked == month
+          and tally.editions
+            == old tally.editions
+              + [EditionUsed { month, edition: number, outdated: not now.is_as_in(edition) }]
+      }
+  }
+
   claim if state.has_whole_map() and has_a_name_for_all(state, old tally) {
     has_a_name_for_all(state, tally)
   }
@@ -98,9 +134,7 @@ fn add_month(edit tally: Tally, state: State, city: Calendar, month: Month, live
     outdated = editions.is_outdated(last.edition, editions.live_tonnage(state, city, month))
     tally.sums.add_edition(last.edition)
     tally.editions.push(EditionUsed { month, edition: last.number, outdated })
-    for row in last.edition.neighborhoods {
-      if not row.totals.is_zero() { tally.names[row.id] = row.name }
-    }
+    add_names(edit tally.names, last.edition)
   } else {
     add_live(edit tally.sums, state, city, month)
   }
@@ -124,6 +158,7 @@ data Place { id: Text, name: Text }
 
 // Whether the places account for all that's allocated.
 spec fn has_a_row_for_all(places: [Place], sums: Tonnage) -> Bool {
+  opaque
   places.map(place => place.id).all_distinct(id => id)
     and every id, _ in sums.neighborhoods { places.map(place => place.id).has(id) }
 }
@@ -135,12 +170,40 @@ fn places_in(state: State, tallies: [Tally]) -> List<Place> {
   }
 
   var names = Map<Text, Text>()
-  for tally in tallies {
-    for id, name in tally.names { names[id] = name }
+  for at, tally in tallies {
+    invariant every done in tallies[..at] {
+      every id, _ in done.names { names.has(id) }
+    }
+
+    put_all(edit names, tally.names)
   }
 
-  for (id, place) in state.neighborhoods.all().to_list() { names[id] = place.name }
-  names.map((id, name) => Place { id, name }).sorted_by(place => place.id[..])
+  today = state.neighborhoods.all().to_list()
+  for at, (id, place) in today {
+    invariant every done in tallies {
+      every known, _ in done.names { names.has(known) }
+    }
+
+    invariant every (known, _) in today[..at] { names.has(known) }
+
+    names[id] = place.name
+  }
+
+  prove every id: Text { state.neighborhoods.row(id) is none or names.has(id) }
+  in_order(names)
+}
+
+fn put_all(edit names: Map<Text, Text>, later: Map<Text, Text>) {
+  claim every id: Text { names.has(id) == ((old names).has(id) or later.has(id)) }
+
+  for id, name in later { names[id] = name }
+}
+
+fn in_order(names: Map<Text, Text>) -> List<Place> {
+  claim result.map(place => place.id).all_distinct(id => id)
+  claim every id, _ in names { result.map(place => place.id).has(id) }
+
+  names.keys().sorted().map(id => Place { id, name: names.get(id) else panic("it's a key") })
 }
 
 fn report(state: State, city: Calendar, months: [Month], live: Bool) -> Report {
@@ -282,7 +345,13 @@ fn trend(state: State, city: Calendar, months: [Month], live: Bool) -> Trend {
   }
 
   monthly = months.map(month => (month, add_up(state, city, [month], live)))
-  places = places_in(state, monthly.map(((_, tally)) => tally))
+  tallies = monthly.map(((_, tally)) => tally)
+  places = places_in(state, tallies)
+  prove every at, (_, tally) in monthly { identical(tallies[at], tally) }
+  prove if state.has_whole_map() {
+    every (_, tally) in monthly { has_a_name_for_all(state, tally) }
+  }
+
   prove if state.has_whole_map() {
     every (_, tally) in monthly { has_a_row_for_all(places, tally.sums) }
   }
@@ -292,6 +361,7 @@ fn trend(state: State, city: Calendar, months: [Month], live: Bool) -> Trend {
 
 fn trend_of(places: [Place], months: [(Month, Tally)]) -> Trend {
   claim result.city.size == months.size
+  claim result.editions == months.flat_map(((_, tally)) => tally.editions)
   claim every at, (month, tally) in months { result.shows_month(at, month, tally.sums) }
   claim every at, (_, tally) in months {
     if has_a_row_for_all(places, tally.sums) { result.adds_up(at) }

@@ -2,7 +2,7 @@
 import json { Json }
 import ./loads { Load }
 import ./shares { Share }
-import ./state { Edition }
+import ./state { Edition, EditionRow }
 
 // `rejected_kg` is the part of `garbage_kg` that was put out as recycling, and `in_review_kg` is
 // the part of both streams that a supervisor has yet to look at.
@@ -43,6 +43,8 @@ fn Totals.add(edit self, load: Load, kg: Int) {
 }
 
 fn Totals.plus(self, other: Totals) -> Totals {
+  claim every figure: Figure { result.kg(figure) == @kg(figure) + other.kg(figure) }
+
   Totals {
     garbage_kg: @garbage_kg + other.garbage_kg,
     recycling_kg: @recycling_kg + other.recycling_kg,
@@ -52,6 +54,8 @@ fn Totals.plus(self, other: Totals) -> Totals {
 }
 
 pub fn Totals.minus(self, other: Totals) -> Totals {
+  claim every figure: Figure { result.kg(figure) == @kg(figure) - other.kg(figure) }
+
   Totals {
     garbage_kg: @garbage_kg - other.garbage_kg,
     recycling_kg: @recycling_kg - other.recycling_kg,
@@ -174,8 +178,60 @@ pub fn Tonnage.add_all(edit self, loads: [Load]) {
   for load in loads { @add(load) }
 }
 
+pub spec fn rows_kg(rows: [EditionRow], figure: Figure) -> Int {
+  rows.sum(row => row.totals.kg(figure))
+}
+
+pub spec fn row_kg(rows: [EditionRow], id: Str, figure: Figure) -> Int {
+  rows.sum(row => if row.id == id { row.totals.kg(figure) } else { 0 })
+}
+
+pub spec fn Tonnage.has_gained_edition(self, was: Tonnage, edition: Edition) -> Bool {
+  every figure: Figure {
+    @unallocated.kg(figure) == was.unallocated.kg(figure) + edition.unallocated.kg(figure)
+      and @city.kg(figure)
+        == was.city.kg(figure)
+          + edition.unallocated.kg(figure)
+          + rows_kg(edition.neighborhoods, figure)
+      and every id: Text {
+        charged(@neighborhoods, id, figure)
+          == charged(was.neighborhoods, id, figure) + row_kg(edition.neighborhoods, id, figure)
+      }
+  }
+}
+
+// Whether every figure is the edition's. A missing row counts as zeros.
+pub spec fn Tonnage.is_as_in(self, edition: Edition) -> Bool {
+  every figure: Figure {
+    @unallocated.kg(figure) == edition.unallocated.kg(figure)
+      and @city.kg(figure)
+        == edition.unallocated.kg(figure) + rows_kg(edition.neighborhoods, figure)
+      and every id: Text {
+        charged(@neighborhoods, id, figure) == row_kg(edition.neighborhoods, id, figure)
+      }
+  }
+}
+
+// Whether every figure is the sum of these loads.
+pub spec fn Tonnage.is_sum_of(self, loads: [Load]) -> Bool {
+  every figure: Figure {
+    @city.kg(figure) == loads.sum(load => city_part(load, figure))
+      and @unallocated.kg(figure) == loads.sum(load => unallocated_part(load, figure))
+      and every id: Text {
+        charged(@neighborhoods, id, figure)
+          == loads.sum(load => neighborhood_part(load, id, figure))
+      }
+  }
+}
+
 // A neighborhood with no kilograms in the edition isn't charged, so it needs no row in a report.
 pub fn Tonnage.add_edition(edit self, edition: Edition) {
+  claim @has_gained_edition(old self, edition)
+  claim every id, _ in @neighborhoods {
+    (old @neighborhoods).has(id)
+      or any row in edition.neighborhoods { row.id == id and not row.totals.is_zero() }
+  }
+
   @city = @city.plus(edition.unallocated)
   @unallocated = @unallocated.plus(edition.unallocated)
   for row in edition.neighborhoods {
@@ -184,12 +240,29 @@ pub fn Tonnage.add_edition(edit self, edition: Edition) {
 }
 
 fn Tonnage.charge(edit self, id: Str, totals: Totals) {
+  claim @unallocated == old @unallocated
+  claim every figure: Figure {
+    @city.kg(figure) == (old @city).kg(figure) + totals.kg(figure)
+  }
+
+  claim every other: Text {
+    every figure: Figure {
+      charged(@neighborhoods, other, figure)
+        == charged(old @neighborhoods, other, figure)
+          + if other == id { totals.kg(figure) } else { 0 }
+    }
+  }
+
+  claim every other, _ in @neighborhoods { other == id or (old @neighborhoods).has(other) }
+
   @neighborhoods[id] = @of(id).plus(totals)
   @city = @city.plus(totals)
 }
 
 // The ids, in order, of the neighborhoods that aren't charged the same in both.
 pub fn Tonnage.differing(self, other: Tonnage) -> List<Text> {
+  claim every id: Text { result.has(id) == (@of(id) != other.of(id)) }
+
   ids = Set.of(@neighborhoods.keys() + other.neighborhoods.keys()).keys()
   ids.filter(id => @of(id) != other.of(id)).sorted()
 }
@@ -253,6 +326,44 @@ pub proof fn rows_add_up(sums: Tonnage, ids: [Text], figure: Figure) {
     == sums.unallocated.kg(figure) + ids.sum(id => charged(sums.neighborhoods, id, figure))
 
   each_entry_is_listed_once(sums.neighborhoods.entry_list(), ids, figure)
+}
+
+// So rows that have each charged neighborhood's totals once leave no figure out.
+pub proof fn rows_make_edition(sums: Tonnage, edition: Edition) {
+  spec rows = edition.neighborhoods
+  spec ids = rows.map(row => row.id)
+
+  require ids.all_distinct(id => id), every id, _ in sums.neighborhoods { ids.has(id) }
+  require edition.unallocated == sums.unallocated
+  require every row in rows {
+    every figure: Figure {
+      row.totals.kg(figure) == charged(sums.neighborhoods, row.id, figure)
+    }
+  }
+
+  claim sums.is_as_in(edition)
+
+  prove every figure: Figure {
+    sums.city.kg(figure) == sums.unallocated.kg(figure) + rows_kg(rows, figure)
+  } by {
+    rows_add_up(sums, ids, figure)
+  }
+
+  prove every figure: Figure {
+    every id: Text {
+      row_kg(rows, id, figure) == charged(sums.neighborhoods, id, figure)
+    }
+  } by {
+    one_row_counts(rows, id, figure, charged(sums.neighborhoods, id, figure))
+  }
+}
+
+proof fn one_row_counts(rows: [EditionRow], id: Text, figure: Figure, kg: Int) {
+  require rows.all_distinct(row => row.id)
+  require every row in rows { row.id != id or row.totals.kg(figure) == kg }
+  claim row_kg(rows, id, figure) == if rows.any(row => row.id == id) { kg } else { 0 }
+
+  if not rows.is_empty() { one_row_counts(rows[..rows.size - 1], id, figure, kg) }
 }
 
 spec fn listed_under(entries: [MapEntry<Text, Totals>], id: Text, figure: Figure) -> Int {
