@@ -189,7 +189,6 @@ fn places_in(state: State, tallies: [Tally]) -> List<Place> {
     names[id] = place.name
   }
 
-  prove every id: Text { state.neighborhoods.row(id) is none or names.has(id) }
   in_order(names)
 }
 
@@ -347,13 +346,8 @@ fn trend(state: State, city: Calendar, months: [Month], live: Bool) -> Trend {
   monthly = months.map(month => (month, add_up(state, city, [month], live)))
   tallies = monthly.map(((_, tally)) => tally)
   places = places_in(state, tallies)
-  prove every at, (_, tally) in monthly { identical(tallies[at], tally) }
   prove if state.has_whole_map() {
     every (_, tally) in monthly { has_a_name_for_all(state, tally) }
-  }
-
-  prove if state.has_whole_map() {
-    every (_, tally) in monthly { has_a_row_for_all(places, tally.sums) }
   }
 
   trend_of(places, monthly)

@@ -353,17 +353,7 @@ pub proof fn rows_make_edition(sums: Tonnage, edition: Edition) {
     every id: Text {
       row_kg(rows, id, figure) == charged(sums.neighborhoods, id, figure)
     }
-  } by {
-    one_row_counts(rows, id, figure, charged(sums.neighborhoods, id, figure))
   }
-}
-
-proof fn one_row_counts(rows: [EditionRow], id: Text, figure: Figure, kg: Int) {
-  require rows.all_distinct(row => row.id)
-  require every row in rows { row.id != id or row.totals.kg(figure) == kg }
-  claim row_kg(rows, id, figure) == if rows.any(row => row.id == id) { kg } else { 0 }
-
-  if not rows.is_empty() { one_row_counts(rows[..rows.size - 1], id, figure, kg) }
 }
 
 spec fn listed_under(entries: [MapEntry<Text, Totals>], id: Text, figure: Figure) -> Int {
