@@ -572,6 +572,7 @@ type Actions = List<Action> where it.size <= 24
 fn run(actions: [Action]) {
   with_server(() => {
     city = new_city()
+    expect city.sue.delete("/streets/Oak%20St").status() == 204  // The model has no such street.
     var model = Model {
       map: Map.of_pairs([(Street.elm, Place.north), (:pier, :south)]),
       names: Map.of_pairs([(Place.north, "North End"), (:south, "South Shore")]),
@@ -753,4 +754,9 @@ test "it agrees for changes before and after a second edition" {
       + again
       + each(changes_after_publishing)
   )
+}
+
+test "it agrees when north is deleted, whether or not an edition charges it" {
+  published = each(first_editions, List<Action>())
+  run(opening + published + [:map(:elm, none), :name(:north, none), :name(:north, :new_town)])
 }
