@@ -1,5 +1,10 @@
 # Notes
 
+## Open questions
+- Should a row's tonnes add up to the city's, or each be the nearest tenth? They can't do both, and the
+  ticket gives the rounding only for the city. Rule 10 is kept, so they add up: two rows of 6,040 kg
+  are 6.1 and 6.0, for a city of 12.1.
+
 ## Rules that must always hold
 Rules 1 to 8 hold of the live figures, and of an edition as of its publishing.
 1. A load's neighborhood shares add up exactly to its net kilograms, and none is negative.
@@ -15,7 +20,11 @@ Rules 1 to 8 hold of the live figures, and of an edition as of its publishing.
 8. A flag never changes the city's kilograms of garbage or recycling.
 9. An edition is exactly its month's live figures at one moment, and never changes or goes.
 10. In every report, each month counts once, and the neighborhoods and unallocated add up to the city.
+    They do so in tonnes as in kilograms.
 11. A report that uses an edition says whether it's outdated, and publishing changes no live figure.
+12. A figure in tonnes is less than a tenth of a tonne from its kilograms.
+13. The same report of the same kilograms always gives the same tonnes.
+14. Asking for tonnes changes nothing that's stored, and no answer in kilograms.
 
 ## Other rules
 - A lift is known by its truck, its time and its id. The same lift or ticket again changes nothing,
@@ -61,6 +70,7 @@ Rules 1 to 8 hold of the live figures, and of an edition as of its publishing.
   next ticket.
 - The recycling rate is recycling over recycling plus garbage, by weight, or null if both are 0. The
   city's figures include what's unallocated.
+- If rows tie for a tenth of a tonne, it goes to unallocated first, and then in order of id.
 - A fitted bin weight is kept between 5 and 500 grams a liter.
 - The limits are 50,000 liters for a bin, 200,000 kg for a truck, 10,000 lifts for a truck on one UTC
   date, 1,000 neighborhoods, and 60 months for a report.
