@@ -1,4 +1,4 @@
-// The month that the tests of editions start from. It's October 2026, in a city that keeps UTC.
+// The month that the tests of editions and tonnes start from: October 2026, in a city on UTC.
 import json
 import server/scenarios { Reply }
 import ./scenes { City, lift, weigh, with_key, with_utc_city }
@@ -9,13 +9,15 @@ pub fn post_load(city: City, id: Str, day: Str, street: Str, net_kg: Int, stream
   expect weigh(city.scale, id, id, "2026-{day}T09:00:00Z", net_kg, stream).status() == 201
 }
 
-pub fn with_october(scene: fn(City)) {
+pub fn with_october(scene: fn(City)) { with_october_of(6000, 6000, 3000, scene) }
+
+pub fn with_october_of(g1_kg: Int, g2_kg: Int, r1_kg: Int, scene: fn(City)) {
   with_utc_city(city => {
     expect city.sue.put("/neighborhoods/a", `{"name":"Ash"}`).status() == 200
     expect city.sue.put("/neighborhoods/b", `{"name":"Birch"}`).status() == 200
-    post_load(city, "g1", "10-05", "A St", 6000)
-    post_load(city, "g2", "10-06", "B St", 6000)
-    post_load(city, "r1", "10-07", "A St", 3000, "recycling")
+    post_load(city, "g1", "10-05", "A St", g1_kg)
+    post_load(city, "g2", "10-06", "B St", g2_kg)
+    post_load(city, "r1", "10-07", "A St", r1_kg, "recycling")
     scene(city)
   })
 }

@@ -26,7 +26,7 @@ data EditionView is Json {
   published: Remark,
   city: Figures,
   unallocated: Figures,
-  neighborhoods: List<Row>,
+  neighborhoods: List<Row<Figures>>,
 }
 
 fn view(month: Month, number: Int, edition: Edition) -> EditionView {

@@ -1,4 +1,6 @@
 // What the council reads: tonnage, recycling rates, their trends and the bin weights behind them.
+part tonnes
+
 import error
 import format
 import json { Json }
@@ -57,18 +59,23 @@ pub fn figures(totals: Totals) -> Figures {
   }
 }
 
-pub data Row is Json { id: Text, name: Text, figures: format.Flat<Figures> }
+// Here and below, F is the figures in one unit or the other.
+pub data Row<F> { id: Text, name: Text, figures: format.Flat<F> }
+
+pub Row<F: Json> is Json
 
 data EditionUsed is Json { month: Month, edition: Int, outdated: Bool }
 
-data Report is Json {
+data Report<F> {
   from: Month,
   to: Month,
-  city: Figures,
-  unallocated: Figures,
-  neighborhoods: List<Row>,
+  city: F,
+  unallocated: F,
+  neighborhoods: List<Row<F>>,
   editions: List<EditionUsed>,
 }
+
+Report<F: Json> is Json
 
 // Some months, added up. `names` has each neighborhood with kilograms in one of the `editions`,
 // under its name in the last of those.
@@ -205,7 +212,7 @@ fn in_order(names: Map<Text, Text>) -> List<Place> {
   names.keys().sorted().map(id => Place { id, name: names.get(id) else panic("it's a key") })
 }
 
-fn report(state: State, city: Calendar, months: [Month], live: Bool) -> Report {
+fn report(state: State, city: Calendar, months: [Month], live: Bool) -> Report<Figures> {
   require not months.is_empty()
 
   claim any add_up(_, _, asked, is_live) returned tally {
@@ -253,8 +260,16 @@ fn report(state: State, city: Calendar, months: [Month], live: Bool) -> Report {
 
 const max_months = 60
 
+type Unit = kg | tonnes
+
 // With `live`, a report uses no edition.
-data Period is http.Query { month: Month?, from: Month?, to: Month?, live: Bool = false }
+data Period is http.Query {
+  month: Month?,
+  from: Month?,
+  to: Month?,
+  live: Bool = false,
+  unit: Unit = :kg,
+}
 
 // Unless it says otherwise, the period ends with this month and has `usual_size` months.
 fn Period.months(self, city: Calendar, now: Moment, usual_size: Int) -> List<Month> {
@@ -293,7 +308,11 @@ fn Period.months(self, city: Calendar, now: Moment, usual_size: Int) -> List<Mon
 fn show_tonnage(_: Official, request: Request, period: Period) -> Response {
   city = calendar.given()
   months = period.months(city, Clock.now(), usual_size: 1)
-  loads.reply(request, state => report(state, city, months, period.live))
+  match period.unit {
+    :kg => loads.reply(request, state => report(state, city, months, period.live))
+    :tonnes =>
+      loads.reply(request, state => report_in_tonnes(report(state, city, months, period.live)))
+  }
 }
 
 data Point is Json { month: Month, figures: format.Flat<Figures> }
