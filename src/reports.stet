@@ -315,51 +315,57 @@ fn show_tonnage(_: Official, request: Request, period: Period) -> Response {
   }
 }
 
-data Point is Json { month: Month, figures: format.Flat<Figures> }
-data Series is Json { id: Text, name: Text, months: List<Point> }
+data Point<F> { month: Month, figures: format.Flat<F> }
+Point<F: Json> is Json
 
-data Trend is Json {
-  city: List<Point>,
-  unallocated: List<Point>,
-  neighborhoods: List<Series>,
+data Series<F> { id: Text, name: Text, months: List<Point<F>> }
+Series<F: Json> is Json
+
+data Trend<F> {
+  city: List<Point<F>>,
+  unallocated: List<Point<F>>,
+  neighborhoods: List<Series<F>>,
   editions: List<EditionUsed>,
 }
 
-fn series(months: [(Month, Tally)], part: fn(Tonnage) -> Totals) -> List<Point> {
+Trend<F: Json> is Json
+
+fn series(months: [(Month, Tally)], part: fn(Tonnage) -> Totals) -> List<Point<Figures>> {
   months.map(((month, tally)) => Point { month, figures: format.Flat(figures(part(tally.sums))) })
 }
 
-spec fn shows(points: [Point], at: Int, month: Month, totals: Totals) -> Bool {
+spec fn shows(points: [Point<Figures>], at: Int, month: Month, totals: Totals) -> Bool {
   points.get(at) is some(point) and point.month == month and point.figures.value.are_of(totals)
 }
 
 // Whether each series has the month's totals at this position.
-spec fn Trend.shows_month(self, at: Int, month: Month, sums: Tonnage) -> Bool {
-  shows(@city, at, month, sums.city)
-    and shows(@unallocated, at, month, sums.unallocated)
-    and every row in @neighborhoods { shows(row.months, at, month, sums.of(row.id)) }
+spec fn shows_month(shown: Trend<Figures>, at: Int, month: Month, sums: Tonnage) -> Bool {
+  shows(shown.city, at, month, sums.city)
+    and shows(shown.unallocated, at, month, sums.unallocated)
+    and every row in shown.neighborhoods { shows(row.months, at, month, sums.of(row.id)) }
 }
 
-spec fn kg_at(points: [Point], at: Int, figure: Figure) -> Int {
+spec fn kg_at(points: [Point<Figures>], at: Int, figure: Figure) -> Int {
   if points.get(at) is some(point) { point.figures.value.kg(figure) } else { 0 }
 }
 
-spec fn Trend.adds_up(self, at: Int) -> Bool {
+spec fn adds_up(shown: Trend<Figures>, at: Int) -> Bool {
   opaque
   every figure: Figure {
-    kg_at(@city, at, figure)
-      == kg_at(@unallocated, at, figure) + @neighborhoods.sum(row => kg_at(row.months, at, figure))
+    kg_at(shown.city, at, figure)
+      == kg_at(shown.unallocated, at, figure)
+        + shown.neighborhoods.sum(row => kg_at(row.months, at, figure))
   }
 }
 
-fn trend(state: State, city: Calendar, months: [Month], live: Bool) -> Trend {
+fn trend(state: State, city: Calendar, months: [Month], live: Bool) -> Trend<Figures> {
   claim result.city.map(point => point.month) == months
   claim before add_up(_, _, asked, is_live) {
     asked.size == 1 and months.get(add_up.calls.size) == asked[0] and is_live == live
   }
 
   claim if state.has_whole_map() {
-    every at in 0..months.size { result.adds_up(at) }
+    every at in 0..months.size { adds_up(result, at) }
   }
 
   monthly = months.map(month => (month, add_up(state, city, [month], live)))
@@ -372,12 +378,12 @@ fn trend(state: State, city: Calendar, months: [Month], live: Bool) -> Trend {
   trend_of(places, monthly)
 }
 
-fn trend_of(places: [Place], months: [(Month, Tally)]) -> Trend {
+fn trend_of(places: [Place], months: [(Month, Tally)]) -> Trend<Figures> {
   claim result.city.size == months.size
   claim result.editions == months.flat_map(((_, tally)) => tally.editions)
-  claim every at, (month, tally) in months { result.shows_month(at, month, tally.sums) }
+  claim every at, (month, tally) in months { shows_month(result, at, month, tally.sums) }
   claim every at, (_, tally) in months {
-    if has_a_row_for_all(places, tally.sums) { result.adds_up(at) }
+    if has_a_row_for_all(places, tally.sums) { adds_up(result, at) }
   }
 
   neighborhoods = places.map(place => {
@@ -392,7 +398,7 @@ fn trend_of(places: [Place], months: [(Month, Tally)]) -> Trend {
   }
 
   prove every at, (month, tally) in months {
-    if has_a_row_for_all(places, tally.sums) { shown.adds_up(at) }
+    if has_a_row_for_all(places, tally.sums) { adds_up(shown, at) }
   } by {
     month_adds_up(places, shown, at, month, tally.sums)
   }
@@ -400,10 +406,16 @@ fn trend_of(places: [Place], months: [(Month, Tally)]) -> Trend {
   shown
 }
 
-proof fn month_adds_up(places: [Place], shown: Trend, at: Int, month: Month, sums: Tonnage) {
-  require has_a_row_for_all(places, sums), shown.shows_month(at, month, sums)
+proof fn month_adds_up(
+  places: [Place],
+  shown: Trend<Figures>,
+  at: Int,
+  month: Month,
+  sums: Tonnage,
+) {
+  require has_a_row_for_all(places, sums), shows_month(shown, at, month, sums)
   require shown.neighborhoods.map(row => row.id) == places.map(place => place.id)
-  claim shown.adds_up(at)
+  claim adds_up(shown, at)
 
   prove every figure: Figure {
     sums.city.kg(figure)
@@ -416,7 +428,11 @@ proof fn month_adds_up(places: [Place], shown: Trend, at: Int, month: Month, sum
 fn show_trend(_: Official, request: Request, period: Period) -> Response {
   city = calendar.given()
   months = period.months(city, Clock.now(), usual_size: 12)
-  loads.reply(request, state => trend(state, city, months, period.live))
+  match period.unit {
+    :kg => loads.reply(request, state => trend(state, city, months, period.live))
+    :tonnes =>
+      loads.reply(request, state => trend_in_tonnes(trend(state, city, months, period.live)))
+  }
 }
 
 data OneMonth is http.Query { month: Month? }

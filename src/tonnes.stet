@@ -52,3 +52,32 @@ fn report_in_tonnes(in_kg: Report<Figures>) -> Report<InTonnes> uses nothing {
     editions: in_kg.editions,
   }
 }
+
+// Each month is rounded by itself.
+fn trend_in_tonnes(in_kg: Trend<Figures>) -> Trend<InTonnes> uses nothing {
+  rows = in_kg.neighborhoods
+  monthly = List.filled_by(in_kg.city.size, at => {
+    unallocated = in_kg.unallocated[at].figures.value
+    parts_in_tonnes([unallocated] + rows.map(row => row.months[at].figures.value))
+  })
+
+  Trend {
+    city: with_figures(in_kg.city, at => city_in_tonnes(in_kg.city[at].figures.value)),
+    unallocated: with_figures(in_kg.unallocated, at => monthly[at][0]),
+    neighborhoods: List.filled_by(rows.size, row => Series {
+      id: rows[row].id,
+      name: rows[row].name,
+      months: with_figures(rows[row].months, at => monthly[at][row + 1]),
+    }),
+    editions: in_kg.editions,
+  }
+}
+
+fn with_figures(
+  points: [Point<Figures>],
+  figures_at: fn(Int) -> InTonnes,
+) -> List<Point<InTonnes>> {
+  List.filled_by(points.size, at => {
+    Point { month: points[at].month, figures: format.Flat(figures_at(at)) }
+  })
+}

@@ -16,6 +16,12 @@ fn column(reply: Reply, field: Str) -> Text {
   (["city", "unallocated"] + rows).map(path => reply.json_at("{path}.{field}")).join(" ")
 }
 
+// The same for one month of a trend.
+fn column_at(trend: Reply, at: Int, field: Str) -> Text {
+  rows = List.filled_by(trend.int_at("neighborhoods.size"), i => "neighborhoods.{i}.months")
+  (["city", "unallocated"] + rows).map(path => trend.json_at("{path}.{at}.{field}")).join(" ")
+}
+
 test "the council reads the tonnage in tonnes" {
   with_uneven_october(_ => {
     reply = with_key("council", "cal").get("/reports/tonnage?month=2026-10&unit=tonnes")
@@ -32,7 +38,7 @@ test "the council reads the tonnage in tonnes" {
 
 test "the unit is kg unless it's tonnes, and no other is taken" {
   with_uneven_october(city => {
-    path = "/reports/tonnage?month=2026-10"
+    path = "/reports/{each("tonnage", "trend")}?month=2026-10"
     usual = city.sue.get(path)
     expect usual.json_at("city").contains(`"garbage_kg":12080,`)
     expect city.sue.get("{path}&unit=tonnes").status() == 200
@@ -62,6 +68,18 @@ test "a period's kilograms are summed before they're converted" {
     reply = tonnage_in_tonnes(city, "from=2026-10&to=2026-11")
     expect column(reply, "garbage_t") == "17.1 0.0 6.0 11.1"
     expect reply.text_at("from") == "2026-10" and reply.text_at("to") == "2026-11"
+  })
+}
+
+test "a trend converts each month by itself" {
+  with_uneven_october(city => {
+    post_load(city, "n1", "11-02", "B St", 5060)
+    reply = city.sue.get("/reports/trend?from=2026-10&to=2026-11&unit=tonnes")
+    expect column_at(reply, 0, "garbage_t") == "12.1 0.0 6.0 6.1"
+    expect column_at(reply, 1, "garbage_t") == "5.1 0.0 0.0 5.1"
+    expect reply.json_at("neighborhoods.0.months.1")
+      == `{"month":"2026-11","garbage_t":0.0,"recycling_t":0.0,"recycling_percent":null,"rejected_t":0.0,"in_review_t":0.0}`
+    expect not reply.body.contains("_kg")
   })
 }
 
@@ -123,6 +141,8 @@ test "the rows add up to the city where their nearest tenths wouldn't" {
 
   with_october_of(a_kg, b_kg, 3000, city => {
     expect column(tonnage_in_tonnes(city), "garbage_t") == shown
+    monthly = city.sue.get("/reports/trend?from=2026-09&unit=tonnes")
+    expect column_at(monthly, 1, "garbage_t") == shown
   })
 }
 
