@@ -71,6 +71,8 @@ Rules 1 to 8 hold of the live figures, and of an edition as of its publishing.
 - The recycling rate is recycling over recycling plus garbage, by weight, or null if both are 0. The
   city's figures include what's unallocated.
 - If rows tie for a tenth of a tonne, it goes to unallocated first, and then in order of id.
+- A row's `rejected_t` is never above its `garbage_t`. Where it would be, that tenth of rejected goes
+  to a row with room for it. If there's none, the row takes a tenth of garbage from another.
 - A fitted bin weight is kept between 5 and 500 grams a liter.
 - The limits are 50,000 liters for a bin, 200,000 kg for a truck, 10,000 lifts for a truck on one UTC
   date, 1,000 neighborhoods, and 60 months for a report.

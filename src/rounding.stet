@@ -27,3 +27,15 @@ fn parts_favoring(kgs: [Int], is_favored: [Bool]) -> List<Tonnes> {
   for at in queue[..missing] { rounded[at] += 0.1 }
   rounded
 }
+
+// Rounds two lists as `parts` does, where each inner part is some of the outer one. Rounded apart,
+// an inner part could go up while its outer one goes down, and end up the larger.
+pub fn nested_parts(outer_kgs: [Int], inner_kgs: [Int]) -> (List<Tonnes>, List<Tonnes>) {
+  require outer_kgs.size == inner_kgs.size
+
+  usual = parts(outer_kgs)
+  has_room = List.filled_by(usual.size, at => rounded_down(inner_kgs[at]) < usual[at])
+  inner = parts_favoring(inner_kgs, has_room)
+  needs_room = List.filled_by(usual.size, at => rounded_down(outer_kgs[at]) < inner[at])
+  (parts_favoring(outer_kgs, needs_room), inner)
+}

@@ -28,3 +28,24 @@ test "parts add up, each is within a tenth, and those with the most left over go
     }
   }
 }
+
+// The inner tenth goes to a part that has room. If none has, an outer tenth moves.
+expect nested_parts([60, 70, 70], [60, 10, 0]) == ([0.0, 0.1, 0.1], [0.0, 0.1, 0.0])
+expect nested_parts([60, 70, 70], [60, 0, 0]) == ([0.1, 0.1, 0.0], [0.1, 0.0, 0.0])
+
+type FewKg = Int where 0 <= it <= 120
+
+test "an inner part is never the larger, and a tenth only moves to prevent that" (
+  drawn: List<(FewKg, FewKg)>,
+) {
+  outer_kgs = drawn.map(((inner_kg, rest_kg)) => inner_kg + rest_kg)
+  inner_kgs = drawn.map(((inner_kg, _)) => Int(inner_kg))
+  apart = (parts(outer_kgs), parts(inner_kgs))
+  together = nested_parts(outer_kgs, inner_kgs)
+  expect is_nested(together.0, together.1)
+  if is_nested(apart.0, apart.1) { expect together == apart }
+}
+
+fn is_nested(outer: [Tonnes], inner: [Tonnes]) -> Bool {
+  every at, part in inner { part <= outer[at] }
+}

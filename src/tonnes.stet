@@ -25,8 +25,8 @@ fn city_in_tonnes(city: Figures) -> InTonnes {
 
 // The parts are rounded together, so that they add up to the city.
 fn parts_in_tonnes(parts: [Figures]) -> List<InTonnes> {
-  garbage = rounding.parts(parts.map(part => part.garbage_kg))
-  rejected = rounding.parts(parts.map(part => part.rejected_kg))
+  (garbage, rejected) =
+    rounding.nested_parts(parts.map(part => part.garbage_kg), parts.map(part => part.rejected_kg))
   recycling = rounding.parts(parts.map(part => part.recycling_kg))
   in_review = rounding.parts(parts.map(part => part.in_review_kg))
   List.filled_by(parts.size, at => InTonnes {

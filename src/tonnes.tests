@@ -152,3 +152,13 @@ test "unallocated is rounded with the neighborhoods, and wins a tie" {
     expect column(tonnage_in_tonnes(city), "garbage_t") == "12.6 0.6 6.0 6.0"
   })
 }
+
+test "a row never shows more rejected than garbage" {
+  with_october_of(6070, 6070, 3000, city => {
+    expect weigh(city.scale, "u", "u", "2026-10-09T09:00:00Z", 3060, "recycling").status() == 201
+    expect city.scale.put("/tickets/u/rejection", `{}`).status() == 204
+    reply = tonnage_in_tonnes(city)
+    expect column(reply, "rejected_t") == "3.1 3.1 0.0 0.0"
+    expect column(reply, "garbage_t") == "15.2 3.1 6.1 6.0"
+  })
+}
