@@ -475,6 +475,39 @@ fn Model.publish(edit self, city: City, month: Int, has_note: Bool) {
   }
 }
 
+fn series_at(part: Part, path: Str) -> Text {
+  if part is :neighborhood(_) { "{path}.months" } else { path }
+}
+
+data Tonnes is Json { garbage_t: F64, recycling_t: F64, rejected_t: F64, in_review_t: F64 }
+
+// Compares a reply in tonnes with the one in kilograms. The city's path is the first.
+fn expect_tonnes(reply: Reply, in_kg: Reply, paths: [Text]) {
+  var unaccounted = [0; 4]
+  for i, path in paths {
+    kg = json.decode<Figures>(in_kg.json_at(path))
+    shown = json.decode<Tonnes>(reply.json_at(path))
+    pairs = [
+      (shown.garbage_t, kg.garbage_kg),
+      (shown.recycling_t, kg.recycling_kg),
+      (shown.rejected_t, kg.rejected_kg),
+      (shown.in_review_t, kg.in_review_kg),
+    ]
+
+    for figure, (tonnes, exact_kg) in pairs {
+      shown_kg = (tonnes * 1000.0).round().to_int() else panic("it's a weight")
+      expect shown_kg % 100 == 0 and (shown_kg - exact_kg).abs() < 100
+      if i == 0 { expect -50 < shown_kg - exact_kg <= 50 }
+      unaccounted[figure] += if i == 0 { shown_kg } else { -shown_kg }
+    }
+
+    expect shown.rejected_t <= shown.garbage_t
+    expect reply.json_at("{path}.recycling_percent") == in_kg.json_at("{path}.recycling_percent")
+  }
+
+  expect unaccounted == [0; 4]
+}
+
 data Used is Json { month: Text, edition: Int, outdated: Bool }
 
 fn Model.check_reports(self, city: City, shown: [Shown], live: Bool) {
@@ -489,9 +522,9 @@ fn Model.check_reports(self, city: City, shown: [Shown], live: Bool) {
   query = "from=2027-01&to=2027-02{if live { "&live=true" } else { "" }}"
   trend = city.sue.get("/reports/trend?{query}")
   both_months = city.sue.get("/reports/tonnage?{query}")
-  expect paths_in(trend, names) == paths_in(both_months, names)
-  for (part, path) in paths_in(both_months, names) {
-    series = if part is :neighborhood(_) { "{path}.months" } else { "{path}" }
+  paths = paths_in(both_months, names)
+  for (part, path) in paths {
+    series = series_at(part, path)
     monthly = [1, 2].map(month => {
       latest.first_where(it => it.month == month).map(it => it.figures(part))
         else @figures(shown, [month], part)
@@ -502,13 +535,23 @@ fn Model.check_reports(self, city: City, shown: [Shown], live: Bool) {
     expect_figures(trend, "{series}.1", monthly[1])
   }
 
+  trend_t = city.sue.get("/reports/trend?{query}&unit=tonnes")
+  both_months_t = city.sue.get("/reports/tonnage?{query}&unit=tonnes")
+  expect_tonnes(both_months_t, both_months, paths.map(((_, path)) => path))
+  for at in 0..2 {
+    expect_tonnes(trend_t, trend, paths.map(((part, path)) => "{series_at(part, path)}.{at}"))
+  }
+
   used = latest.map(it => Used {
     month: "2027-0{it.month}",
     edition: @editions_of(it.month).size,
     outdated: @is_outdated(shown, it.month),
   })
 
-  for reply in [trend, both_months] { expect reply.json_at("editions") == json.encode(used) }
+  for reply in [trend, both_months, trend_t, both_months_t] {
+    expect paths_in(reply, names) == paths
+    expect reply.json_at("editions") == json.encode(used)
+  }
 }
 
 // All of the model's bins are of one size.
