@@ -66,6 +66,27 @@ pub fn publish(admin: web.Client, month: Str) -> Report {
   admin.post_json<Report>("/months/{month}/editions", `{"note":"checked"}`)
 }
 
+type Tonnes = Decimal(1)
+data InTonnes is Json { garbage_t: Tonnes }
+data ReportInTonnes is Json { city: InTonnes, unallocated: InTonnes, neighborhoods: List<InTonnes> }
+
+// `in_kg` is the same period's tonnage.
+pub fn check_tonnes(admin: web.Client, from: Str, to: Str, in_kg: Report) {
+  shown = admin.get_json<ReportInTonnes>("/reports/tonnage?from={from}&to={to}&unit=tonnes")
+  allocated = shown.neighborhoods.sum(row => row.garbage_t)
+  if allocated + shown.unallocated.garbage_t != shown.city.garbage_t {
+    panic("the tonnes don't add up")
+  }
+
+  for at, row in in_kg.neighborhoods {
+    if (shown.neighborhoods[at].garbage_t.units * 100 - row.garbage_kg).abs() >= 100 {
+      panic("a row's tonnes are too far from its kilograms")
+    }
+  }
+
+  _ = admin.get("/reports/trend?from={from}&to={to}&unit=tonnes")
+}
+
 // Adds as many as there may be.
 pub fn add_neighborhoods(admin: web.Client) {
   for id in 0..1000 {

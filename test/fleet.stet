@@ -4,7 +4,8 @@ import json { Json }
 import tasks
 import web
 import ./built {
-  add_neighborhoods, admin_token, client, Lift, post_ticket, publish, Report, start, with_key,
+  add_neighborhoods, admin_token, check_tonnes, client, Lift, post_ticket, publish, Report, start,
+  with_key,
 }
 
 const first_day = Moment.from_seconds(1_759_320_000)  // 2025-10-01 at noon
@@ -48,6 +49,7 @@ fn main() {
   })
 
   live = admin.get_json<Report>("/reports/tonnage?month=2025-10")
+  check_tonnes(admin, "2025-10", "2025-10", live)
   if publish(admin, "2025-10") != live { panic("the edition isn't the live figures") }
 
   _ = admin.post("/tickets/7-7/void", :json(`{}`))

@@ -4,7 +4,8 @@ import exec
 import json { Json }
 import web
 import ./built {
-  add_neighborhoods, admin_token, client, Lift, post_ticket, publish, Report, start, with_key,
+  add_neighborhoods, admin_token, check_tonnes, client, Lift, post_ticket, publish, Report, start,
+  with_key,
 }
 
 const batch_size = 1000
@@ -109,6 +110,7 @@ fn main() {
   }
 
   _ = admin.get("/reports/trend?from=2021-02&to=2026-01")
+  check_tonnes(admin, "2021-02", "2026-01", report)
   _ = admin.get("/months/2026-01")
   _ = admin.get("/months/2026-01/changes")
   if exec.stop(server, :term, 30s) is not :exited(0) { panic("the server didn't stop cleanly") }
