@@ -47,14 +47,9 @@ fn parts_favoring(kgs: [Int], is_favored: [Bool]) -> List<Tonnes> {
   var rounded = kgs.map(kg => rounded_down(kg))
   missing = nearest(kgs.sum()).units - rounded.sum(part => part.units)
   uneven = List.filled_by(kgs.size, at => at).filter(at => left_over(kgs[at]) > 0)
-  spec unsorted = uneven
   queue = uneven.sorted_by(at => (not is_favored[at], -left_over(kgs[at])))
-  prove unsorted.all_distinct(at => at)
   prove queue.all_distinct(at => at)
   prove every at in queue { 0 <= at < kgs.size and kgs[at].floor_mod(100) > 0 }
-  prove every at, kg in kgs {
-    if kg.floor_mod(100) > 0 { unsorted.has(at) }
-  }
 
   prove every at, kg in kgs {
     if kg.floor_mod(100) > 0 { queue.has(at) }
@@ -65,7 +60,6 @@ fn parts_favoring(kgs: [Int], is_favored: [Bool]) -> List<Tonnes> {
   }
 
   for done, at in queue[..missing] {
-    invariant rounded.size == kgs.size
     invariant is_nearest(rounded.sum(part => part.units) + missing - done, kgs.sum())
     invariant every i, kg in kgs {
       rounded[i].units == kg.floor_div(100) + Int(queue[..done].has(i))
@@ -120,8 +114,6 @@ proof fn there_is_room(outer_kgs: [Int], inner_kgs: [Int], usual: [Tonnes], inne
 
   claim 100 * all.sum(at => needed(outer_kgs, inner, at)) - outer_kgs.sum() <= 50
 
-  by_position(usual, outer_kgs)
-  by_position(inner, inner_kgs)
   if every at, part in inner { part <= usual[at] } {
     sum_le(all, at => needed(outer_kgs, inner, at), at => usual[at].units)
   } else {
