@@ -1,9 +1,7 @@
 # Notes
 
 ## Open questions
-- Should a row's tonnes add up to the city's, or each be the nearest tenth? They can't do both, and the
-  ticket gives the rounding only for the city. Rule 10 is kept, so they add up: two rows of 6,040 kg
-  are 6.1 and 6.0, for a city of 12.1.
+None.
 
 ## Rules that must always hold
 Rules 1 to 8 hold of the live figures, and of an edition as of its publishing.
