@@ -1,4 +1,5 @@
 import server/scenarios
+import ./october { post_bins, publish, with_mixed_town }
 import ./scenes { City, february, lift, new_city, weigh, with_server, with_utc_city }
 
 with scenarios
@@ -116,8 +117,8 @@ fn flags(city: City) -> Text {
     .replace("null", "-")
 }
 
-fn fitted_loads(city: City) -> Int {
-  city.sue.get("/reports/bin-weights?month=2026-10").int_at("garbage.loads")
+fn fitted_loads(city: City, stream: Str = "garbage") -> Int {
+  city.sue.get("/reports/bin-weights?month=2026-10").int_at("{stream}.loads")
 }
 
 test "a neighborhood's only load is flagged if it's far from the city's median, and isn't fitted" {
@@ -160,5 +161,62 @@ test "two heavy loads of one size vouch for each other" {
     for day in 1..=4 { city.haul(day, 400, 0, 6000) }
     for day in 5..=6 { city.haul(day, 0, 400, 15_000) }
     expect flags(city) == "- - - - - -"
+  })
+}
+
+// The id and flag of each ticket that has one.
+fn flagged(city: City) -> Text {
+  page = city.sue.get("/tickets")
+  positions = List.filled_by(page.int_at("items.size"), i => i)
+  positions
+    .filter(i => page.json_at("items.{i}.flag") != "null")
+    .map(i => "{page.text_at("items.{i}.id")} {page.text_at("items.{i}.flag")}")
+    .join(", ")
+}
+
+// October's kilograms in a and in b.
+fn charged(city: City, stream: Str = "garbage") -> [Int; 2] {
+  report = city.sue.get("/reports/tonnage?month=2026-10")
+  [report.int_at("neighborhoods.0.{stream}_kg"), report.int_at("neighborhoods.1.{stream}_kg")]
+}
+
+test "a trip for one missed bin adds just its own kilograms" {
+  set_time_limit(120s)
+  (kg, flagged_loads) = each((100, ""), (20, ""), (120, "x too_heavy"))
+  with_mixed_town("recycling", 3000, city => {
+    post_bins(city, "x", [("B St", 240, 1)], kg, "recycling")
+    expect charged(city, "recycling") == [54_000, 6000 + kg]
+    expect flagged(city) == flagged_loads and fitted_loads(city, "recycling") == 20
+    expect city.sue.get("/tickets/x").int_at("expected_kg") == 8
+  })
+}
+
+test "a load is fitted from 10,000 liters" {
+  set_time_limit(120s)
+  (liters, bins, fitted) = each((240, 41, 20), (9999, 1, 20), (250, 40, 21))
+  with_mixed_town("recycling", 3000, city => {
+    post_bins(city, "x", [("B St", liters, bins)], 310, "recycling")
+    expect fitted_loads(city, "recycling") == fitted
+  })
+}
+
+test "a trip for one missed bin doesn't get the good loads flagged" {
+  with_utc_city(city => {
+    for i in 0..8 {
+      post_bins(city, "h{i}", [("A St", 240, 200), ("B St", 240, 200)], 3000, "recycling")
+    }
+
+    post_bins(city, "x", [("B St", 240, 1)], 100, "recycling")
+    expect flagged(city) == "" and charged(city, "recycling") == [12_000, 12_100]
+    expect publish(city).status() == 201
+  })
+}
+
+test "a month with only small loads is shared by volume, and judged by 5 to 500 grams a liter" {
+  (kg, flagged_loads) = each((30, ""), (180, ""), (183, "x too_heavy"), (0, "x too_light"))
+  with_utc_city(city => {
+    post_bins(city, "x", [("A St", 240, 1), ("B St", 120, 1)], kg)
+    expect charged(city) == [kg * 2 / 3, kg / 3] and flagged(city) == flagged_loads
+    expect city.sue.get("/tickets/x").json_at("expected_kg") == "null" and fitted_loads(city) == 0
   })
 }

@@ -9,6 +9,28 @@ pub fn post_load(city: City, id: Str, day: Str, street: Str, net_kg: Int, stream
   expect weigh(city.scale, id, id, "2026-{day}T09:00:00Z", net_kg, stream).status() == 201
 }
 
+// The same on October 5, for bins that are given as a street, a size and a count.
+pub fn post_bins(city: City, id: Str, bins: [(Str, Int, Int)], kg: Int, stream: Str = "garbage") {
+  truck = with_key("truck", id)
+  for i, (street, liters, count) in bins {
+    expect lift(truck, "2026-10-05T08:1{i}:00Z", street, count, liters).status() == 200
+  }
+
+  expect weigh(city.scale, id, id, "2026-10-05T09:00:00Z", kg, stream).status() == 201
+}
+
+// Twenty loads of one stream, in which every bin weighs the same. A tenth of the bins are in b.
+pub fn with_mixed_town(stream: Str, net_kg: Int, scene: fn(City)) {
+  with_utc_city(city => {
+    for i in 0..20 {
+      in_b = [20, 40, 60, 40][i % 4]
+      post_bins(city, "m{i}", [("A St", 240, 400 - in_b), ("B St", 240, in_b)], net_kg, stream)
+    }
+
+    scene(city)
+  })
+}
+
 pub fn with_october(scene: fn(City)) { with_october_of(6000, 6000, 3000, scene) }
 
 pub fn with_october_of(g1_kg: Int, g2_kg: Int, r1_kg: Int, scene: fn(City)) {
