@@ -11,6 +11,15 @@ pub data Lifted { neighborhood: Text, liters: Liters, count: LiftCount }
 
 pub data Sample { net_kg: Kg, lifted: List<Lifted> } where not lifted.is_empty()
 
+// A scale's error may be most of what a small load weighs, so it tells nothing about other loads.
+pub spec fn is_small(lifted: [Lifted]) -> Bool {
+  lifted.sum(bins => bins.liters * bins.count) < 10_000
+}
+
+pub spec fn none_is_small(samples: [Sample]) -> Bool {
+  every sample in samples { not is_small(sample.lifted) }
+}
+
 // No bin's contents are taken to be lighter or heavier than this, in grams for each liter of bin.
 pub const min_density = 5
 pub const max_density = 500
@@ -61,6 +70,8 @@ pub fn Weights.fitted_bins(self) -> List<(Text, Liters)> {
 }
 
 pub fn least_squares(samples: [Sample]) -> Weights {
+  proved require none_is_small(samples)
+
   if samples.is_empty() { return Weights {} }
   problem = Problem(samples)
   problem.weights(ridge.solve(problem.equations, problem.penalties))
@@ -73,6 +84,8 @@ const robust_rounds = 8
 // Like least_squares, but a load that's far out pulls no harder than one that's slightly out (a
 // Huber fit). Otherwise one wild load could make its neighborhood's good loads look wrong.
 pub fn robust(samples: [Sample]) -> Weights {
+  proved require none_is_small(samples)
+
   if samples.is_empty() { return Weights {} }
   problem = Problem(samples)
   var equations = copy problem.equations, solution = List.filled(problem.penalties.size, 0.0)

@@ -220,3 +220,45 @@ test "a month with only small loads is shared by volume, and judged by 5 to 500 
     expect city.sue.get("/tickets/x").json_at("expected_kg") == "null" and fitted_loads(city) == 0
   })
 }
+
+type Dumpsters = Int where 0 <= it <= 20
+type Density = Int where 0 <= it <= 600
+type SmallBin = Int where 1 <= it <= 4999
+
+// Besides one bin of 10,000 liters on A St, it has some dumpsters on each street.
+data FullLoad { on_a: Dumpsters, on_b: Dumpsters, grams_a_liter: Density }
+data SmallLoad { liters_on_a: SmallBin?, liters_on_b: SmallBin, grams_a_liter: Density }
+type FullLoads = List<FullLoad> where it.size <= 6
+type SmallLoads = List<SmallLoad> where 1 <= it.size <= 4
+
+fn post_at_density(city: City, id: Str, bins: [(Str, Int, Int)], grams_a_liter: Int) {
+  post_bins(city, id, bins, bins.sum(((_, liters, count)) => liters * count) * grams_a_liter / 1000)
+}
+
+test "small loads change nothing about any other load, nor any bin weight" (
+  full: FullLoads,
+  small: SmallLoads,
+) {
+  set_time_limit(120s)
+  with_utc_city(city => {
+    var paths: List<Text> = ["/reports/bin-weights?month=2026-10"]
+    for i, load in full {
+      bins: List<(Str, Int, Int)> = [
+        ("A St", 10_000, 1),
+        ("A St", 1100, load.on_a),
+        ("B St", 1100, load.on_b),
+      ]
+      post_at_density(city, "full-{i}", bins, load.grams_a_liter)
+      paths.push("/tickets/full-{i}")
+    }
+
+    for i, load in small {
+      before = paths.map(path => city.sue.get(path).body)
+      var bins: List<(Str, Int, Int)> = [("B St", load.liters_on_b, 1)]
+      if load.liters_on_a is some(liters) { bins.push(("A St", liters, 1)) }
+      post_at_density(city, "small-{i}", bins, load.grams_a_liter)
+      expect paths.map(path => city.sue.get(path).body) == before
+      paths.push("/tickets/small-{i}")
+    }
+  })
+}

@@ -30,6 +30,7 @@ pub spec fn Yardstick.is_of(self, loads: [Sample]) -> Bool {
 
 // Returns none if there are too few loads to judge by.
 pub fn yardstick(loads: [Sample]) -> Yardstick? {
+  proved require fit.none_is_small(loads)
   claim (result is none) == (loads.size < 3)
   claim if result is some(made) { made.is_of(loads) }
 

@@ -46,6 +46,7 @@ pub spec fn possible(samples: [Sample]) -> [Sample] {
 }
 
 pub fn screen(samples: [Sample]) -> Screened {
+  proved require fit.none_is_small(samples)
   claim result.misfits.size == samples.size
 
   // No implausible load passes, and one that's marked has no part in the weights.
@@ -81,6 +82,7 @@ pub fn screen(samples: [Sample]) -> Screened {
 
 // The misfits that no fit could be trusted to find, since they'd pull it too far.
 fn before_fitting(samples: [Sample]) -> List<Misfit?> {
+  proved require fit.none_is_small(samples)
   claim result.size == samples.size
   claim every i, sample in samples {
     if result[i] is none {
