@@ -23,6 +23,7 @@ Rules 1 to 8 hold of the live figures, and of an edition as of its publishing.
 12. A figure in tonnes is less than a tenth of a tonne from its kilograms.
 13. The same report of the same kilograms always gives the same tonnes.
 14. Asking for tonnes changes nothing that's stored, and no answer in kilograms.
+15. A small load never changes another load's shares, expected weight or weight flag.
 
 ## Other rules
 - A lift is known by its truck, its time and its id. The same lift or ticket again changes nothing,
@@ -49,8 +50,8 @@ Rules 1 to 8 hold of the live figures, and of an edition as of its publishing.
   and not `in_review`. A ticket names the first 20 such streets, and `unknown_street_count` says how
   many there are.
 - A flagged load counts before it's reviewed. Reports say how many kilograms are still in review.
-- A flagged load is left out of the fit even after it's accepted. A month with no usable loads is
-  shared out by bin volume.
+- A flagged load is left out of the fit even after it's accepted. A month's stream with no usable
+  loads is shared out by bin volume, and has no `expected_kg`.
 - A load is in the month that it was weighed in. Months are never closed: each new ticket refits its
   month, which can move other loads' shares and flags, most of all early in the month.
 - A review lapses if the load's lifts change. A new review replaces the last.

@@ -107,6 +107,12 @@ pub fn Weights.expected_kg(self, sample: Sample) -> Int {
 
 pub fn Sample.liters(self) -> Int { @lifted.sum(bins => bins.liters * bins.count) }
 
+pub fn Sample.is_small(self) -> Bool {
+  claim result == is_small(@lifted)
+
+  @liters() < 10_000
+}
+
 fn Sample.density(self) -> F64 { F64(@net_kg) * 1000.0 / F64(@liters()) }
 
 // An equation for each load, in which the unknowns are the effects.

@@ -186,6 +186,11 @@ fn Entry.sample(self) -> Sample? {
   Sample { net_kg: @weighing.net_kg(), lifted: @lifted }
 }
 
+// Returns none for a small load too, which has no part in the fit or in judging any other.
+spec fn Entry.full_sample(self) -> Sample? {
+  if fit.is_small(@lifted) { none } else { @sample() }
+}
+
 fn Entry.is_accepted(self) -> Bool {
   @standing.verdict() == :accept
     and @standing.review?.had_unknown_streets == not @unknown_streets.is_empty()
@@ -215,8 +220,12 @@ pub type Load {
   claim (@flag == :unknown_streets) == not @entry.unknown_streets.is_empty()
   claim if @flag == :maybe_reweighed { @entry.may_be_reweighed }
   claim if @flag is none and not @entry.lifted.is_empty() {
-    screening.could_weigh(@allocation.net_kg, @entry.lifted)
-      and if @expected_kg is some(kg) { screening.is_near(@allocation.net_kg, kg) } else { true }
+    screening.is_plausible(@allocation.net_kg, @entry.lifted, @expected_kg)
+  }
+
+  // Nothing else counts against a small load's weight.
+  claim if @flag is some(:too_heavy | :too_light) and fit.is_small(@entry.lifted) {
+    not screening.is_plausible(@allocation.net_kg, @entry.lifted, @expected_kg)
   }
 
 pub fn Load.status(self) -> Status {
@@ -248,17 +257,21 @@ pub fn Load.counted_as(self) -> Stream {
   if @entry.standing.rejection is none { @entry.weighing.stream } else { :garbage }
 }
 
-// One stream's bin weights, and its implausible loads by id.
+// One stream's bin weights, and its implausible loads by id, apart from small ones.
 pub data StreamFit { weights: Weights, misfits: Map<Text, Misfit> }
 
-// The loads of one stream whose weight is judged.
+// The loads of one stream whose weight is judged, and that aren't small.
 spec fn samples_of(entries: [Entry], stream: Stream) -> [Sample] {
-  entries.filter_map(entry => if entry.weighing.stream == stream { entry.sample() } else { none })
+  entries.filter_map(entry => if entry.weighing.stream == stream {
+    entry.full_sample()
+  } else {
+    none
+  })
 }
 
 // Whether it's anything but a lone load outside its band, among the entries of its own stream.
 spec fn Entry.passes_as_lone(self, entries: [Entry]) -> Bool {
-  sample = @sample() else return true
+  sample = @full_sample() else return true
   lone.passes(sample, screening.possible(samples_of(entries, @weighing.stream)))
 }
 
@@ -272,7 +285,7 @@ fn fit_stream(entries: [Entry], stream: Stream) -> StreamFit {
   claim every entry in entries {
     if entry.weighing.stream == stream
         and not result.misfits.has(entry.id)
-        and entry.sample() is some(sample) {
+        and entry.full_sample() is some(sample) {
       screening.could_weigh(sample.net_kg, sample.lifted)
         and screening.is_near(sample.net_kg, result.weights.expected_kg(sample))
     }
@@ -283,12 +296,14 @@ fn fit_stream(entries: [Entry], stream: Stream) -> StreamFit {
     invariant ids.size == samples.size
     invariant identical(samples[..], samples_of(entries[..at], stream))
     invariant every done in entries[..at] {
-      if done.weighing.stream == stream and done.sample() is some(sample) {
+      if done.weighing.stream == stream and done.full_sample() is some(sample) {
         any i in 0..ids.size { ids[i] == done.id and identical(samples[i], sample) }
       }
     }
 
-    if entry.weighing.stream == stream and entry.sample() is some(sample) {
+    if entry.weighing.stream == stream
+        and entry.sample() is some(sample)
+        and not sample.is_small() {
       ids.push(entry.id)
       samples.push(sample)
     }
@@ -307,25 +322,29 @@ fn fit_stream(entries: [Entry], stream: Stream) -> StreamFit {
 
 fn settle(entry: Entry, fitted: StreamFit) -> Load {
   claim identical(result.entry, entry)
-  claim if fitted.misfits.has(entry.id) { result.flag is not none }
-  proved require if not fitted.misfits.has(entry.id) and entry.sample() is some(sample) {
+  claim if fitted.misfits.has(entry.id) and entry.full_sample() is not none {
+    result.flag is not none
+  }
+
+  proved require if not fitted.misfits.has(entry.id) and entry.full_sample() is some(sample) {
     screening.could_weigh(sample.net_kg, sample.lifted)
       and screening.is_near(sample.net_kg, fitted.weights.expected_kg(sample))
   }
 
-  weights = fitted.weights
-  flag: Flag? = match fitted.misfits.get(entry.id) {
+  (weights, sample) = (fitted.weights, entry.sample())
+  expected_kg = if weights.loads > 0 { sample.map(it => weights.expected_kg(it)) } else { none }
+  misfit = match sample {
+    some(small) if small.is_small() => screening.judge_small(small, expected_kg)
+    some(_) => fitted.misfits.get(entry.id)
+    none => none
+  }
+
+  flag: Flag? = match misfit {
     _ if not entry.unknown_streets.is_empty() => :unknown_streets
     _ if entry.may_be_reweighed => :maybe_reweighed
     some(:too_heavy) => :too_heavy
     some(:too_light) => :too_light
     none => none
-  }
-
-  expected_kg = if weights.loads > 0 {
-    entry.sample().map(sample => weights.expected_kg(sample))
-  } else {
-    none
   }
 
   allocation = shares.allocate(entry.weighing.net_kg(), entry.lifted, weights)

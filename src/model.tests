@@ -1,7 +1,8 @@
 // Compares the whole server with a plain model of NOTES.md, after each of a list of actions.
 //
-// The model has no fit. So it takes the size of each share, and whether the fit flags a weight,
-// from the list of tickets. It works out all else by itself, and uses none of the code.
+// The model has no fit. So it takes the size of each share, the expected weights and whether the
+// fit flags a weight from the list of tickets. It works out all else by itself, and uses none of
+// the code.
 import json { Json }
 import server/scenarios { Reply, kill, start }
 import ./scenes { City, new_city, weigh, with_server }
@@ -130,6 +131,8 @@ fn Model.grams_a_liter(self, ticket: Ticket) -> F64 {
   F64(ticket.kg) * 1000.0 / (F64(@lifts_of(ticket).size) * 1100.0)
 }
 
+fn Model.is_small(self, ticket: Ticket) -> Bool { @lifts_of(ticket).size * 1100 < 10_000 }
+
 // The flag of a ticket whose weight is judged, if it's a lone load outside its band.
 fn Model.lone_flag(self, ticket: Ticket) -> Text? {
   loads = @tickets.filter(other => {
@@ -137,6 +140,7 @@ fn Model.lone_flag(self, ticket: Ticket) -> Text? {
       and other.stream == ticket.stream
       and @is_on_map(other)
       and other.verdict != :set_aside
+      and not @is_small(other)
       and 5.0 <= @grams_a_liter(other) <= 500.0
   })
 
@@ -151,6 +155,13 @@ fn Model.lone_flag(self, ticket: Ticket) -> Text? {
   usual_kg = F64(median.kg * bins) / F64(@lifts_of(median).size)
   if F64(ticket.kg) > 2.0 * usual_kg + 100.0 { return "too_heavy" }
   if F64(ticket.kg) < usual_kg / 2.0 - 100.0 { return "too_light" }
+  none
+}
+
+fn flag_against(expected_kg: Int?, kg: Int) -> Text? {
+  expected = F64(try expected_kg)
+  if F64(kg) > expected * 3.0 / 2.0 + 100.0 { return "too_heavy" }
+  if F64(kg) < expected * 2.0 / 3.0 - 100.0 { return "too_light" }
   none
 }
 
@@ -280,6 +291,7 @@ data Shown is Json {
   counted_as: Text,
   status: Text,
   flag: Text?,
+  expected_kg: Int?,
   lifts: Int,
   shares: List<Share>,
   revision: Int,
@@ -321,6 +333,8 @@ fn Model.check_ticket(self, ticket: Ticket, shown: Shown) {
     expect shown.flag == "too_heavy"
   } else if grams_a_liter < 5.0 {
     expect shown.flag == "too_light"
+  } else if @is_small(ticket) {
+    expect shown.flag == flag_against(shown.expected_kg, ticket.kg)
   } else if @lone_flag(ticket) is some(flag) {
     expect shown.flag == flag
   } else {

@@ -26,6 +26,13 @@ fn beyond_any_bin(sample: Sample) -> Misfit? {
   none
 }
 
+// A small load has no part in the fit, so it's judged afterwards, by the finished weights if any.
+pub fn judge_small(sample: Sample, expected_kg: Int?) -> Misfit? {
+  claim (result is none) == is_plausible(sample.net_kg, sample.lifted, expected_kg)
+
+  beyond_any_bin(sample) else compare(sample.net_kg, try expected_kg)
+}
+
 // `misfits` has an entry for each sample, and `weights` are fitted to just those where it's none.
 pub data Screened { weights: Weights, misfits: List<Misfit?> }
 
@@ -38,6 +45,10 @@ pub spec fn is_near(net_kg: Int, expected_kg: Int) -> Bool {
 pub spec fn could_weigh(net_kg: Int, lifted: [Lifted]) -> Bool {
   liters = lifted.sum(bins => bins.liters * bins.count)
   5 * liters <= 1000 * net_kg <= 500 * liters
+}
+
+pub spec fn is_plausible(net_kg: Int, lifted: [Lifted], expected_kg: Int?) -> Bool {
+  could_weigh(net_kg, lifted) and if expected_kg is some(kg) { is_near(net_kg, kg) } else { true }
 }
 
 // The loads that a lone one is compared with.
