@@ -1,5 +1,5 @@
 import server/scenarios
-import ./october { post_bins, publish, with_mixed_town }
+import ./october { post_bins, post_load, publish, with_mixed_town, with_plain_town }
 import ./scenes { City, february, lift, new_city, weigh, with_server, with_utc_city }
 
 with scenarios
@@ -260,5 +260,44 @@ test "small loads change nothing about any other load, nor any bin weight" (
       expect paths.map(path => city.sue.get(path).body) == before
       paths.push("/tickets/small-{i}")
     }
+  })
+}
+
+test "a covering truck's load is flagged outside its band, and moves no other load's kilograms" {
+  set_time_limit(120s)
+  (kg, flag) =
+    each((18_000, "too_heavy"), (600, "too_light"), (12_120, "too_heavy"), (2880, "too_light"))
+  with_mixed_town("garbage", 6000, city => {
+    post_load(city, "x", "10-05", "B St", kg)
+    expect flagged(city) == "x {flag}" and charged(city) == [108_000, 12_000 + kg]
+    x = city.sue.get("/tickets/x")
+    expect x.text_at("status") == "in_review" and x.int_at("expected_kg") == 6000
+  })
+}
+
+test "a covering truck's load may be 100 kg outside half to twice the median" {
+  set_time_limit(120s)
+  with_mixed_town("garbage", 6000, city => {
+    post_load(city, "x", "10-05", "B St", each(12_100, 2900))
+    expect flagged(city) == ""
+  })
+}
+
+test "a neighborhood whose loads are all heavy has none flagged" {
+  with_utc_city(city => {
+    for i in 0..10 { post_load(city, "a{i}", "10-05", "A St", 6000) }
+    for i in 0..3 { post_load(city, "b{i}", "10-05", "B St", 15_000) }
+    expect flagged(city) == ""
+  })
+}
+
+test "a load of a rare bin size is flagged outside its band, and doesn't set that size's weight" {
+  set_time_limit(120s)
+  (kg, flag) = each((12_000, "too_heavy"), (300, "too_light"))
+  with_plain_town(city => {
+    post_bins(city, "x", [("A St", 120, 400)], kg)
+    post_bins(city, "m", [("B St", 120, 40), ("A St", 240, 380)], 6000)
+    expect flagged(city) == "x {flag}" and city.sue.get("/tickets/x").int_at("expected_kg") == 3000
+    expect city.sue.get("/tickets/m").json_at("shares.1") == `{"neighborhood":"b","kg":300}`
   })
 }

@@ -31,6 +31,18 @@ pub fn with_mixed_town(stream: Str, net_kg: Int, scene: fn(City)) {
   })
 }
 
+// Ten garbage loads on each street, each of 400 bins and 6,000 kg.
+pub fn with_plain_town(scene: fn(City)) {
+  with_utc_city(city => {
+    for i in 0..10 {
+      post_load(city, "a{i}", "10-05", "A St", 6000)
+      post_load(city, "b{i}", "10-05", "B St", 6000)
+    }
+
+    scene(city)
+  })
+}
+
 pub fn with_october(scene: fn(City)) { with_october_of(6000, 6000, 3000, scene) }
 
 pub fn with_october_of(g1_kg: Int, g2_kg: Int, r1_kg: Int, scene: fn(City)) {
