@@ -269,7 +269,7 @@ spec fn samples_of(entries: [Entry], stream: Stream) -> [Sample] {
   })
 }
 
-// Whether it's anything but a lone load outside its band, among the entries of its own stream.
+// Whether the median of its own stream's entries gives no reason to flag it.
 spec fn Entry.passes_as_lone(self, entries: [Entry]) -> Bool {
   sample = @full_sample() else return true
   lone.passes(sample, screening.possible(samples_of(entries, @weighing.stream)))

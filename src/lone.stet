@@ -134,18 +134,40 @@ spec fn is_median_of(median: Sample, loads: [Sample]) -> Bool {
     and 2 * loads.count(load => is_denser(load, median)) <= loads.size
 }
 
-// Whether it's at most 100 kg outside half to twice what its bins would weigh at that median.
-spec fn is_in_band(load: Sample, median: Sample) -> Bool {
-  median.net_kg * liters_of(load) <= 2 * (load.net_kg + 100) * liters_of(median)
-    and (load.net_kg - 100) * liters_of(median) <= 2 * median.net_kg * liters_of(load)
+// A load's band is half to twice what its bins would weigh at the median, and 100 kg either side.
+spec fn is_above_band(load: Sample, median: Sample) -> Bool {
+  (load.net_kg - 100) * liters_of(median) > 2 * median.net_kg * liters_of(load)
 }
 
-// Whether one of `loads` either isn't judged as a lone load, or is within its band.
+spec fn is_below_band(load: Sample, median: Sample) -> Bool {
+  2 * (load.net_kg + 100) * liters_of(median) < median.net_kg * liters_of(load)
+}
+
+// Whether another of `loads`, of which it's one, lifted bins in one of its neighborhoods.
+spec fn has_neighbor_among(load: Sample, loads: [Sample]) -> Bool {
+  any bins in load.lifted {
+    loads.sum(each => liters_in(each, bins.neighborhood)) > liters_in(load, bins.neighborhood)
+  }
+}
+
+// Whether it's within its band, or else isn't lone and has a neighbor that's out on the same side.
+spec fn passes_at(median: Sample, load: Sample, loads: [Sample]) -> Bool {
+  if is_above_band(load, median) {
+    not is_lone_among(load, loads)
+      and has_neighbor_among(load, loads.filter(each => is_above_band(each, median)))
+  } else if is_below_band(load, median) {
+    not is_lone_among(load, loads)
+      and has_neighbor_among(load, loads.filter(each => is_below_band(each, median)))
+  } else {
+    true
+  }
+}
+
+// Whether the median of `loads` gives no reason to flag this one of them.
 pub spec fn passes(load: Sample, loads: [Sample]) -> Bool {
   opaque
   loads.size < 3
-    or not is_lone_among(load, loads)
-    or any median in loads { is_median_of(median, loads) and is_in_band(load, median) }
+    or any median in loads { is_median_of(median, loads) and passes_at(median, load, loads) }
 }
 
 spec fn Density.is_middle_of(self, all: [Density]) -> Bool {

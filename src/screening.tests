@@ -67,3 +67,29 @@ test "a load that no bins could weigh isn't one of the three that judge a lone l
   expect screen([wild, usual, plain_load("a", 400, 480)]).misfits[0] == :too_heavy
   expect screen([wild, usual, plain_load("a", 400, 479)]).misfits[0] == none
 }
+
+// No load along a route is small, or is more than a ticket may weigh.
+type BinSize = Int where 100 <= it <= 360
+type ManyBins = Int where 100 <= it <= 360
+type Route = List<(Place, BinSize, ManyBins)> where 1 <= it.size <= 3
+type Routes = List<Route> where 2 <= it.size <= 12
+
+// Far enough from 60 grams a liter to be outside the band, even at 10,000 liters.
+type WrongDensity = Int where 5 <= it <= 500 and not (20 <= it <= 130)
+
+fn load_along(route: Route, grams_a_liter: Int) -> Sample {
+  lifted = route.map(((place, liters, count)) => Lifted { neighborhood: place.name, liters, count })
+  Sample { net_kg: lifted.sum(bins => bins.liters * bins.count) * grams_a_liter / 1000, lifted }
+}
+
+test "where the other loads agree, one that's far out is flagged and moves no bin weight" (
+  routes: Routes,
+  odd_route: Route,
+  grams_a_liter: WrongDensity,
+) {
+  agreeing = routes.map(route => load_along(route, 60))
+  screened = screen([load_along(odd_route, grams_a_liter)] + agreeing)
+  expect screened.misfits[0] == if grams_a_liter > 60 { :too_heavy } else { :too_light }
+  expect screened.misfits[1..].all(misfit => misfit is none)
+  expect screened.weights == fit.least_squares(agreeing)
+}
