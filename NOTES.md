@@ -24,6 +24,8 @@ Rules 1 to 8 hold of the live figures, and of an edition as of its publishing.
 13. The same report of the same kilograms always gives the same tonnes.
 14. Asking for tonnes changes nothing that's stored, and no answer in kilograms.
 15. A small load never changes another load's shares, expected weight or weight flag.
+16. Where the other loads agree, one that's outside its band is flagged and has no part in the bin
+    weights, whatever its neighborhoods and sizes.
 
 ## Other rules
 - A lift is known by its truck, its time and its id. The same lift or ticket again changes nothing,
@@ -43,8 +45,8 @@ Rules 1 to 8 hold of the live figures, and of an edition as of its publishing.
   bins, or is more than 100 kg outside 2/3 to 3/2 of what they typically weigh. That's judged as the
   fit is refined, and a flag stays. So one that's near the line, or in a neighborhood with few loads,
   may not match the `expected_kg` that's shown.
-- Lone loads are judged before the fit, by a median that counts them and isn't rounded. It's the lower
-  if two are in the middle.
+- Bands are judged before the fit, by a median that counts the loads outside them and isn't rounded.
+  It's the lower if two are in the middle.
 - A load with a street that isn't on the map is flagged `unknown_streets`, and its weight isn't
   judged. All of it is shared among the streets that are on the map. With none, it's `unallocated`
   and not `in_review`. A ticket names the first 20 such streets, and `unknown_street_count` says how

@@ -1,5 +1,5 @@
-// A load that's most of what was lifted in its neighborhoods sets their bin weights, so the fit
-// can't tell whether it's wrong. Such a lone load is judged by the median load instead.
+// A load may be most of what the fit knows of a neighborhood or a bin size, and then the fit can't
+// tell whether it's wrong. So each load is first compared with a band around the median load.
 import ./fit { Sample }
 import ./screening { Misfit, slack_kg }
 import ./state { Kg }
@@ -14,17 +14,23 @@ fn density(load: Sample) -> Density { Density { kg: load.net_kg, liters: load.li
 
 fn is_less(a: Density, b: Density) -> Bool { i128(a.kg) * b.liters < i128(b.kg) * a.liters }
 
-// What one month's loads of a stream are like: their median, and their liters in each neighborhood.
-pub type Yardstick { median: Density, liters: Map<Text, Int> }
+// What one month's loads of a stream are like: their median, and the liters in each neighborhood
+// of them all, of those above their bands and of those below.
+pub type Yardstick {
+  median: Density,
+  liters: Map<Text, Int>,
+  heavy_liters: Map<Text, Int>,
+  light_liters: Map<Text, Int>,
+}
 
 pub spec fn Yardstick.is_of(self, loads: [Sample]) -> Bool {
   opaque
   loads.size >= 3
-    and (any load in loads {
-      is_median_of(load, loads) and @median.kg == load.net_kg and @median.liters == liters_of(load)
-    })
-    and every place: Text {
-      (@liters.get(place) else 0) == loads.sum(each => liters_in(each, place))
+    and has_liters_of(@liters, loads)
+    and has_liters_of(@heavy_liters, above_band(loads, @median.ratio()))
+    and has_liters_of(@light_liters, below_band(loads, @median.ratio()))
+    and any load in loads {
+      is_median_of(load, loads) and @median.ratio() == ratio_of(load)
     }
 }
 
@@ -43,7 +49,14 @@ pub fn yardstick(loads: [Sample]) -> Yardstick? {
     median_is_a_load(loads, densities, at)
   }
 
-  Yardstick { median, liters: liters_by_neighborhood(loads) }
+  heavy = loads.filter(load => compare(load, median) == :too_heavy)
+  light = loads.filter(load => compare(load, median) == :too_light)
+  Yardstick {
+    median,
+    liters: liters_by_neighborhood(loads),
+    heavy_liters: liters_by_neighborhood(heavy),
+    light_liters: liters_by_neighborhood(light),
+  }
 }
 
 // `load` is one of those that the yardstick was made from.
@@ -52,14 +65,32 @@ pub fn Yardstick.judge(self, load: Sample) -> Misfit? {
     if @is_of(loads) and result is none { passes(load, loads) }
   }
 
-  misfit = try compare(density(load), @median)
-  if @is_lone(load) { misfit } else { none }
+  misfit = try compare(load, @median)
+
+  // Its neighborhoods' bins may really be that heavy or light, if another load says so too.
+  alike = if misfit == :too_heavy { @heavy_liters } else { @light_liters }
+  if @is_lone(load) or not has_neighbor(load, alike) { misfit } else { none }
 }
 
-fn compare(load: Density, median: Density) -> Misfit? {
-  usual = median.kg * load.liters
-  if (load.kg - slack_kg) * median.liters > 2 * usual { return :too_heavy }
-  if 2 * (load.kg + slack_kg) * median.liters < usual { return :too_light }
+// `liters` are those of some loads, of which this is one.
+fn has_neighbor(load: Sample, liters: Map<Text, Int>) -> Bool {
+  claim every loads: [Sample] {
+    if has_liters_of(liters, loads) { result == has_neighbor_among(load, loads) }
+  }
+
+  own = liters_by_neighborhood([load])
+  load.lifted.any(bins => {
+    (liters.get(bins.neighborhood) else 0) > (own.get(bins.neighborhood) else 0)
+  })
+}
+
+fn compare(load: Sample, median: Density) -> Misfit? {
+  claim (result == :too_heavy) == is_above_band(load, median.ratio())
+  claim (result == :too_light) == is_below_band(load, median.ratio())
+
+  usual = median.kg * load.liters()
+  if (load.net_kg - slack_kg) * median.liters > 2 * usual { return :too_heavy }
+  if 2 * (load.net_kg + slack_kg) * median.liters < usual { return :too_light }
   none
 }
 
@@ -78,9 +109,7 @@ fn Yardstick.is_lone(self, load: Sample) -> Bool {
 }
 
 fn liters_by_neighborhood(loads: [Sample]) -> Map<Text, Int> {
-  claim every place: Text {
-    (result.get(place) else 0) == loads.sum(load => liters_in(load, place))
-  }
+  claim has_liters_of(result, loads)
 
   var liters = Map<Text, Int>()
   for load in loads {
@@ -113,6 +142,12 @@ spec fn liters_in(load: Sample, neighborhood: Text) -> Int {
   })
 }
 
+spec fn has_liters_of(liters: Map<Text, Int>, loads: [Sample]) -> Bool {
+  every place: Text {
+    (liters.get(place) else 0) == loads.sum(load => liters_in(load, place))
+  }
+}
+
 // Whether over half of its liters are where it lifted more than the rest of `loads` together.
 spec fn is_lone_among(load: Sample, loads: [Sample]) -> Bool {
   where_most = load.lifted.sum(bins => {
@@ -134,13 +169,27 @@ spec fn is_median_of(median: Sample, loads: [Sample]) -> Bool {
     and 2 * loads.count(load => is_denser(load, median)) <= loads.size
 }
 
+// A Density whose numbers have no limit.
+spec data Ratio { kg: Int, liters: Int }
+
+spec fn Density.ratio(self) -> Ratio { Ratio { kg: @kg, liters: @liters } }
+spec fn ratio_of(load: Sample) -> Ratio { Ratio { kg: load.net_kg, liters: liters_of(load) } }
+
 // A load's band is half to twice what its bins would weigh at the median, and 100 kg either side.
-spec fn is_above_band(load: Sample, median: Sample) -> Bool {
-  (load.net_kg - 100) * liters_of(median) > 2 * median.net_kg * liters_of(load)
+spec fn is_above_band(load: Sample, median: Ratio) -> Bool {
+  (load.net_kg - 100) * median.liters > 2 * median.kg * liters_of(load)
 }
 
-spec fn is_below_band(load: Sample, median: Sample) -> Bool {
-  2 * (load.net_kg + 100) * liters_of(median) < median.net_kg * liters_of(load)
+spec fn is_below_band(load: Sample, median: Ratio) -> Bool {
+  2 * (load.net_kg + 100) * median.liters < median.kg * liters_of(load)
+}
+
+spec fn above_band(loads: [Sample], median: Ratio) -> [Sample] {
+  loads.filter(load => is_above_band(load, median))
+}
+
+spec fn below_band(loads: [Sample], median: Ratio) -> [Sample] {
+  loads.filter(load => is_below_band(load, median))
 }
 
 // Whether another of `loads`, of which it's one, lifted bins in one of its neighborhoods.
@@ -151,13 +200,11 @@ spec fn has_neighbor_among(load: Sample, loads: [Sample]) -> Bool {
 }
 
 // Whether it's within its band, or else isn't lone and has a neighbor that's out on the same side.
-spec fn passes_at(median: Sample, load: Sample, loads: [Sample]) -> Bool {
+spec fn passes_at(median: Ratio, load: Sample, loads: [Sample]) -> Bool {
   if is_above_band(load, median) {
-    not is_lone_among(load, loads)
-      and has_neighbor_among(load, loads.filter(each => is_above_band(each, median)))
+    not is_lone_among(load, loads) and has_neighbor_among(load, above_band(loads, median))
   } else if is_below_band(load, median) {
-    not is_lone_among(load, loads)
-      and has_neighbor_among(load, loads.filter(each => is_below_band(each, median)))
+    not is_lone_among(load, loads) and has_neighbor_among(load, below_band(loads, median))
   } else {
     true
   }
@@ -166,8 +213,9 @@ spec fn passes_at(median: Sample, load: Sample, loads: [Sample]) -> Bool {
 // Whether the median of `loads` gives no reason to flag this one of them.
 pub spec fn passes(load: Sample, loads: [Sample]) -> Bool {
   opaque
-  loads.size < 3
-    or any median in loads { is_median_of(median, loads) and passes_at(median, load, loads) }
+  loads.size < 3 or any median in loads {
+    is_median_of(median, loads) and passes_at(ratio_of(median), load, loads)
+  }
 }
 
 spec fn Density.is_middle_of(self, all: [Density]) -> Bool {

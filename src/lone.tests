@@ -42,7 +42,7 @@ test "the median is by grams per liter, counts lone loads, and is the lower of t
 
 test "a load is lone only where it lifted more than all the others together, in bins of any size" {
   wild = mixed_load(24_000, [("b", 120, 400), ("b", 240, 200)])
-  others = usual_loads(2) + [plain_load("b", 200, 3000)]
+  others = usual_loads(2) + [plain_load("b", 200, 12_000)]
   expect verdict([wild, plain_load("b", 199, 3000)] + others) == :too_heavy
   expect verdict([wild, plain_load("b", 200, 3000)] + others) is none
 }
@@ -50,5 +50,24 @@ test "a load is lone only where it lifted more than all the others together, in 
 test "over half of a lone load is in such neighborhoods, taken together" {
   in_c = each(100, 101)
   wild = mixed_load(24_000, [("a", 240, 200), ("b", 240, 100), ("c", 240, in_c)])
-  expect (verdict([wild] + usual_loads(2)) == :too_heavy) == (in_c == 101)
+  others = usual_loads(2) + [plain_load("a", 400, 24_000)]
+  expect (verdict([wild] + others) == :too_heavy) == (in_c == 101)
+}
+
+test "a load that isn't lone passes outside its band only with a neighbor on the same side" {
+  (kg, opposite_kg, misfit) = each((24_000, 600, Misfit.too_heavy), (600, 24_000, Misfit.too_light))
+  odd = mixed_load(kg, [("a", 240, 399), ("b", 240, 1)])
+  others = usual_loads(3)
+  expect verdict([odd, plain_load("b", 400, 6000)] + others) == misfit
+  expect verdict([odd, plain_load("b", 400, opposite_kg)] + others) == misfit
+  expect verdict([odd, plain_load("c", 400, kg)] + others) == misfit
+
+  // One bin in common will do, even if the neighbor is lone, or is just the same in every way.
+  expect verdict([odd, plain_load("b", 400, kg)] + others) is none
+  expect verdict([odd, odd] + others) is none
+}
+
+test "a load's bins of another size aren't its neighbor" {
+  odd = mixed_load(24_000, [("a", 120, 400), ("a", 240, 200)])
+  expect verdict([odd] + usual_loads(2)) == :too_heavy
 }

@@ -133,8 +133,16 @@ fn Model.grams_a_liter(self, ticket: Ticket) -> F64 {
 
 fn Model.is_small(self, ticket: Ticket) -> Bool { @lifts_of(ticket).size * 1100 < 10_000 }
 
-// The flag of a ticket whose weight is judged, if it's a lone load outside its band.
-fn Model.lone_flag(self, ticket: Ticket) -> Text? {
+// Which side of its band a ticket is outside, if either.
+fn Model.side_of(self, ticket: Ticket, median: Ticket) -> Text? {
+  usual_kg = F64(median.kg * @lifts_of(ticket).size) / F64(@lifts_of(median).size)
+  if F64(ticket.kg) > 2.0 * usual_kg + 100.0 { return "too_heavy" }
+  if F64(ticket.kg) < usual_kg / 2.0 - 100.0 { return "too_light" }
+  none
+}
+
+// The flag that the median gives a ticket whose weight is judged, if any.
+fn Model.band_flag(self, ticket: Ticket) -> Text? {
   loads = @tickets.filter(other => {
     other.time.month == ticket.time.month
       and other.stream == ticket.stream
@@ -144,18 +152,20 @@ fn Model.lone_flag(self, ticket: Ticket) -> Text? {
       and 5.0 <= @grams_a_liter(other) <= 500.0
   })
 
+  if loads.size < 3 { return none }
+  median = loads.sorted_by(load => @grams_a_liter(load))[(loads.size - 1) / 2]
+  side = @side_of(ticket, median)
   others = loads.filter(other => other != ticket)
   own_places = Place.all.filter(place => {
     @bins_in(ticket, place) > others.sum(other => @bins_in(other, place))
   })
 
-  bins = @lifts_of(ticket).size
-  if loads.size < 3 or 2 * own_places.sum(place => @bins_in(ticket, place)) <= bins { return none }
-  median = loads.sorted_by(load => @grams_a_liter(load))[(loads.size - 1) / 2]
-  usual_kg = F64(median.kg * bins) / F64(@lifts_of(median).size)
-  if F64(ticket.kg) > 2.0 * usual_kg + 100.0 { return "too_heavy" }
-  if F64(ticket.kg) < usual_kg / 2.0 - 100.0 { return "too_light" }
-  none
+  is_lone = 2 * own_places.sum(place => @bins_in(ticket, place)) > @lifts_of(ticket).size
+  neighbors = others.filter(other => {
+    Place.all.any(place => @bins_in(ticket, place) > 0 and @bins_in(other, place) > 0)
+  })
+
+  if is_lone or neighbors.all(other => @side_of(other, median) != side) { side } else { none }
 }
 
 fn flag_against(expected_kg: Int?, kg: Int) -> Text? {
@@ -335,7 +345,7 @@ fn Model.check_ticket(self, ticket: Ticket, shown: Shown) {
     expect shown.flag == "too_light"
   } else if @is_small(ticket) {
     expect shown.flag == flag_against(shown.expected_kg, ticket.kg)
-  } else if @lone_flag(ticket) is some(flag) {
+  } else if @band_flag(ticket) is some(flag) {
     expect shown.flag == flag
   } else {
     expect shown.flag is none or shown.flag == "too_heavy" or shown.flag == "too_light"
@@ -747,8 +757,8 @@ test "it agrees on what may be a second weighing, whatever happens around it" {
 }
 
 // Ticket 2 is south's only load, and much heavier or lighter than the two in north. Ticket 3 is in
-// south too, but vouches for it only if it's of the same month and stream, and its weight is
-// judged.
+// south too, but vouches for it only if it's of the same month and stream, its weight is judged,
+// and it's as odd.
 test "it agrees on a lone load, whatever else was lifted in its neighborhood" {
   set_time_limit(120s)
   (usual, odd) = each((Weight.heavy, Weight.huge), (:huge, :heavy))
@@ -757,6 +767,14 @@ test "it agrees on a lone load, whatever else was lifted in its neighborhood" {
     (Time.last_moment, Stream.garbage, odd),
     (Time.noon, Stream.recycling, odd),
     (:noon, :garbage, :ordinary),
+    (Time.noon, Stream.garbage, usual),
+  )
+
+  last = each(
+    Action.decide(3, :review(:accept)),
+    :decide(3, :review(:set_aside)),
+    :decide(3, :void),
+    :lift(:t2, time, :new_way),
   )
 
   run([
@@ -768,7 +786,7 @@ test "it agrees on a lone load, whatever else was lifted in its neighborhood" {
     :weigh(:t1, :next_day, :garbage, odd),
     :lift_many(:t2, time, :pier),
     :weigh(:t2, time, stream, weight),
-    each(Action.decide(3, :review(:set_aside)), :decide(3, :void), :lift(:t2, time, :new_way)),
+    last,
   ])
 }
 
