@@ -5,10 +5,10 @@
 import error
 import json { Json }
 import server/http { Request, Response }
+import ./bands
 import ./calendar { Calendar, Month }
 import ./fit { Lifted, Sample, Weights }
 import ./grouping
-import ./lone
 import ./screening { Misfit }
 import ./shares { Allocation }
 import ./state {
@@ -270,15 +270,15 @@ spec fn samples_of(entries: [Entry], stream: Stream) -> [Sample] {
 }
 
 // Whether the median of its own stream's entries gives no reason to flag it.
-spec fn Entry.passes_as_lone(self, entries: [Entry]) -> Bool {
+spec fn Entry.passes_its_band(self, entries: [Entry]) -> Bool {
   sample = @full_sample() else return true
-  lone.passes(sample, screening.possible(samples_of(entries, @weighing.stream)))
+  bands.passes(sample, screening.possible(samples_of(entries, @weighing.stream)))
 }
 
 fn fit_stream(entries: [Entry], stream: Stream) -> StreamFit {
   claim every entry in entries {
     if entry.weighing.stream == stream and not result.misfits.has(entry.id) {
-      entry.passes_as_lone(entries)
+      entry.passes_its_band(entries)
     }
   }
 
@@ -362,7 +362,7 @@ pub fn settle_month(state: State, city: Calendar, month: Month) -> Settled {
 
   claim every load in result.loads { load.entry.is_true_to(state) }
   claim every load in result.loads {
-    load.flag is not none or load.entry.passes_as_lone(result.loads.map(each => each.entry))
+    load.flag is not none or load.entry.passes_its_band(result.loads.map(each => each.entry))
   }
 
   entries = state.tickets_in(city, month).map(id => locate(state, id))
@@ -375,6 +375,6 @@ pub fn settle_month(state: State, city: Calendar, month: Month) -> Settled {
   prove every entry in entries { entry.is_true_to(state) }
   prove every i, load in loads { identical(load.entry, entries[i]) }
   prove identical(loads.map(each => each.entry), entries)
-  prove every i, load in loads { load.flag is not none or entries[i].passes_as_lone(entries) }
+  prove every i, load in loads { load.flag is not none or entries[i].passes_its_band(entries) }
   Settled { loads, garbage, recycling }
 }

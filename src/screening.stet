@@ -1,6 +1,6 @@
 // Finds the loads whose weight is implausible, and fits bin weights to the others.
+import ./bands
 import ./fit { Lifted, Sample, Weights }
-import ./lone
 
 pub type Misfit = too_heavy | too_light
 
@@ -51,7 +51,7 @@ pub spec fn is_plausible(net_kg: Int, lifted: [Lifted], expected_kg: Int?) -> Bo
   could_weigh(net_kg, lifted) and if expected_kg is some(kg) { is_near(net_kg, kg) } else { true }
 }
 
-// The loads that a lone one is compared with.
+// The loads that make the median.
 pub spec fn possible(samples: [Sample]) -> [Sample] {
   samples.filter(sample => could_weigh(sample.net_kg, sample.lifted))
 }
@@ -69,7 +69,7 @@ pub fn screen(samples: [Sample]) -> Screened {
   }
 
   claim every i, sample in samples {
-    if result.misfits[i] is none { lone.passes(sample, possible(samples)) }
+    if result.misfits[i] is none { bands.passes(sample, possible(samples)) }
   }
 
   claim identical(result.weights, fit.least_squares(unmarked(samples, result.misfits)))
@@ -82,7 +82,7 @@ pub fn screen(samples: [Sample]) -> Screened {
     // No mark is ever taken back, so what was found before fitting still holds.
     invariant every i, sample in samples {
       if misfits[i] is none {
-        could_weigh(sample.net_kg, sample.lifted) and lone.passes(sample, possible(samples))
+        could_weigh(sample.net_kg, sample.lifted) and bands.passes(sample, possible(samples))
       }
     }
 
@@ -97,11 +97,11 @@ fn before_fitting(samples: [Sample]) -> List<Misfit?> {
   claim result.size == samples.size
   claim every i, sample in samples {
     if result[i] is none {
-      could_weigh(sample.net_kg, sample.lifted) and lone.passes(sample, possible(samples))
+      could_weigh(sample.net_kg, sample.lifted) and bands.passes(sample, possible(samples))
     }
   }
 
-  yardstick = lone.yardstick(samples.filter(sample => beyond_any_bin(sample) is none))
+  yardstick = bands.yardstick(samples.filter(sample => beyond_any_bin(sample) is none))
   samples.map(sample => beyond_any_bin(sample) else (try yardstick).judge(sample))
 }
 

@@ -62,7 +62,7 @@ test "a load that passes is near its expected weight, and one that doesn't has n
   expect screened.weights == fit.least_squares(passed)
 }
 
-test "a load that no bins could weigh isn't one of the three that judge a lone load" {
+test "a load that no bins could weigh isn't one of the three that a median needs" {
   (wild, usual) = (plain_load("b", 400, 24_000), plain_load("a", 400, 6000))
   expect screen([wild, usual, plain_load("a", 400, 480)]).misfits[0] == :too_heavy
   expect screen([wild, usual, plain_load("a", 400, 479)]).misfits[0] == none
