@@ -1,10 +1,11 @@
+import json
 import tasks
 import server/scenarios { Reply, kill, power_loss, start, wait }
 import ./october {
   lift_late_and_rename, post_load, publish, redraw_map, reject_r1, rows, void_and_add,
   with_first_edition, with_october,
 }
-import ./scenes { lift, new_city, weigh, with_key, with_server }
+import ./scenes { City, lift, new_city, weigh, with_key, with_server, with_utc_city }
 
 with scenarios
 
@@ -111,6 +112,59 @@ test "an unallocated ticket doesn't stop publishing" {
     expect second.status() == 201
     expect second.int_at("city.garbage_kg") == 6500
     expect second.int_at("unallocated.garbage_kg") == 500
+  })
+}
+
+// T1's recycling load r is rejected, and weighed again as g. The hours are like "10-05T08".
+fn reject_and_weigh_again(city: City, lifts_at: Str, r_at: Str, g_at: Str) {
+  expect lift(city.t1, "2026-{lifts_at}:15:00Z", "A St", 400).status() == 200
+  expect weigh(city.scale, "r", "T1", "2026-{r_at}:00:00Z", 3000, "recycling").status() == 201
+  expect city.scale.put("/tickets/r/rejection", `{}`).status() == 204
+  expect weigh(city.scale, "g", "T1", "2026-{g_at}:00:00Z", 2980).status() == 201
+}
+
+test "a suspected second weighing stops publishing until it's voided" {
+  with_utc_city(city => {
+    reject_and_weigh_again(city, "10-05T08", "10-05T09", "10-05T10")
+    expect conflict(publish(city)) == "maybe_reweighed"
+    expect city.sue.get("/months/2026-10").json_at("editions") == "[]"
+
+    expect city.sue.post("/tickets/g/void", `{}`).status() == 204
+    expect publish(city).int_at("city.garbage_kg") == 3000
+  })
+}
+
+test "a suspected second weighing is published after a review of either verdict" {
+  with_utc_city(city => {
+    reject_and_weigh_again(city, "10-05T08", "10-05T09", "10-05T10")
+    review = json.object().put("verdict", each("accept", "set_aside")).put("revision", 1).finish()
+    expect city.sue.put("/tickets/g/review", review).status() == 204
+    g = city.sue.get("/tickets/g")
+    expect g.text_at("status") == "unallocated" and g.text_at("flag") == "maybe_reweighed"
+    expect publish(city).int_at("city.garbage_kg") == 5980
+  })
+}
+
+test "a suspected second weighing stops only its own month" {
+  with_utc_city(city => {
+    reject_and_weigh_again(city, "10-31T22", "10-31T23", "11-01T01")
+    expect publish(city).status() == 201
+    expect conflict(publish(city, month: "2026-11")) == "maybe_reweighed"
+  })
+}
+
+test "a suspected second weighing is named after a load in review, and before `unchanged`" {
+  with_utc_city(city => {
+    // Rejecting r makes g suspect, and moves none of November's kilograms.
+    reject_and_weigh_again(city, "10-31T22", "10-31T23", "11-01T01")
+    expect city.sue.delete("/tickets/r/rejection").status() == 204
+    expect publish(city, month: "2026-11").status() == 201
+    expect city.scale.put("/tickets/r/rejection", `{}`).status() == 204
+    expect city.sue.get("/months/2026-11").json_at("outdated") == "false"
+    expect conflict(publish(city, month: "2026-11")) == "maybe_reweighed"
+
+    post_load(city, "x", "11-08", "A St", 60_000)
+    expect conflict(publish(city, month: "2026-11")) == "in_review"
   })
 }
 
