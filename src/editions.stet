@@ -81,13 +81,21 @@ fn edition_of(state: State, live: Tonnage, published: Remark) -> Edition {
   edition
 }
 
+// Whether a supervisor has yet to say if the load should count as it does.
+spec fn waits_for_supervisor(load: Load) -> Bool {
+  standing = load.entry.standing
+  is_reviewed =
+    loads.is_reviewed_as(standing, :accept) or loads.is_reviewed_as(standing, :set_aside)
+  load.status() == :in_review or (load.flag == :maybe_reweighed and not is_reviewed)
+}
+
 // Saves the month's live figures as its next edition.
 pub fn publish(edit state: State, city: Calendar, month: Month, published: Remark) -> Numbered {
-  // What's saved and returned is the sum of the month's loads, of which none is in review.
+  // What's saved and returned is the sum of the month's loads, of which none is waiting.
   claim if succeeds and (old state).has_whole_map() {
     any loads.settle_month(_, _, asked) returned settled {
       asked == month
-        and (every load in settled.loads { load.status() != :in_review })
+        and (every load in settled.loads { not waits_for_supervisor(load) })
         and any add_up(_) returned live {
           live.is_sum_of(settled.loads) and live.is_as_in(result.edition)
         }

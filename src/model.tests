@@ -479,12 +479,15 @@ fn paths_in(reply: Reply, names: Map<Place, Text>) -> List<(Part, Text)> {
 fn Model.publish(edit self, city: City, month: Int, has_note: Bool) {
   shown = @check_tickets(city)
   number = @editions_of(month).size + 1
+  tickets = @ids_in(month).map(id => @tickets[id])
   reply =
     city.sue.post("/months/2027-0{month}/editions", if has_note { `{"note":"x"}` } else { `{}` })
   if month == 3 {
     expect reply.status() == 409 and reply.text_at("error") == "not_over"
   } else if @ids_in(month).any(id => shown[id].status == "in_review") {
     expect reply.status() == 409 and reply.text_at("error") == "in_review"
+  } else if tickets.any(ticket => @may_be_reweighed(ticket) and ticket.verdict is none) {
+    expect reply.status() == 409 and reply.text_at("error") == "maybe_reweighed"
   } else if number > 1 and not @is_outdated(shown, month) {
     expect reply.status() == 409 and reply.text_at("error") == "unchanged"
   } else if number > 1 and not has_note {
@@ -753,7 +756,23 @@ const changes_to_a_second_weighing: List<Action> = [
 
 test "it agrees on what may be a second weighing, whatever happens around it" {
   set_time_limit(120s)
-  run(second_weighing + List.filled_by(2, _ => each(changes_to_a_second_weighing)))
+  changes = List.filled_by(2, _ => each(changes_to_a_second_weighing))
+  run(second_weighing + changes + [:publish(:january, false), :publish(:february, false)])
+}
+
+// The lift is ticket 1's until another ticket takes it.
+test "it agrees that a second weighing needs another review once its lifts have changed" {
+  run(
+    second_weighing + [
+      :decide(1, :review(each(Verdict.all))),
+      :lift(:t1, :last_moment, :elm),
+      :weigh(:t1, :last_moment, :recycling, :ordinary),
+      :decide(2, :reject),
+      :publish(:february, false),
+      :decide(1, :review(each(Verdict.all))),
+      :publish(:february, false),
+    ]
+  )
 }
 
 // Ticket 2 is south's only load, and much heavier or lighter than the two in north. Ticket 3 is in
