@@ -26,6 +26,7 @@ Rules 1 to 8 hold of the live figures, and of an edition as of its publishing.
 15. A small load never changes another load's shares, expected weight or weight flag.
 16. Where the other loads agree, one that's outside its band is flagged and has no part in the bin
     weights, whatever its neighborhoods and sizes.
+17. A month is never published while a suspected second weighing waits for a supervisor.
 
 ## Other rules
 - A lift is known by its truck, its time and its id. The same lift or ticket again changes nothing,
@@ -80,7 +81,8 @@ Rules 1 to 8 hold of the live figures, and of an edition as of its publishing.
 - A read has 30 s. It has to manage two years of trend for 200 trucks, and no more.
 - Publishing has 30 s too, and has to manage a month of 200 trucks. Other writes wait while it works
   out the month, so that none comes between the figures and their saving. Reads go on.
-- A load in review stops publishing even if it weighs nothing.
+- A load in review stops publishing even if it weighs nothing, and so does a suspected second weighing.
+- Any review that stands lets a `maybe_reweighed` ticket be published, even one from before the flag.
 - A note that's null counts as missing, and a first edition with none shows `""`. A body that can't
   be read, or a note of over 1,000 bytes, gets 400 before any of the 409s.
 - A neighborhood that's deleted and added again with the same id is the same neighborhood.

@@ -120,6 +120,13 @@ pub fn publish(edit state: State, city: Calendar, month: Month, published: Remar
     fail error.conflict("some of the month's loads are in review", code: "in_review")
   }
 
+  if settled.any(load => load.flag == :maybe_reweighed and load.entry.standing.verdict() is none) {
+    fail error.conflict(
+      "one of the month's tickets may be a second weighing, so void or review it",
+      code: "maybe_reweighed",
+    )
+  }
+
   live = add_up(settled)
   var number = 1
   if latest(state, month) is some(last) {

@@ -105,7 +105,7 @@ test "a load in review is named before a month that's unchanged, or a missing no
   })
 }
 
-test "an unallocated ticket doesn't stop publishing" {
+test "an unallocated ticket with no flag doesn't stop publishing" {
   with_first_edition(city => {
     void_and_add(city)
     second = publish(city, "g2 was wrong")
