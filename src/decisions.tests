@@ -1,5 +1,6 @@
 import tasks
 import server/scenarios { Reply }
+import ./october { publish, with_plain_town }
 import ./scenes { City, february, lift, new_city, weigh, with_key, with_server, with_utc_city }
 
 with scenarios
@@ -259,5 +260,54 @@ test "of the tickets that name a void one at once, just one replaces it" {
 
     expect statuses.sorted() == [201, 409, 409]
     expect city.sue.get("/reports/tonnage?to=2026-10").int_at("city.rejected_kg") == 3000
+  })
+}
+
+fn review_q(city: City, verdict: Str, revision: Int, flag: Str? = none) {
+  var review = json.object().put("verdict", verdict).put("revision", revision)
+  if flag is some(seen) { review = review.put("flag", seen) }
+  expect city.sue.put("/tickets/q/review", review.finish()).status() == 204
+}
+
+// T1's load q is an ordinary one, of 400 bins on B St.
+fn post_and_set_aside_q(city: City) {
+  expect lift(city.t1, "2026-10-05T08:15:00Z", "B St", 400).status() == 200
+  expect weigh(city.scale, "q", "T1", "2026-10-05T09:00:00Z", 6000).status() == 201
+  review_q(city, "set_aside", 1)
+}
+
+test "a supervisor is asked again when a late lift undoes a set_aside" {
+  set_time_limit(120s)
+  (verdict, status) = each(("accept", "allocated"), ("set_aside", "unallocated"))
+  with_plain_town(city => {
+    post_and_set_aside_q(city)
+    expect lift(city.t1, "2026-10-05T08:59:00Z", "B St", 1).status() == 200
+    q = city.sue.get("/tickets/q")
+    expect q.text_at("status") == "in_review" and q.text_at("flag") == "lifts_changed"
+    expect q.json_at("shares") == `[{"neighborhood":"b","kg":6000}]`
+
+    listed = city.sue.get("/tickets?flag=lifts_changed")
+    expect listed.int_at("items.size") == 1 and listed.text_at("items.0.id") == "q"
+    expect city.sue.get("/reports/bin-weights?month=2026-10").int_at("garbage.loads") == 21
+    refusal = publish(city)
+    expect refusal.status() == 409 and refusal.text_at("error") == "in_review"
+
+    review_q(city, verdict, 2, each(none, some("lifts_changed")))
+    expect status_of(city, "q") == status and city.sue.get("/tickets/q").json_at("flag") == "null"
+    expect publish(city).status() == 201
+  })
+}
+
+test "a supervisor is asked again when mending the previous ticket undoes a set_aside" {
+  with_plain_town(city => {
+    at = "2026-10-05T05:00:00Z"
+    expect lift(city.t1, "2026-10-05T04:15:00Z", "A St", 400).status() == 200
+    expect weigh(city.scale, "p", "T1", at, 6000).status() == 201
+    post_and_set_aside_q(city)
+
+    expect city.sue.post("/tickets/p/void", `{}`).status() == 204
+    expect weigh(city.scale, "p2", "T1", at, 6100, replaces: "p").status() == 201
+    q = city.sue.get("/tickets/q")
+    expect q.text_at("status") == "in_review" and q.text_at("flag") == "lifts_changed"
   })
 }
