@@ -86,7 +86,9 @@ spec fn waits_for_supervisor(load: Load) -> Bool {
   standing = load.entry.standing
   is_reviewed =
     loads.is_reviewed_as(standing, :accept) or loads.is_reviewed_as(standing, :set_aside)
-  load.status() == :in_review or (load.flag == :maybe_reweighed and not is_reviewed)
+  load.status() == :in_review
+    or (load.flag == :maybe_reweighed and not is_reviewed)
+    or (loads.was_set_aside(standing) and load.status() == :allocated)
 }
 
 // Saves the month's live figures as its next edition.

@@ -50,6 +50,11 @@ pub spec fn is_reviewed_as(standing: Standing, verdict: Verdict) -> Bool {
     and review.verdict == verdict
 }
 
+// Whether a supervisor's last word on the ticket was to set it aside, however long ago.
+pub spec fn was_set_aside(standing: Standing) -> Bool {
+  standing.review is some(review) and review.verdict == :set_aside
+}
+
 // Accepting a load's unknown streets doesn't accept its weight, nor the reverse.
 pub spec fn is_accepted_with(standing: Standing, flag: Flag?) -> Bool {
   is_reviewed_as(standing, :accept)
@@ -222,6 +227,8 @@ pub type Load {
   claim if @flag is none and not @entry.lifted.is_empty() {
     screening.is_plausible(@allocation.net_kg, @entry.lifted, @expected_kg)
   }
+
+  claim if was_set_aside(@entry.standing) and not @entry.lifted.is_empty() { @flag is not none }
 
   // Nothing else counts against a small load's weight.
   claim if @flag is some(:too_heavy | :too_light) and fit.is_small(@entry.lifted) {

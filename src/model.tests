@@ -75,6 +75,7 @@ data Ticket {
   is_rejected: Bool = false,
   revision: Int = 1,
   verdict: Verdict? = none,
+  last_verdict: Verdict? = none,  // This one doesn't lapse.
   was_on_map: Bool = true,  // Whether all its streets were on the map when it was last reviewed.
 }
 
@@ -285,7 +286,7 @@ fn Ticket.decide(edit self, city: City, path: Str, decision: Decision) {
   expect reply.status() == if is_refused { 409 } else { 204 }
   if is_refused { return }
   match decision {
-    :review(verdict) => @verdict = verdict
+    :review(verdict) => (@verdict, @last_verdict) = (verdict, verdict)
     :void => @is_void = true
     :reject => @is_rejected = true
     :withdraw => @is_rejected = false
@@ -350,6 +351,8 @@ fn Model.check_ticket(self, ticket: Ticket, shown: Shown) {
   } else {
     expect shown.flag is none or shown.flag == "too_heavy" or shown.flag == "too_light"
   }
+
+  if ticket.last_verdict == :set_aside { expect shown.status != "allocated" }
 
   // A supervisor who was shown unknown streets hasn't been shown a wrong weight, nor the reverse.
   is_accepted = ticket.verdict == :accept and ticket.was_on_map == @is_on_map(ticket)
@@ -693,6 +696,29 @@ const reviews_and_map_changes: List<Action> = [
 test "it agrees for reviews and changes to the map, in any order" {
   set_time_limit(120s)
   run(opening + List.filled_by(3, _ => each(reviews_and_map_changes)))
+}
+
+// Ticket 0 is an ordinary load, either small or not. Each of these changes its lifts, or might.
+const changes_to_a_reviewed_load: List<Action> = [
+  :lift(:t1, :noon, :pier),
+  :lift(:t1, :noon, :new_way),
+  :map(:new_way, :south),
+  :map(:elm, none),
+  :weigh(:t1, :midnight, :garbage, :ordinary),
+  :decide(0, :review(:accept)),
+  :decide(0, :review(:set_aside)),
+  :decide(0, :void),
+]
+
+test "it agrees on whatever follows a set_aside" {
+  set_time_limit(120s)
+  load: List<Action> = each(
+    [Action.lift(:t1, :midnight, :elm), :weigh(:t1, :noon, :garbage, :ordinary)],
+    [:lift_many(:t1, :midnight, :elm), :weigh(:t1, :noon, :garbage, :heavy)],
+  )
+
+  changes = List.filled_by(2, _ => each(changes_to_a_reviewed_load))
+  run(load + [:decide(0, :review(:set_aside))] + changes + [:publish(:february, false)])
 }
 
 // Ticket 4 is rejected, and each replacement is then the last ticket.

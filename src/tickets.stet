@@ -111,6 +111,7 @@ spec fn TicketView.is_true_to(self, state: State) -> Bool {
   (@status == :void) == is_void
     and (@status == :unallocated) == (not is_void and not is_shared)
     and (@status == :in_review) == (not is_void and is_shared and is_waiting)
+    and (@status != :allocated or not loads.was_set_aside(ticket.standing))
     and (@flag == :unknown_streets)
       == (any bin, _ in ticket.bins { state.streets.row(bin.street) is none })
     and (@flag != :maybe_reweighed or loads.is_garbage_with_no_lifts(ticket))
