@@ -26,7 +26,8 @@ Rules 1 to 8 hold of the live figures, and of an edition as of its publishing.
 15. A small load never changes another load's shares, expected weight or weight flag.
 16. Where the other loads agree, one that's outside its band is flagged and has no part in the bin
     weights, whatever its neighborhoods and sizes.
-17. A month is never published while a suspected second weighing waits for a supervisor.
+17. A month is never published while a suspected second weighing, or a load whose `set_aside` has
+    lapsed, waits for a supervisor.
 
 ## Other rules
 - A lift is known by its truck, its time and its id. The same lift or ticket again changes nothing,
@@ -57,7 +58,8 @@ Rules 1 to 8 hold of the live figures, and of an edition as of its publishing.
   loads is shared out by bin volume, and has no `expected_kg`.
 - A load is in the month that it was weighed in. Months are never closed: each new ticket refits its
   month, which can move other loads' shares and flags, most of all early in the month.
-- A review lapses if the load's lifts change. A new review replaces the last.
+- A review lapses if the load's lifts change, even if they then change back. A new review replaces the
+  last.
 - Accepting a load that has unknown streets covers only that flag, and accepting one that's all on the
   map covers only its weight. So a change to the map can put an accepted load back in the queue. A
   review that's sent without `flag` is taken to be about the load as it is when the review arrives.

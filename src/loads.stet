@@ -201,8 +201,11 @@ fn Entry.is_accepted(self) -> Bool {
     and @standing.review?.had_unknown_streets == not @unknown_streets.is_empty()
 }
 
-pub type Flag = unknown_streets | too_heavy | too_light | maybe_reweighed
+pub type Flag = unknown_streets | too_heavy | too_light | maybe_reweighed | lifts_changed
 pub Flag is Json
+
+// `lifts_changed` is only for a load that would otherwise have no flag.
+spec fn finds_fault(flag: Flag?) -> Bool { flag is not none and flag != :lifts_changed }
 
 pub type Status = allocated | in_review | unallocated | void
 pub Status is Json
@@ -224,16 +227,18 @@ pub type Load {
   // A load with a street that isn't on the map, or with an implausible weight, is flagged.
   claim (@flag == :unknown_streets) == not @entry.unknown_streets.is_empty()
   claim if @flag == :maybe_reweighed { @entry.may_be_reweighed }
-  claim if @flag is none and not @entry.lifted.is_empty() {
+  claim if not finds_fault(@flag) and not @entry.lifted.is_empty() {
     screening.is_plausible(@allocation.net_kg, @entry.lifted, @expected_kg)
   }
-
-  claim if was_set_aside(@entry.standing) and not @entry.lifted.is_empty() { @flag is not none }
 
   // Nothing else counts against a small load's weight.
   claim if @flag is some(:too_heavy | :too_light) and fit.is_small(@entry.lifted) {
     not screening.is_plausible(@allocation.net_kg, @entry.lifted, @expected_kg)
   }
+
+  // One that's shared out in spite of a `set_aside` is flagged too.
+  claim (@flag == :lifts_changed)
+    == (was_set_aside(@entry.standing) and not @entry.lifted.is_empty() and not finds_fault(@flag))
 
 pub fn Load.status(self) -> Status {
   spec is_void = @entry.standing.voided is not none
@@ -330,7 +335,7 @@ fn fit_stream(entries: [Entry], stream: Stream) -> StreamFit {
 fn settle(entry: Entry, fitted: StreamFit) -> Load {
   claim identical(result.entry, entry)
   claim if fitted.misfits.has(entry.id) and entry.full_sample() is not none {
-    result.flag is not none
+    finds_fault(result.flag)
   }
 
   proved require if not fitted.misfits.has(entry.id) and entry.full_sample() is some(sample) {
@@ -346,11 +351,15 @@ fn settle(entry: Entry, fitted: StreamFit) -> Load {
     none => none
   }
 
+  // A `set_aside` that still stands leaves nothing to share by.
+  set_aside_has_lapsed =
+    entry.standing.review?.verdict == :set_aside and not entry.lifted.is_empty()
   flag: Flag? = match misfit {
     _ if not entry.unknown_streets.is_empty() => :unknown_streets
     _ if entry.may_be_reweighed => :maybe_reweighed
     some(:too_heavy) => :too_heavy
     some(:too_light) => :too_light
+    none if set_aside_has_lapsed => :lifts_changed
     none => none
   }
 
@@ -369,7 +378,7 @@ pub fn settle_month(state: State, city: Calendar, month: Month) -> Settled {
 
   claim every load in result.loads { load.entry.is_true_to(state) }
   claim every load in result.loads {
-    load.flag is not none or load.entry.passes_its_band(result.loads.map(each => each.entry))
+    finds_fault(load.flag) or load.entry.passes_its_band(result.loads.map(each => each.entry))
   }
 
   entries = state.tickets_in(city, month).map(id => locate(state, id))
@@ -382,6 +391,9 @@ pub fn settle_month(state: State, city: Calendar, month: Month) -> Settled {
   prove every entry in entries { entry.is_true_to(state) }
   prove every i, load in loads { identical(load.entry, entries[i]) }
   prove identical(loads.map(each => each.entry), entries)
-  prove every i, load in loads { load.flag is not none or entries[i].passes_its_band(entries) }
+  prove every i, load in loads {
+    finds_fault(load.flag) or entries[i].passes_its_band(entries)
+  }
+
   Settled { loads, garbage, recycling }
 }

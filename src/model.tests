@@ -334,6 +334,8 @@ fn Model.check_ticket(self, ticket: Ticket, shown: Shown) {
   expect shown.shares.sum(share => share.kg) == if places.is_empty() { 0 } else { ticket.kg }
 
   grams_a_liter = @grams_a_liter(ticket)
+  has_lapsed = ticket.last_verdict == :set_aside and ticket.verdict is none
+  otherwise: Text? = if has_lapsed { "lifts_changed" } else { none }
   if not @is_on_map(ticket) {
     expect shown.flag == "unknown_streets"
   } else if @may_be_reweighed(ticket) {
@@ -345,11 +347,11 @@ fn Model.check_ticket(self, ticket: Ticket, shown: Shown) {
   } else if grams_a_liter < 5.0 {
     expect shown.flag == "too_light"
   } else if @is_small(ticket) {
-    expect shown.flag == flag_against(shown.expected_kg, ticket.kg)
+    expect shown.flag == (flag_against(shown.expected_kg, ticket.kg) else otherwise)
   } else if @band_flag(ticket) is some(flag) {
     expect shown.flag == flag
   } else {
-    expect shown.flag is none or shown.flag == "too_heavy" or shown.flag == "too_light"
+    expect shown.flag == otherwise or shown.flag == "too_heavy" or shown.flag == "too_light"
   }
 
   if ticket.last_verdict == :set_aside { expect shown.status != "allocated" }
@@ -381,7 +383,7 @@ fn Model.check_tickets(self, city: City) -> List<Shown> {
     expect listed(city, "status={status}&limit=2") == all.filter(it => it.status == status)
   }
 
-  for flag in ["unknown_streets", "too_heavy", "too_light", "maybe_reweighed"] {
+  for flag in ["unknown_streets", "too_heavy", "too_light", "maybe_reweighed", "lifts_changed"] {
     expect listed(city, "flag={flag}&limit=2") == all.filter(it => it.flag == flag)
   }
 
