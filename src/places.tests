@@ -1,5 +1,7 @@
+import json
 import server/scenarios
-import ./scenes { draw_map, with_key, with_server }
+import ./october { post_load }
+import ./scenes { City, draw_map, with_key, with_server, with_utc_city }
 
 with scenarios
 
@@ -36,5 +38,42 @@ test "the council reads the map a page at a time, and can't change it" {
     last = cal.get("/streets?limit=2&cursor={first.text_at("next")}")
     expect last.text_at("items.0.name") == "Pier Rd" and last.json_at("next") == "null"
     expect cal.put("/neighborhoods/north", `{"name":"Mine"}`).status() == 403
+  })
+}
+
+// These return the reply's status.
+fn add(city: City, streets: [Text]) -> Int {
+  city.sue.post("/neighborhoods/a/streets", json.object().put("streets", streets).finish()).status()
+}
+
+fn delete(city: City, street: Str) -> Int {
+  city.sue.delete("/streets/{street.percent_encode()}").status()
+}
+
+test "no street is added along with one that couldn't be deleted" {
+  with_utc_city(city => {
+    before = city.sue.get("/streets").body
+    expect add(city, ["New St", each("..", ".", "a/../b", "Oak\u{1A}")]) == 400
+    expect city.sue.get("/streets").body == before
+  })
+}
+
+test "a street may have slashes, dots and other marks" {
+  with_utc_city(city => {
+    street = each("1/2 Mile Rd", "St. Mary's Rd", "50% Way?")
+    expect add(city, [street]) == 200 and delete(city, street) == 204
+  })
+}
+
+test "tabs and line ends in a street's name count as spaces" {
+  with_utc_city(city => {
+    expect add(city, ["Elm\tSt\r"]) == 200 and delete(city, "Elm St") == 204
+  })
+}
+
+test "a lift may name a street that can't be added" {
+  with_utc_city(city => {
+    post_load(city, "x", "10-05", "Oak\u{1A}", 6000)
+    expect city.sue.get("/tickets/x").text_at("flag") == "unknown_streets"
   })
 }
