@@ -1,4 +1,5 @@
 import json
+import unicode
 import server/scenarios
 import ./october { post_load }
 import ./scenes { City, draw_map, with_key, with_server, with_utc_city }
@@ -75,5 +76,39 @@ test "a lift may name a street that can't be added" {
   with_utc_city(city => {
     post_load(city, "x", "10-05", "Oak\u{1A}", 6000)
     expect city.sue.get("/tickets/x").text_at("flag") == "unknown_streets"
+  })
+}
+
+// Asks the server whether it would delete the street, by its name with plain spaces.
+fn expect_added_just_if_deletable(city: City, street: Str) {
+  plain = unicode.trim(street).words().list().join(" ")
+  if plain.is_empty() or street.size > 200 or delete(city, plain) == 400 {
+    expect add(city, [street]) == 400
+  } else {
+    expect add(city, [street]) == 200 and delete(city, plain) == 204
+  }
+}
+
+test "a street of any name is added just if it can be deleted" (street: Text) {
+  with_utc_city(city => expect_added_just_if_deletable(city, street))
+}
+
+test "so is one with any ASCII character, or any four that mean something in a path" {
+  set_time_limit(120s)
+  marks: List<Text> = ["", ".", "/", "\\", ";", "%", "\t", "x"]
+  first = each(marks)
+  with_utc_city(city => {
+    for code in 0..128 {
+      character = Text.from_latin1([u8(code)])
+      expect_added_just_if_deletable(city, "{first}{character}..")
+    }
+
+    for second in marks {
+      for third in marks {
+        for last in marks {
+          expect_added_just_if_deletable(city, "{first}{second}{third}{last}")
+        }
+      }
+    }
   })
 }
