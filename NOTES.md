@@ -41,6 +41,9 @@ Rules 1 to 8 hold of the live figures, and of an edition as of its publishing.
 - A truck may post lifts from any time since 2000, and none is ever removed. So a truck's key can fill
   the disk, unless it's revoked in time.
 - No truck carries garbage and recycling at once. A load is whatever its ticket says.
+- A street can't be added or moved if its name has an ASCII control character, or a part that's `.` or
+  `..` between `/`, `\` or `;`. That's judged once extra spaces are dropped, so `" .. "` is refused too.
+  One that's already on the map stays there.
 - A street is in one neighborhood, so one that runs through two needs a name for each stretch.
 - Moving a street changes past months' live figures too, since they all go by today's map.
 - A load is flagged `too_heavy` or `too_light` if it's under 5 or over 500 grams for each liter of its

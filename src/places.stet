@@ -71,7 +71,17 @@ fn list_streets(_: Official, request: Request, wanted: Wanted) -> Page<StreetVie
   })
 }
 
-type Names = List<Name> where it.size <= 1000, "must have at most 1,000 streets"
+// A street is deleted by a path, and the server refuses one that has an ASCII control character, or
+// a part that's "." or "..", even if it's escaped.
+fn fits_in_path(text: Str) -> Bool {
+  text.bytes.all(b => b >= ' ' and b != 0x7F)
+    and text.split_in(ascii_set("/\\;")).all(part => part != "." and part != "..")
+}
+
+type NewName = Name
+  where fits_in_path(street_key(it)), "can't have a control character, or a part that's . or .."
+
+type Names = List<NewName> where it.size <= 1000, "must have at most 1,000 streets"
 data NewStreets is Json { streets: Names }
 
 // A street that's in another neighborhood is moved, and the reply says where it was.
