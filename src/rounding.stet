@@ -55,6 +55,7 @@ fn parts_favoring(kgs: [Int], is_favored: [Bool]) -> List<Tonnes> {
     if kg.floor_mod(100) > 0 { queue.has(at) }
   }
 
+  // The favored parts come first in the queue.
   prove every i in 0..queue.size {
     every j in i..queue.size { is_favored[queue[i]] or not is_favored[queue[j]] }
   }
