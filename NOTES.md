@@ -57,8 +57,8 @@ Rules 1 to 8 hold of the live figures, and of an edition as of its publishing.
   and not `in_review`. A ticket names the first 20 such streets, and `unknown_street_count` says how
   many there are.
 - A flagged load counts before it's reviewed. Reports say how many kilograms are still in review.
-- A flagged load is left out of the fit even after it's accepted. A month's stream with no usable
-  loads is shared out by bin volume, and has no `expected_kg`.
+- A load that's flagged for its weight or its streets is left out of the fit even after it's accepted.
+  A month's stream with no usable loads is shared out by bin volume, and has no `expected_kg`.
 - A load is in the month that it was weighed in. Months are never closed: each new ticket refits its
   month, which can move other loads' shares and flags, most of all early in the month.
 - A review lapses if the load's lifts change, even if they then change back. A new review replaces the
