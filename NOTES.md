@@ -12,22 +12,20 @@ Rules 1 to 8 hold of the live figures, and of an edition as of its publishing.
 4. A neighborhood is only charged for a load that lifted its bins, whichever truck came.
 5. No kilogram is lost or counted twice, however late, often or out of order things are posted. A load
    that's weighed twice has two tickets, and both count until one is voided.
-6. An implausible load is put before a supervisor, and doesn't skew the typical bin weights. So a lone
-   load outside its band is flagged, and has no part in them.
-7. Only a truck posts its lifts, only the scale house posts weights, and only a supervisor reviews.
+6. An implausible load is put before a supervisor, and doesn't skew the typical bin weights. So one
+   that's outside its band is flagged, and has no part in them, if it's lone or the other loads agree,
+   whatever its neighborhoods and sizes.
+7. A small load never changes another load's shares, expected weight or weight flag.
 8. A flag never changes the city's kilograms of garbage or recycling.
-9. An edition is exactly its month's live figures at one moment, and never changes or goes.
-10. In every report, each month counts once, and the neighborhoods and unallocated add up to the city.
-    They do so in tonnes as in kilograms.
-11. A report that uses an edition says whether it's outdated, and publishing changes no live figure.
-12. A figure in tonnes is less than a tenth of a tonne from its kilograms.
-13. The same report of the same kilograms always gives the same tonnes.
-14. Asking for tonnes changes nothing that's stored, and no answer in kilograms.
-15. A small load never changes another load's shares, expected weight or weight flag.
-16. Where the other loads agree, one that's outside its band is flagged and has no part in the bin
-    weights, whatever its neighborhoods and sizes.
-17. A month is never published while a suspected second weighing, or a load whose `set_aside` has
+9. Only a truck posts its lifts, only the scale house posts weights, and only a supervisor reviews.
+10. An edition is exactly its month's live figures at one moment, and never changes or goes. Publishing
+    it changes no live figure, and a report that uses it says whether it's outdated.
+11. A month is never published while a suspected second weighing, or a load whose `set_aside` has
     lapsed, waits for a supervisor.
+12. In every report, each month counts once, and the neighborhoods and unallocated add up to the city.
+    They do so in tonnes as in kilograms.
+13. Tonnes are only another way to show a report. Each figure is less than a tenth of a tonne from its
+    kilograms, the same kilograms always give the same tonnes, and asking for them changes nothing else.
 
 ## Other rules
 - A lift is known by its truck, its time and its id. The same lift or ticket again changes nothing,
@@ -35,7 +33,8 @@ Rules 1 to 8 hold of the live figures, and of an edition as of its publishing.
 - A lift at the very time of a ticket is in that load. One with no ticket in the next 96 hours is in
   no load. A truck can't have two tickets at one time, unless one is void.
 - Ids and truck names are 1 to 64 letters, digits, dashes or underscores, and their case counts.
-  Street names ignore case and extra spaces, but a no-break space inside one isn't taken for a space.
+- Street names ignore extra spaces, and ignore case except in Turkish, where `Işık` isn't `IŞIK`. A
+  look-alike character, such as a no-break space or a curly apostrophe, makes another street.
 - A time before 2000, or over an hour ahead of the server, is refused. So is an empty weight above the
   loaded one. A net weight of 0 is taken.
 - A truck may post lifts from any time since 2000, and none is ever removed. So a truck's key can fill
@@ -64,8 +63,9 @@ Rules 1 to 8 hold of the live figures, and of an edition as of its publishing.
 - A review lapses if the load's lifts change, even if they then change back. A new review replaces the
   last.
 - Accepting a load that has unknown streets covers only that flag, and accepting one that's all on the
-  map covers only its weight. So a change to the map can put an accepted load back in the queue. A
-  review that's sent without `flag` is taken to be about the load as it is when the review arrives.
+  map covers only its weight. So a change to the map can put an accepted load back in the queue.
+- A review whose `flag` is missing or null is taken to be about the load as it is when the review
+  arrives, so a change to the map gets it no 409.
 - Accepting a load that has no flag covers a later `too_heavy` or `too_light`.
 - A rejected load is shared out by the recycling bins' weights.
 - A recycling ticket with no `replaces` takes the rejection of the last recycling ticket to be voided
@@ -88,8 +88,9 @@ Rules 1 to 8 hold of the live figures, and of an edition as of its publishing.
   out the month, so that none comes between the figures and their saving. Reads go on.
 - A load in review stops publishing even if it weighs nothing, and so does a suspected second weighing.
 - Any review that stands lets a `maybe_reweighed` ticket be published, even one from before the flag.
-- A note that's null counts as missing, and a first edition with none shows `""`. A body that can't
-  be read, or a note of over 1,000 bytes, gets 400 before any of the 409s.
+- Only publishing takes a null note, which counts as missing. A review, a rejection or a void gets 400
+  for one. A missing note shows as `""`.
+- A body that can't be read, or a note of over 1,000 bytes, gets 400 before any of the 409s.
 - A neighborhood that's deleted and added again with the same id is the same neighborhood.
 - A ticket that changes and then changes back isn't listed among its month's changes.
 - Editions keep their figures if `TIME_ZONE` is changed. A ticket that moves to another month is then
