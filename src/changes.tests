@@ -4,7 +4,7 @@ import ./october {
   lift_late_and_rename, post_load, publish, redraw_map, reject_r1, void_and_add, with_first_edition,
   with_october,
 }
-import ./scenes { City, lift, weigh, with_key }
+import ./scenes { City, lift, weigh, with_key, with_utc_city }
 
 with scenarios
 
@@ -107,6 +107,26 @@ test "changes are in order of time and then of id, each with the first that appl
     for query in ["cursor=nope", "limit=0", "limit=1001"] {
       expect city.sue.get("/months/2026-10/changes?{query}").status() == 400
     }
+  })
+}
+
+test "a cursor may be from any month, both here and in the list of tickets" {
+  with_utc_city(city => {
+    expect publish(city).status() == 201
+    for (id, day) in [("s", "09-05"), ("p", "10-05"), ("q", "10-06"), ("n", "11-04")] {
+      expect weigh(city.scale, id, id, "2026-{day}T09:00:00Z", 500).status() == 201
+    }
+
+    for path in ["/tickets?month=2026-10&", "/months/2026-10/changes?"] {
+      for (cursor, ids) in [("s", "p q"), ("p", "q"), ("n", "")] {
+        reply = city.sue.get("{path}cursor={cursor}")
+        found = List.filled_by(reply.int_at("items.size"), i => reply.text_at("items.{i}.id"))
+        expect found.join(" ") == ids and reply.json_at("next") == "null"
+      }
+    }
+
+    expect city.sue.get("/months/2026-11/changes").json_at("items") == "[]"
+    expect city.sue.get("/months/2026-11/changes?cursor=nope").status() == 400
   })
 }
 

@@ -1,6 +1,6 @@
 import tasks
 import server/scenarios { Reply }
-import ./october { publish, with_plain_town }
+import ./october { post_bins, post_plain_town, publish, with_plain_town }
 import ./scenes { City, february, lift, new_city, weigh, with_key, with_server, with_utc_city }
 
 with scenarios
@@ -309,5 +309,51 @@ test "a supervisor is asked again when mending the previous ticket undoes a set_
     expect weigh(city.scale, "p2", "T1", at, 6100, replaces: "p").status() == 201
     q = city.sue.get("/tickets/q")
     expect q.text_at("status") == "in_review" and q.text_at("flag") == "lifts_changed"
+  })
+}
+
+test "accepting a load that has no flag covers a weight that's flagged later" {
+  with_utc_city(city => {
+    post_bins(city, "x", [("A St", 240, 400)], 24_000)
+    expect city.sue.get("/tickets/x").json_at("flag") == "null"
+    expect city.sue.put("/tickets/x/review", `{"verdict":"accept","revision":1}`).status() == 204
+
+    post_plain_town(city)
+    x = city.sue.get("/tickets/x")
+    expect x.text_at("flag") == "too_heavy" and x.text_at("status") == "allocated"
+    expect x.int_at("expected_kg") == 6000
+    expect city.sue.get("/reports/bin-weights?month=2026-10").int_at("garbage.loads") == 20
+    expect publish(city).int_at("city.garbage_kg") == 144_000
+  })
+}
+
+test "a review's null flag counts as missing" {
+  with_utc_city(city => {
+    post_bins(city, "x", [("A St", 240, 399), ("Z St", 240, 1)], 6000)
+    for (flag, status) in [(`"too_heavy"`, 409), ("null", 204)] {
+      body = `{"verdict":"accept","revision":1,"flag":FLAG}`.replace("FLAG", flag)
+      expect city.sue.put("/tickets/x/review", body).status() == status
+    }
+
+    x = city.sue.get("/tickets/x")
+    expect x.text_at("status") == "allocated" and x.text_at("flag") == "unknown_streets"
+  })
+}
+
+test "only publishing takes a null note, and a long one is refused before any 409" {
+  with_utc_city(city => {
+    post_bins(city, "r", [("A St", 240, 400)], 3000, "recycling")
+    null_note = `{"note":null}`
+    in_review = `{"verdict":"accept","revision":1,"note":null}`
+    expect city.sue.put("/tickets/r/review", in_review).status() == 400
+    expect city.sue.put("/tickets/r/rejection", null_note).status() == 400
+    expect city.sue.post("/tickets/r/void", null_note).status() == 400
+
+    first = city.sue.post("/months/2026-10/editions", null_note)
+    expect first.status() == 201 and first.text_at("published.note") == ""
+
+    expect publish(city, "x".repeat(1001), "2099-01").status() == 400
+    early = publish(city, "x".repeat(1000), "2099-01")
+    expect early.status() == 409 and early.text_at("error") == "not_over"
   })
 }

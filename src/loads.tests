@@ -301,3 +301,20 @@ test "a load of a rare bin size is flagged outside its band, and doesn't set tha
     expect city.sue.get("/tickets/m").json_at("shares.1") == `{"neighborhood":"b","kg":300}`
   })
 }
+
+test "a small load is judged against its expected weight, and sets no bin's" {
+  with_plain_town(city => {
+    expect city.sue.put("/neighborhoods/c", `{"name":"Cedar"}`).status() == 201
+    expect city.sue.post("/neighborhoods/c/streets", `{"streets":["C St"]}`).status() == 200
+    for (id, kg) in [("x", 775), ("y", 776)] { post_bins(city, id, [("C St", 240, 30)], kg) }
+
+    for id in ["x", "y"] {
+      expect city.sue.get("/tickets/{id}").int_at("expected_kg") == 450
+    }
+
+    expect flagged(city) == "y too_heavy" and fitted_loads(city) == 20
+    bins = city.sue.get("/reports/bin-weights?month=2026-10").json_at("garbage.bins")
+    expect bins
+      == `[{"neighborhood":"a","liters":240,"grams":15000},{"neighborhood":"b","liters":240,"grams":15000}]`
+  })
+}

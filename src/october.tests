@@ -32,13 +32,16 @@ pub fn with_mixed_town(stream: Str, net_kg: Int, scene: fn(City)) {
 }
 
 // Ten garbage loads on each street, each of 400 bins and 6,000 kg.
+pub fn post_plain_town(city: City) {
+  for i in 0..10 {
+    post_load(city, "a{i}", "10-05", "A St", 6000)
+    post_load(city, "b{i}", "10-05", "B St", 6000)
+  }
+}
+
 pub fn with_plain_town(scene: fn(City)) {
   with_utc_city(city => {
-    for i in 0..10 {
-      post_load(city, "a{i}", "10-05", "A St", 6000)
-      post_load(city, "b{i}", "10-05", "B St", 6000)
-    }
-
+    post_plain_town(city)
     scene(city)
   })
 }

@@ -31,6 +31,23 @@ test "a neighborhood can be renamed, and is removed only once it has no streets"
   })
 }
 
+test "there may be 1,000 neighborhoods" {
+  set_time_limit(120s)
+  with_utc_city(city => {
+    naming = `{"name":"Another"}`
+    for i in 2..1000 {
+      expect city.sue.put("/neighborhoods/n{i}", naming).status() == 201
+    }
+
+    refused = city.sue.put("/neighborhoods/c", naming)
+    expect refused.status() == 409 and refused.text_at("error") == "too_many_neighborhoods"
+    expect city.sue.put("/neighborhoods/a", naming).status() == 200
+
+    expect city.sue.delete("/neighborhoods/n2").status() == 204
+    expect city.sue.put("/neighborhoods/c", naming).status() == 201
+  })
+}
+
 test "the council reads the map a page at a time, and can't change it" {
   with_server(() => {
     _ = draw_map()

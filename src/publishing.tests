@@ -145,6 +145,20 @@ test "a suspected second weighing is published after a review of either verdict"
   })
 }
 
+test "a second weighing that was reviewed before it was suspected is published" {
+  with_utc_city(city => {
+    expect lift(city.t1, "2026-10-05T08:15:00Z", "A St", 400).status() == 200
+    expect weigh(city.scale, "r", "T1", "2026-10-05T09:00:00Z", 3000, "recycling").status() == 201
+    expect weigh(city.scale, "g", "T1", "2026-10-05T10:00:00Z", 2980).status() == 201
+    expect city.sue.get("/tickets/g").json_at("flag") == "null"
+    expect city.sue.put("/tickets/g/review", `{"verdict":"accept","revision":1}`).status() == 204
+
+    expect city.scale.put("/tickets/r/rejection", `{}`).status() == 204
+    expect city.sue.get("/tickets/g").text_at("flag") == "maybe_reweighed"
+    expect publish(city).int_at("city.garbage_kg") == 5980
+  })
+}
+
 test "a suspected second weighing stops only its own month" {
   with_utc_city(city => {
     reject_and_weigh_again(city, "10-31T22", "10-31T23", "11-01T01")
@@ -246,6 +260,24 @@ test "a row that's missing on either side counts as zeros" {
       expect month.text_at("difference.neighborhoods.{i}.id") == id
       expect month.int_at("difference.neighborhoods.{i}.garbage_kg") == kg
     }
+  })
+}
+
+test "a change of time zone can count a load in two months" {
+  with_utc_city(city => {
+    start(["TIME_ZONE=America/Chicago"])
+    expect lift(city.t1, "2026-11-01T01:15:00Z", "A St", 400).status() == 200
+    expect weigh(city.scale, "x", "T1", "2026-11-01T02:00:00Z", 6000).status() == 201
+    expect publish(city).status() == 201
+
+    start(["TIME_ZONE=UTC"])
+    expect city.sue.get("/months/2026-10/editions/1").int_at("city.garbage_kg") == 6000
+    expect city.sue.get("/months/2026-10").json_at("outdated") == "true"
+    expect city.sue.get("/months/2026-10/changes").json_at("items") == "[]"
+
+    path = "/reports/tonnage?from=2026-10&to=2026-11"
+    expect city.sue.get(path).int_at("city.garbage_kg") == 12_000
+    expect city.sue.get("{path}&live=true").int_at("city.garbage_kg") == 6000
   })
 }
 
