@@ -9,10 +9,11 @@ import ./calendar { Calendar, Month }
 import ./fit { Lifted }
 import ./loads { Load }
 import ./paging { Page, PageSize }
+import ./slow_routes
 import ./state { Counted, CountedLoads, Id, State }
 
 pub fn add_routes(edit router: http.Router<Text>) {
-  router.with(loads.route_options, group => group.read("GET /months/:month/changes", list))
+  router.with(slow_routes.options, group => group.read("GET /months/:month/changes", list))
 }
 
 // These hashes are saved, so neither this text nor the order of a load's bins may ever change.
@@ -82,5 +83,5 @@ fn page(state: State, city: Calendar, month: Month, wanted: Wanted) -> Page<Chan
 
 fn list(_: Official, request: Request, month: Month, wanted: Wanted) -> Response {
   city = calendar.given()
-  loads.reply(request, state => page(state, city, month, wanted))
+  slow_routes.reply(request, state => page(state, city, month, wanted))
 }

@@ -2,28 +2,14 @@
 //
 // None of this is stored. It's worked out from the tickets and the map at each read, so it can't be
 // out of date. Each month is fitted by itself, so that a trend isn't averaged away.
-import error
 import json { Json }
-import server/http { Request, Response }
 import ./bands
 import ./calendar { Calendar, Month }
 import ./fit { Lifted, Sample, Weights }
 import ./grouping
 import ./screening { Misfit }
 import ./shares { Allocation }
-import ./state {
-  Bin, database, LiftCount, Liters, Standing, State, Stream, Ticket, Verdict, Weighing,
-}
-
-// For a route that settles months, which in a large city takes longer than most requests may. With
-// a time limit of its own, the CPU limit is on each stretch of its work, and not on the total.
-pub const route_options = http.Options { time_limit: 30s }
-
-// How such a route replies. The JSON may be large, so it's written in the read, which takes turns
-// with other requests.
-pub fn reply<T: Json>(request: Request, answer: fn(State) -> T fails error.Error) -> Response {
-  database.read(request, state => http.json_of(200, answer(state)))
-}
+import ./state { Bin, LiftCount, Liters, Standing, State, Stream, Ticket, Verdict, Weighing }
 
 // A read holds all of a month's tickets at once, and a truck can send any number of street names.
 const max_named_streets = 20

@@ -4,9 +4,7 @@ import tasks
 import server/access_test { Customer }
 import server/request_search
 import server/scenarios { Reply, anonymous, power_loss, served_routes, start }
-import ./scenes {
-  admin, City, february, issue_key, lift, new_city, weigh, with_key, with_server, with_token,
-}
+import ./scenes { admin, City, february, lift, new_city, weigh, with_key, with_server }
 
 with scenarios
 

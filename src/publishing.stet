@@ -7,13 +7,13 @@ import server/verbs { Verbs }
 import ./access { Official, Supervisor }
 import ./calendar { Calendar, Month }
 import ./editions
-import ./loads
 import ./reports { Figures, figures, Row }
+import ./slow_routes
 import ./state { database, Edition, Note, Remark, State }
 import ./tonnage { Figure, Tonnage, Totals }
 
 pub fn add_routes(edit router: http.Router<Text>) {
-  router.with(loads.route_options, group => {
+  router.with(slow_routes.options, group => {
     group.write("POST /months/:month/editions", post)
     group.read("GET /months/:month/editions/:number", show_edition)
     group.read("GET /months/:month", show_month)
@@ -69,7 +69,7 @@ fn post(by: Supervisor, request: Request, month: Month, reason: Reason) -> Respo
 }
 
 fn show_edition(_: Official, request: Request, month: Month, number: Int) -> Response {
-  loads.reply(
+  slow_routes.reply(
     request,
     state => view(month, number, error.found(state.editions.get((month, number)))),
   )
@@ -108,5 +108,5 @@ fn month_view(state: State, city: Calendar, month: Month) -> MonthView {
 
 fn show_month(_: Official, request: Request, month: Month) -> Response {
   city = calendar.given()
-  loads.reply(request, state => month_view(state, city, month))
+  slow_routes.reply(request, state => month_view(state, city, month))
 }

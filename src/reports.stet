@@ -11,11 +11,12 @@ import ./calendar { Calendar, Month }
 import ./editions
 import ./fit { Weights }
 import ./loads
+import ./slow_routes
 import ./state { Edition, State }
 import ./tonnage { Figure, Percent, Tonnage, Totals }
 
 pub fn add_routes(edit router: http.Router<Text>) {
-  router.with(loads.route_options, group => {
+  router.with(slow_routes.options, group => {
     group.read("GET /reports/tonnage", show_tonnage)
     group.read("GET /reports/trend", show_trend)
     group.read("GET /reports/bin-weights", show_bin_weights)
@@ -309,9 +310,11 @@ fn show_tonnage(_: Official, request: Request, period: Period) -> Response {
   city = calendar.given()
   months = period.months(city, Clock.now(), usual_size: 1)
   match period.unit {
-    :kg => loads.reply(request, state => report(state, city, months, period.live))
-    :tonnes =>
-      loads.reply(request, state => report_in_tonnes(report(state, city, months, period.live)))
+    :kg => slow_routes.reply(request, state => report(state, city, months, period.live))
+    :tonnes => slow_routes.reply(
+      request,
+      state => report_in_tonnes(report(state, city, months, period.live)),
+    )
   }
 }
 
@@ -429,9 +432,9 @@ fn show_trend(_: Official, request: Request, period: Period) -> Response {
   city = calendar.given()
   months = period.months(city, Clock.now(), usual_size: 12)
   match period.unit {
-    :kg => loads.reply(request, state => trend(state, city, months, period.live))
+    :kg => slow_routes.reply(request, state => trend(state, city, months, period.live))
     :tonnes =>
-      loads.reply(request, state => trend_in_tonnes(trend(state, city, months, period.live)))
+      slow_routes.reply(request, state => trend_in_tonnes(trend(state, city, months, period.live)))
   }
 }
 
@@ -445,7 +448,7 @@ data BinWeights is Json { month: Month, garbage: StreamWeights, recycling: Strea
 fn show_bin_weights(_: Official, request: Request, wanted: OneMonth) -> Response {
   city = calendar.given()
   month = wanted.month else city.month_of(Clock.now())
-  loads.reply(request, state => {
+  slow_routes.reply(request, state => {
     settled = loads.settle_month(state, city, month)
     BinWeights {
       month,

@@ -9,11 +9,12 @@ import ./grouping
 import ./loads { Flag, Load, NamedStreets, Status }
 import ./paging { Page, PageSize }
 import ./shares { Share }
+import ./slow_routes
 import ./state { database, Id, Kg, Remark, Review, State, Stream, Ticket, Weighing }
 
 pub fn add_routes(edit router: http.Router<Text>) {
   router.with(grouping.route_options, group => group.write("POST /tickets", post))
-  router.with(loads.route_options, group => {
+  router.with(slow_routes.options, group => {
     group.read("GET /tickets", list)
     group.read("GET /tickets/:id", show)
   })
@@ -157,7 +158,7 @@ fn view(load: Load) -> TicketView {
 
 fn show(_: Official, request: Request, id: Id) -> Response {
   city = calendar.given()
-  loads.reply(request, state => find(state, city, id))
+  slow_routes.reply(request, state => find(state, city, id))
 }
 
 fn find(state: State, city: Calendar, id: Str) -> TicketView {
@@ -189,7 +190,7 @@ const max_months_per_page = 12
 
 fn list(_: Official, request: Request, wanted: Wanted) -> Response {
   city = calendar.given()
-  loads.reply(request, state => page(state, city, wanted))
+  slow_routes.reply(request, state => page(state, city, wanted))
 }
 
 // A ticket's place in the list is its time and its id. A cursor is the id of the last one seen.
