@@ -3,6 +3,7 @@ import error
 import unicode
 import ./calendar { Calendar, Month }
 import ./changes
+import ./entries
 import ./loads { Load }
 import ./state { Edition, EditionRow, Remark, State }
 import ./tonnage { Tonnage }
@@ -85,10 +86,10 @@ fn edition_of(state: State, live: Tonnage, published: Remark) -> Edition {
 spec fn waits_for_supervisor(load: Load) -> Bool {
   standing = load.entry.standing
   is_reviewed =
-    loads.is_reviewed_as(standing, :accept) or loads.is_reviewed_as(standing, :set_aside)
+    entries.is_reviewed_as(standing, :accept) or entries.is_reviewed_as(standing, :set_aside)
   load.status() == :in_review
     or (load.flag == :maybe_reweighed and not is_reviewed)
-    or (loads.was_set_aside(standing) and load.status() == :allocated)
+    or (entries.was_set_aside(standing) and load.status() == :allocated)
 }
 
 // Saves the month's live figures as its next edition.

@@ -5,41 +5,11 @@
 import json { Json }
 import ./bands
 import ./calendar { Calendar, Month }
-import ./fit { Lifted, Sample, Weights }
-import ./grouping
+import ./entries { Entry, is_reviewed_as, locate, was_set_aside }
+import ./fit { Sample, Weights }
 import ./screening { Misfit }
 import ./shares { Allocation }
-import ./state { Bin, LiftCount, Liters, Standing, State, Stream, Ticket, Verdict, Weighing }
-
-// A read holds all of a month's tickets at once, and a truck can send any number of street names.
-const max_named_streets = 20
-pub type NamedStreets = List<Text> where it.size <= max_named_streets
-
-// A ticket whose lifts have been found on the map. `lifted` leaves out those on unknown streets,
-// and is empty if a supervisor has set the lifts aside.
-pub data Entry {
-  id: Text,
-  weighing: Weighing,
-  standing: Standing,
-  replaces: Text?,
-  lifts: Int,
-  lifted: List<Lifted>,
-  unknown_streets: NamedStreets,  // The first few, in order.
-  unknown_street_count: Size,
-  may_be_reweighed: Bool,
-}
-
-// Whether a supervisor gave this verdict on the ticket as it is now.
-pub spec fn is_reviewed_as(standing: Standing, verdict: Verdict) -> Bool {
-  standing.review is some(review)
-    and review.revision == standing.revision
-    and review.verdict == verdict
-}
-
-// Whether a supervisor's last word on the ticket was to set it aside, however long ago.
-pub spec fn was_set_aside(standing: Standing) -> Bool {
-  standing.review is some(review) and review.verdict == :set_aside
-}
+import ./state { Standing, State, Stream }
 
 // Accepting a load's unknown streets doesn't accept its weight, nor the reverse.
 pub spec fn is_accepted_with(standing: Standing, flag: Flag?) -> Bool {
@@ -47,144 +17,9 @@ pub spec fn is_accepted_with(standing: Standing, flag: Flag?) -> Bool {
     and standing.review?.had_unknown_streets == (flag == :unknown_streets)
 }
 
-pub spec fn has_bins_in(state: State, ticket: Ticket, neighborhood: Str) -> Bool {
-  any bin, _ in ticket.bins {
-    state.streets.row(bin.street) is some(street) and street.neighborhood == neighborhood
-  }
-}
-
-// A ticket has nothing to be shared by if none of its bins is on the map, as when it has no lifts,
-// or if they've been set aside.
-pub spec fn has_nothing_to_share_by(state: State, ticket: Ticket) -> Bool {
-  is_reviewed_as(ticket.standing, :set_aside)
-    or every bin, _ in ticket.bins { state.streets.row(bin.street) is none }
-}
-
-pub spec fn is_garbage_with_no_lifts(ticket: Ticket) -> Bool {
-  ticket.weighing.stream == :garbage and ticket.standing.voided is none and ticket.bins.size == 0
-}
-
-// Whether the entry says what's stored about its ticket.
-pub spec fn Entry.is_true_to(self, state: State) -> Bool {
-  opaque
-  state.tickets.row(@id) is some(ticket)
-    and @weighing == ticket.weighing
-    and @standing == ticket.standing
-    and @lifted.is_empty() == has_nothing_to_share_by(state, ticket)
-    and @unknown_streets.is_empty()
-      == (every bin, _ in ticket.bins { state.streets.row(bin.street) is not none })
-    and every bins in @lifted { has_bins_in(state, ticket, bins.neighborhood) }
-    and (not @may_be_reweighed or is_garbage_with_no_lifts(ticket))
-}
-
-// How many of these bins are of one size, and in one neighborhood.
-spec fn count_of(
-  state: State,
-  bins: [MapEntry<Bin, LiftCount>],
-  neighborhood: Text,
-  liters: Int,
-) -> Int {
-  bins.sum(entry => {
-    is_there =
-      state.streets.row(entry.key.street) is some(street) and street.neighborhood == neighborhood
-    if is_there and entry.key.liters == liters { entry.value } else { 0 }
-  })
-}
-
-fn locate(state: State, id: Str) -> Entry {
-  claim result.id == id and result.is_true_to(state)
-  claim if state.tickets.row(id) is some(stored) {
-    every bins in result.lifted {
-      bins.count == count_of(state, stored.bins.entry_list(), bins.neighborhood, bins.liters)
-    }
-  }
-
-  // No bin that's on the map is left out, unless the lifts have been set aside.
-  claim if state.tickets.row(id) is some(stored) and not result.lifted.is_empty() {
-    every bin, _ in stored.bins {
-      if state.streets.row(bin.street) is some(street) {
-        any bins in result.lifted {
-          bins.neighborhood == street.neighborhood and bins.liters == bin.liters
-        }
-      }
-    }
-  }
-
-  ticket = state.tickets.get(id) else panic("an index has only stored tickets")
-  var counts = Map<(Text, Liters), LiftCount>(), unknown = Set<Text>(), lifts = 0
-  for bin, count in ticket.bins {
-    invariant every done, _ in ticket.bins {
-      _rest.has(done)
-        or if state.streets.row(done.street) is none { unknown.size > 0 } else { counts.size > 0 }
-    }
-
-    invariant every done, _ in ticket.bins {
-      if not _rest.has(done) and state.streets.row(done.street) is some(street) {
-        counts.has((street.neighborhood, done.liters))
-      }
-    }
-
-    invariant unknown.size == 0
-      or any done, _ in ticket.bins { state.streets.row(done.street) is none }
-    invariant counts.size == 0
-      or any done, _ in ticket.bins { state.streets.row(done.street) is not none }
-    invariant every (neighborhood, _), _ in counts { has_bins_in(state, ticket, neighborhood) }
-    invariant every place: Text {
-      every liters: Liters {
-        (counts.get((place, liters)) else 0) + count_of(state, _rest.entry_list(), place, liters)
-          == count_of(state, ticket.bins.entry_list(), place, liters)
-      }
-    }
-
-    lifts += count
-    if state.streets.get(bin.street) is some(street) {
-      key: (Text, Liters) = (street.neighborhood, bin.liters)
-      counts[key] = (counts.get(key) else 0) + count
-    } else {
-      unknown.add(bin.street)
-    }
-  }
-
-  // These are sorted so that the order in which lifts were posted can't tip a rounding.
-  var lifted = counts.map(((neighborhood, liters), count) => Lifted { neighborhood, liters, count })
-  lifted.sort_by(bins => (bins.neighborhood[..], bins.liters))
-  if ticket.standing.verdict() == :set_aside { lifted.clear() }
-  Entry {
-    id,
-    weighing: ticket.weighing,
-    standing: ticket.standing,
-    replaces: ticket.replaces,
-    lifts,
-    lifted,
-    unknown_streets: unknown.keys().sorted().first_items(max_named_streets),
-    unknown_street_count: unknown.size,
-    may_be_reweighed: may_be_reweighed(state, ticket),
-  }
-}
-
-// A load that the plant turns away may be weighed again at the dump, with nothing lifted between.
-fn may_be_reweighed(state: State, ticket: Ticket) -> Bool {
-  ticket.weighing.stream == :garbage
-    and ticket.standing.voided is none
-    and ticket.bins.is_empty()
-    and grouping.previous_ticket(state, ticket.weighing)?.standing.rejection is not none
-}
-
-// Returns none unless all that's in the load is known, since only then does its weight tell
-// anything.
-fn Entry.sample(self) -> Sample? {
-  if @lifted.is_empty() or not @unknown_streets.is_empty() { return none }
-  Sample { net_kg: @weighing.net_kg(), lifted: @lifted }
-}
-
-// Returns none for a small load too, which has no part in the fit or in judging any other.
-spec fn Entry.full_sample(self) -> Sample? {
-  if fit.is_small(@lifted) { none } else { @sample() }
-}
-
-fn Entry.is_accepted(self) -> Bool {
-  @standing.verdict() == :accept
-    and @standing.review?.had_unknown_streets == not @unknown_streets.is_empty()
+fn is_accepted(entry: Entry) -> Bool {
+  entry.standing.verdict() == :accept
+    and entry.standing.review?.had_unknown_streets == not entry.unknown_streets.is_empty()
 }
 
 pub type Flag = unknown_streets | too_heavy | too_light | maybe_reweighed | lifts_changed
@@ -242,7 +77,7 @@ pub fn Load.status(self) -> Status {
     :void
   } else if @allocation.shares.is_empty() {
     :unallocated
-  } else if @flag is none or @entry.is_accepted() {
+  } else if @flag is none or is_accepted(@entry) {
     :allocated
   } else {
     :in_review
@@ -261,29 +96,29 @@ pub data StreamFit { weights: Weights, misfits: Map<Text, Misfit> }
 // The loads of one stream whose weight is judged, and that aren't small.
 spec fn samples_of(entries: [Entry], stream: Stream) -> [Sample] {
   entries.filter_map(entry => if entry.weighing.stream == stream {
-    entry.full_sample()
+    entry.sample_to_fit()
   } else {
     none
   })
 }
 
 // Whether the median of its own stream's entries gives no reason to flag it.
-spec fn Entry.passes_its_band(self, entries: [Entry]) -> Bool {
-  sample = @full_sample() else return true
-  bands.passes(sample, screening.possible(samples_of(entries, @weighing.stream)))
+spec fn passes_its_band(entry: Entry, entries: [Entry]) -> Bool {
+  sample = entry.sample_to_fit() else return true
+  bands.passes(sample, screening.possible(samples_of(entries, entry.weighing.stream)))
 }
 
 fn fit_stream(entries: [Entry], stream: Stream) -> StreamFit {
   claim every entry in entries {
     if entry.weighing.stream == stream and not result.misfits.has(entry.id) {
-      entry.passes_its_band(entries)
+      passes_its_band(entry, entries)
     }
   }
 
   claim every entry in entries {
     if entry.weighing.stream == stream
         and not result.misfits.has(entry.id)
-        and entry.full_sample() is some(sample) {
+        and entry.sample_to_fit() is some(sample) {
       screening.could_weigh(sample.net_kg, sample.lifted)
         and screening.is_near(sample.net_kg, result.weights.expected_kg(sample))
     }
@@ -294,13 +129,13 @@ fn fit_stream(entries: [Entry], stream: Stream) -> StreamFit {
     invariant ids.size == samples.size
     invariant identical(samples[..], samples_of(entries[..at], stream))
     invariant every done in entries[..at] {
-      if done.weighing.stream == stream and done.full_sample() is some(sample) {
+      if done.weighing.stream == stream and done.sample_to_fit() is some(sample) {
         any i in 0..ids.size { ids[i] == done.id and identical(samples[i], sample) }
       }
     }
 
     if entry.weighing.stream == stream
-        and entry.sample() is some(sample)
+        and entry.sample_to_judge() is some(sample)
         and not sample.is_small() {
       ids.push(entry.id)
       samples.push(sample)
@@ -320,16 +155,16 @@ fn fit_stream(entries: [Entry], stream: Stream) -> StreamFit {
 
 fn settle(entry: Entry, fitted: StreamFit) -> Load {
   claim identical(result.entry, entry)
-  claim if fitted.misfits.has(entry.id) and entry.full_sample() is not none {
+  claim if fitted.misfits.has(entry.id) and entry.sample_to_fit() is not none {
     finds_fault(result.flag)
   }
 
-  proved require if not fitted.misfits.has(entry.id) and entry.full_sample() is some(sample) {
+  proved require if not fitted.misfits.has(entry.id) and entry.sample_to_fit() is some(sample) {
     screening.could_weigh(sample.net_kg, sample.lifted)
       and screening.is_near(sample.net_kg, fitted.weights.expected_kg(sample))
   }
 
-  (weights, sample) = (fitted.weights, entry.sample())
+  (weights, sample) = (fitted.weights, entry.sample_to_judge())
   expected_kg = if weights.loads > 0 { sample.map(it => weights.expected_kg(it)) } else { none }
   misfit = match sample {
     some(small) if small.is_small() => screening.judge_small(small, expected_kg)
@@ -364,7 +199,7 @@ pub fn settle_month(state: State, city: Calendar, month: Month) -> Settled {
 
   claim every load in result.loads { load.entry.is_true_to(state) }
   claim every load in result.loads {
-    finds_fault(load.flag) or load.entry.passes_its_band(result.loads.map(each => each.entry))
+    finds_fault(load.flag) or passes_its_band(load.entry, result.loads.map(each => each.entry))
   }
 
   entries = state.tickets_in(city, month).map(id => locate(state, id))
@@ -378,7 +213,7 @@ pub fn settle_month(state: State, city: Calendar, month: Month) -> Settled {
   prove every i, load in loads { identical(load.entry, entries[i]) }
   prove identical(loads.map(each => each.entry), entries)
   prove every i, load in loads {
-    finds_fault(load.flag) or entries[i].passes_its_band(entries)
+    finds_fault(load.flag) or passes_its_band(entries[i], entries)
   }
 
   Settled { loads, garbage, recycling }

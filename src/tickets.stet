@@ -5,8 +5,9 @@ import server/http { Request, Response }
 import server/verbs { Verbs }
 import ./access { Official, ScaleHouse }
 import ./calendar { Calendar, Month }
+import ./entries { NamedStreets }
 import ./grouping
-import ./loads { Flag, Load, NamedStreets, Status }
+import ./loads { Flag, Load, Status }
 import ./paging { Page, PageSize }
 import ./shares { Share }
 import ./slow_routes
@@ -106,21 +107,21 @@ spec fn TicketView.is_true_to(self, state: State) -> Bool {
   opaque
   ticket = state.tickets.row(@id) else return false
   is_void = ticket.standing.voided is not none
-  is_shared = not loads.has_nothing_to_share_by(state, ticket)
+  is_shared = not entries.has_nothing_to_share_by(state, ticket)
   is_waiting = @flag is not none and not loads.is_accepted_with(ticket.standing, @flag)
 
   (@status == :void) == is_void
     and (@status == :unallocated) == (not is_void and not is_shared)
     and (@status == :in_review) == (not is_void and is_shared and is_waiting)
-    and (@status != :allocated or not loads.was_set_aside(ticket.standing))
+    and (@status != :allocated or not entries.was_set_aside(ticket.standing))
     and (@flag == :unknown_streets)
       == (any bin, _ in ticket.bins { state.streets.row(bin.street) is none })
-    and (@flag != :maybe_reweighed or loads.is_garbage_with_no_lifts(ticket))
+    and (@flag != :maybe_reweighed or entries.is_garbage_with_no_lifts(ticket))
     and @revision == ticket.standing.revision
     and @net_kg == ticket.weighing.loaded_kg - ticket.weighing.empty_kg
     and @shares.sum(share => share.kg) == (if is_shared { @net_kg } else { 0 })
     and every share in @shares {
-      share.kg >= 0 and loads.has_bins_in(state, ticket, share.neighborhood)
+      share.kg >= 0 and entries.has_bins_in(state, ticket, share.neighborhood)
     }
 }
 
