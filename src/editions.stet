@@ -3,8 +3,8 @@ import error
 import unicode
 import ./calendar { Calendar, Month }
 import ./changes
-import ./entries
 import ./loads { Load }
+import ./reviews
 import ./state { Edition, EditionRow, Remark, State }
 import ./tonnage { Tonnage }
 
@@ -86,10 +86,10 @@ fn edition_of(state: State, live: Tonnage, published: Remark) -> Edition {
 spec fn waits_for_supervisor(load: Load) -> Bool {
   standing = load.entry.standing
   is_reviewed =
-    entries.is_reviewed_as(standing, :accept) or entries.is_reviewed_as(standing, :set_aside)
+    reviews.is_reviewed_as(standing, :accept) or reviews.is_reviewed_as(standing, :set_aside)
   load.status() == :in_review
     or (load.flag == :maybe_reweighed and not is_reviewed)
-    or (entries.was_set_aside(standing) and load.status() == :allocated)
+    or (reviews.was_set_aside(standing) and load.status() == :allocated)
 }
 
 // Saves the month's live figures as its next edition.
@@ -123,7 +123,7 @@ pub fn publish(edit state: State, city: Calendar, month: Month, published: Remar
     fail error.conflict("some of the month's loads are in review", code: "in_review")
   }
 
-  if settled.any(load => load.flag == :maybe_reweighed and load.entry.standing.verdict() is none) {
+  if settled.any(load => load.flag == :maybe_reweighed and not load.entry.review_state.stands) {
     fail error.conflict(
       "one of the month's tickets may be a second weighing, so void or review it",
       code: "maybe_reweighed",

@@ -1,7 +1,8 @@
 // Finds a ticket's bins on today's map. An entry depends on no other load's weight.
 import ./fit { Lifted, Sample }
 import ./grouping
-import ./state { Bin, LiftCount, Liters, Standing, State, Ticket, Verdict, Weighing }
+import ./reviews { ReviewState }
+import ./state { Bin, LiftCount, Liters, Standing, State, Ticket, Weighing }
 
 // A read holds all of a month's tickets at once, and a truck can send any number of street names.
 const max_named_streets = 20
@@ -9,29 +10,20 @@ pub type NamedStreets = List<Text> where it.size <= max_named_streets
 
 // A ticket whose lifts have been found on the map. `lifted` leaves out those on unknown streets,
 // and is empty if a supervisor has set the lifts aside.
-pub data Entry {
-  id: Text,
-  weighing: Weighing,
-  standing: Standing,
-  replaces: Text?,
-  lifts: Int,
-  lifted: List<Lifted>,
-  unknown_streets: NamedStreets,  // The first few, in order.
-  unknown_street_count: Size,
-  may_be_reweighed: Bool,
+pub type Entry {
+  pub readonly id: Text,
+  pub readonly weighing: Weighing,
+  pub readonly standing: Standing,
+  pub readonly review_state: ReviewState,
+  pub readonly replaces: Text?,
+  pub readonly lifts: Int,
+  pub readonly lifted: List<Lifted>,
+  pub readonly unknown_streets: NamedStreets,  // The first few, in order.
+  pub readonly unknown_street_count: Size,
+  pub readonly may_be_reweighed: Bool,
 }
-
-// Whether a supervisor gave this verdict on the ticket as it is now.
-pub spec fn is_reviewed_as(standing: Standing, verdict: Verdict) -> Bool {
-  standing.review is some(review)
-    and review.revision == standing.revision
-    and review.verdict == verdict
-}
-
-// Whether a supervisor's last word on the ticket was to set it aside, however long ago.
-pub spec fn was_set_aside(standing: Standing) -> Bool {
-  standing.review is some(review) and review.verdict == :set_aside
-}
+  claim @review_state == reviews.state_of(@standing, not @unknown_streets.is_empty())
+  claim if @review_state == :set_aside { @lifted.is_empty() }
 
 pub spec fn has_bins_in(state: State, ticket: Ticket, neighborhood: Str) -> Bool {
   any bin, _ in ticket.bins {
@@ -42,7 +34,7 @@ pub spec fn has_bins_in(state: State, ticket: Ticket, neighborhood: Str) -> Bool
 // A ticket has nothing to be shared by if none of its bins is on the map, as when it has no lifts,
 // or if they've been set aside.
 pub spec fn has_nothing_to_share_by(state: State, ticket: Ticket) -> Bool {
-  is_reviewed_as(ticket.standing, :set_aside)
+  reviews.is_reviewed_as(ticket.standing, :set_aside)
     or every bin, _ in ticket.bins { state.streets.row(bin.street) is none }
 }
 
@@ -134,11 +126,14 @@ pub fn locate(state: State, id: Str) -> Entry {
   // These are sorted so that the order in which lifts were posted can't tip a rounding.
   var lifted = counts.map(((neighborhood, liters), count) => Lifted { neighborhood, liters, count })
   lifted.sort_by(bins => (bins.neighborhood[..], bins.liters))
-  if ticket.standing.verdict() == :set_aside { lifted.clear() }
+
+  review_state = reviews.state_of(ticket.standing, has_unknown_streets: unknown.size > 0)
+  if review_state == :set_aside { lifted.clear() }
   Entry {
     id,
     weighing: ticket.weighing,
     standing: ticket.standing,
+    review_state,
     replaces: ticket.replaces,
     lifts,
     lifted,

@@ -5,21 +5,17 @@
 import json { Json }
 import ./bands
 import ./calendar { Calendar, Month }
-import ./entries { Entry, is_reviewed_as, locate, was_set_aside }
+import ./entries { Entry, locate }
 import ./fit { Sample, Weights }
+import ./reviews
 import ./screening { Misfit }
 import ./shares { Allocation }
 import ./state { Standing, State, Stream }
 
 // Accepting a load's unknown streets doesn't accept its weight, nor the reverse.
 pub spec fn is_accepted_with(standing: Standing, flag: Flag?) -> Bool {
-  is_reviewed_as(standing, :accept)
+  reviews.is_reviewed_as(standing, :accept)
     and standing.review?.had_unknown_streets == (flag == :unknown_streets)
-}
-
-fn is_accepted(entry: Entry) -> Bool {
-  entry.standing.verdict() == :accept
-    and entry.standing.review?.had_unknown_streets == not entry.unknown_streets.is_empty()
 }
 
 pub type Flag = unknown_streets | too_heavy | too_light | maybe_reweighed | lifts_changed
@@ -59,7 +55,9 @@ pub type Load {
 
   // One that's shared out in spite of a `set_aside` is flagged too.
   claim (@flag == :lifts_changed)
-    == (was_set_aside(@entry.standing) and not @entry.lifted.is_empty() and not finds_fault(@flag))
+    == (reviews.was_set_aside(@entry.standing)
+      and not @entry.lifted.is_empty()
+      and not finds_fault(@flag))
 
 pub fn Load.status(self) -> Status {
   spec is_void = @entry.standing.voided is not none
@@ -77,7 +75,7 @@ pub fn Load.status(self) -> Status {
     :void
   } else if @allocation.shares.is_empty() {
     :unallocated
-  } else if @flag is none or is_accepted(@entry) {
+  } else if @flag is none or @entry.review_state == :accepted {
     :allocated
   } else {
     :in_review
@@ -172,9 +170,7 @@ fn settle(entry: Entry, fitted: StreamFit) -> Load {
     none => none
   }
 
-  // A `set_aside` that still stands leaves nothing to share by.
-  set_aside_has_lapsed =
-    entry.standing.review?.verdict == :set_aside and not entry.lifted.is_empty()
+  set_aside_has_lapsed = entry.review_state == :set_aside_lapsed and not entry.lifted.is_empty()
   flag: Flag? = match misfit {
     _ if not entry.unknown_streets.is_empty() => :unknown_streets
     _ if entry.may_be_reweighed => :maybe_reweighed

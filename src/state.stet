@@ -92,12 +92,6 @@ pub data Standing {
   voided: Remark? = none,
 }
 
-// A review is about the lifts that the supervisor saw, and lapses if those change.
-pub fn Standing.verdict(self) -> Verdict? {
-  review = try @review
-  if review.revision == @revision { review.verdict } else { none }
-}
-
 pub data Ticket {
   weighing: Weighing,
   bins: Map<Bin, LiftCount> = Map(),  // The load's lifts, which grouping.stet keeps up to date.

@@ -9,6 +9,7 @@ import ./entries { NamedStreets }
 import ./grouping
 import ./loads { Flag, Load, Status }
 import ./paging { Page, PageSize }
+import ./reviews
 import ./shares { Share }
 import ./slow_routes
 import ./state { database, Id, Kg, Remark, Review, State, Stream, Ticket, Weighing }
@@ -113,7 +114,7 @@ spec fn TicketView.is_true_to(self, state: State) -> Bool {
   (@status == :void) == is_void
     and (@status == :unallocated) == (not is_void and not is_shared)
     and (@status == :in_review) == (not is_void and is_shared and is_waiting)
-    and (@status != :allocated or not entries.was_set_aside(ticket.standing))
+    and (@status != :allocated or not reviews.was_set_aside(ticket.standing))
     and (@flag == :unknown_streets)
       == (any bin, _ in ticket.bins { state.streets.row(bin.street) is none })
     and (@flag != :maybe_reweighed or entries.is_garbage_with_no_lifts(ticket))
