@@ -5,8 +5,8 @@ import server/http { Request, Response }
 import server/saved_state { Tx }
 import server/verbs { Verbs }
 import ./access { ScaleOrSupervisor, Supervisor }
+import ./flags { Flag }
 import ./grouping
-import ./loads { Flag }
 import ./state { database, Id, Note, Remark, Review, State, Ticket, Verdict }
 
 pub fn add_routes(edit router: http.Router<Text>) {

@@ -7,6 +7,7 @@ import ./bands
 import ./calendar { Calendar, Month }
 import ./entries { Entry, locate }
 import ./fit { Sample, Weights }
+import ./flags { doubts_streets_or_weight, Flag }
 import ./reviews
 import ./screening { Misfit }
 import ./shares { Allocation }
@@ -17,12 +18,6 @@ pub spec fn is_accepted_with(standing: Standing, flag: Flag?) -> Bool {
   reviews.is_reviewed_as(standing, :accept)
     and standing.review?.had_unknown_streets == (flag == :unknown_streets)
 }
-
-pub type Flag = unknown_streets | too_heavy | too_light | maybe_reweighed | lifts_changed
-pub Flag is Json
-
-// `lifts_changed` is only for a load that would otherwise have no flag.
-spec fn finds_fault(flag: Flag?) -> Bool { flag is not none and flag != :lifts_changed }
 
 pub type Status = allocated | in_review | unallocated | void
 pub Status is Json
@@ -44,7 +39,7 @@ pub type Load {
   // A load with a street that isn't on the map, or with an implausible weight, is flagged.
   claim (@flag == :unknown_streets) == not @entry.unknown_streets.is_empty()
   claim if @flag == :maybe_reweighed { @entry.may_be_reweighed }
-  claim if not finds_fault(@flag) and not @entry.lifted.is_empty() {
+  claim if not doubts_streets_or_weight(@flag) and not @entry.lifted.is_empty() {
     screening.is_plausible(@allocation.net_kg, @entry.lifted, @expected_kg)
   }
 
@@ -57,7 +52,7 @@ pub type Load {
   claim (@flag == :lifts_changed)
     == (reviews.was_set_aside(@entry.standing)
       and not @entry.lifted.is_empty()
-      and not finds_fault(@flag))
+      and not doubts_streets_or_weight(@flag))
 
 pub fn Load.status(self) -> Status {
   spec is_void = @entry.standing.voided is not none
@@ -154,7 +149,7 @@ fn fit_stream(entries: [Entry], stream: Stream) -> StreamFit {
 fn settle(entry: Entry, fitted: StreamFit) -> Load {
   claim identical(result.entry, entry)
   claim if fitted.misfits.has(entry.id) and entry.sample_to_fit() is not none {
-    finds_fault(result.flag)
+    doubts_streets_or_weight(result.flag)
   }
 
   proved require if not fitted.misfits.has(entry.id) and entry.sample_to_fit() is some(sample) {
@@ -170,16 +165,7 @@ fn settle(entry: Entry, fitted: StreamFit) -> Load {
     none => none
   }
 
-  set_aside_has_lapsed = entry.review_state == :set_aside_lapsed and not entry.lifted.is_empty()
-  flag: Flag? = match misfit {
-    _ if not entry.unknown_streets.is_empty() => :unknown_streets
-    _ if entry.may_be_reweighed => :maybe_reweighed
-    some(:too_heavy) => :too_heavy
-    some(:too_light) => :too_light
-    none if set_aside_has_lapsed => :lifts_changed
-    none => none
-  }
-
+  flag = flags.first_that_applies(entry, misfit)
   allocation = shares.allocate(entry.weighing.net_kg(), entry.lifted, weights)
   Load { entry, allocation, expected_kg, flag }
 }
@@ -195,7 +181,8 @@ pub fn settle_month(state: State, city: Calendar, month: Month) -> Settled {
 
   claim every load in result.loads { load.entry.is_true_to(state) }
   claim every load in result.loads {
-    finds_fault(load.flag) or passes_its_band(load.entry, result.loads.map(each => each.entry))
+    doubts_streets_or_weight(load.flag)
+      or passes_its_band(load.entry, result.loads.map(each => each.entry))
   }
 
   entries = state.tickets_in(city, month).map(id => locate(state, id))
@@ -209,7 +196,7 @@ pub fn settle_month(state: State, city: Calendar, month: Month) -> Settled {
   prove every i, load in loads { identical(load.entry, entries[i]) }
   prove identical(loads.map(each => each.entry), entries)
   prove every i, load in loads {
-    finds_fault(load.flag) or passes_its_band(entries[i], entries)
+    doubts_streets_or_weight(load.flag) or passes_its_band(entries[i], entries)
   }
 
   Settled { loads, garbage, recycling }

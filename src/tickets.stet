@@ -6,8 +6,9 @@ import server/verbs { Verbs }
 import ./access { Official, ScaleHouse }
 import ./calendar { Calendar, Month }
 import ./entries { NamedStreets }
+import ./flags { Flag }
 import ./grouping
-import ./loads { Flag, Load, Status }
+import ./loads { Load, Status }
 import ./paging { Page, PageSize }
 import ./reviews
 import ./shares { Share }
