@@ -1,15 +1,15 @@
-// Settles a month's tickets: fits bin weights to them, flags the implausible and shares each out.
+// Settles a month's tickets: each is found on the map, judged, flagged and shared out.
 //
 // None of this is stored. It's worked out from the tickets and the map at each read, so it can't be
 // out of date. Each month is fitted by itself, so that a trend isn't averaged away.
 import json { Json }
-import ./bands
 import ./calendar { Calendar, Month }
 import ./entries { Entry, locate }
-import ./fit { Sample, Weights }
+import ./fit
 import ./flags { doubts_streets_or_weight, Flag }
+import ./judging { fit_stream, Judgment, passes_its_band, StreamFit }
 import ./reviews
-import ./screening { Misfit }
+import ./screening
 import ./shares { Allocation }
 import ./state { Standing, State, Stream }
 
@@ -83,90 +83,17 @@ pub fn Load.counted_as(self) -> Stream {
   if @entry.standing.rejection is none { @entry.weighing.stream } else { :garbage }
 }
 
-// One stream's bin weights, and its implausible loads by id, apart from small ones.
-pub data StreamFit { weights: Weights, misfits: Map<Text, Misfit> }
-
-// The loads of one stream whose weight is judged, and that aren't small.
-spec fn samples_of(entries: [Entry], stream: Stream) -> [Sample] {
-  entries.filter_map(entry => if entry.weighing.stream == stream {
-    entry.sample_to_fit()
-  } else {
-    none
-  })
-}
-
-// Whether the median of its own stream's entries gives no reason to flag it.
-spec fn passes_its_band(entry: Entry, entries: [Entry]) -> Bool {
-  sample = entry.sample_to_fit() else return true
-  bands.passes(sample, screening.possible(samples_of(entries, entry.weighing.stream)))
-}
-
-fn fit_stream(entries: [Entry], stream: Stream) -> StreamFit {
-  claim every entry in entries {
-    if entry.weighing.stream == stream and not result.misfits.has(entry.id) {
-      passes_its_band(entry, entries)
-    }
-  }
-
-  claim every entry in entries {
-    if entry.weighing.stream == stream
-        and not result.misfits.has(entry.id)
-        and entry.sample_to_fit() is some(sample) {
-      screening.could_weigh(sample.net_kg, sample.lifted)
-        and screening.is_near(sample.net_kg, result.weights.expected_kg(sample))
-    }
-  }
-
-  var ids = List<Text>(), samples = List<Sample>()
-  for at, entry in entries {
-    invariant ids.size == samples.size
-    invariant identical(samples[..], samples_of(entries[..at], stream))
-    invariant every done in entries[..at] {
-      if done.weighing.stream == stream and done.sample_to_fit() is some(sample) {
-        any i in 0..ids.size { ids[i] == done.id and identical(samples[i], sample) }
-      }
-    }
-
-    if entry.weighing.stream == stream
-        and entry.sample_to_judge() is some(sample)
-        and not sample.is_small() {
-      ids.push(entry.id)
-      samples.push(sample)
-    }
-  }
-
-  screened = screening.screen(samples)
-  var misfits = Map<Text, Misfit>()
-  for i, id in ids {
-    invariant every done in 0..i { screened.misfits[done] is none or misfits.has(ids[done]) }
-
-    if screened.misfits[i] is some(misfit) { misfits[id] = misfit }
-  }
-
-  StreamFit { weights: screened.weights, misfits }
-}
-
 fn settle(entry: Entry, fitted: StreamFit) -> Load {
   claim identical(result.entry, entry)
   claim if fitted.misfits.has(entry.id) and entry.sample_to_fit() is not none {
     doubts_streets_or_weight(result.flag)
   }
 
-  proved require if not fitted.misfits.has(entry.id) and entry.sample_to_fit() is some(sample) {
-    screening.could_weigh(sample.net_kg, sample.lifted)
-      and screening.is_near(sample.net_kg, fitted.weights.expected_kg(sample))
-  }
+  proved require if fit.is_small(entry.lifted) { not fitted.misfits.has(entry.id) }
 
-  (weights, sample) = (fitted.weights, entry.sample_to_judge())
-  expected_kg = if weights.loads > 0 { sample.map(it => weights.expected_kg(it)) } else { none }
-  misfit = match sample {
-    some(small) if small.is_small() => screening.judge_small(small, expected_kg)
-    some(_) => fitted.misfits.get(entry.id)
-    none => none
-  }
-
+  Judgment { expected_kg, misfit } = fitted.judge(entry)
   flag = flags.first_that_applies(entry, misfit)
-  allocation = shares.allocate(entry.weighing.net_kg(), entry.lifted, weights)
+  allocation = shares.allocate(entry.weighing.net_kg(), entry.lifted, fitted.weights)
   Load { entry, allocation, expected_kg, flag }
 }
 

@@ -26,8 +26,8 @@ fn beyond_any_bin(sample: Sample) -> Misfit? {
   none
 }
 
-// A small load has no part in the fit, so it's judged afterwards, by the finished weights if any.
-pub fn judge_small(sample: Sample, expected_kg: Int?) -> Misfit? {
+// Judges one load by the finished weights. `expected_kg` is none if no load was fitted.
+pub fn after_fitting(sample: Sample, expected_kg: Int?) -> Misfit? {
   claim (result is none) == is_plausible(sample.net_kg, sample.lifted, expected_kg)
 
   beyond_any_bin(sample) else compare(sample.net_kg, try expected_kg)
