@@ -4,23 +4,14 @@ import ./october {
   lift_late_and_rename, post_load, publish, redraw_map, reject_r1, void_and_add, with_first_edition,
   with_october,
 }
-import ./scenes { City, lift, weigh, with_key, with_utc_city }
+import ./scenes { send_review, all_pages, listed, City, lift, weigh, with_key, with_utc_city }
 
 with scenarios
 
-// Follows October's pages to the end.
-fn listed(city: City, limit: Int = 100) -> List<Text> {
-  var found = List<Text>(), cursor = ""
-  loop {
-    reply = city.sue.get("/months/2026-10/changes?limit={limit}&cursor={cursor}")
-    expect reply.int_at("items.size") <= limit
-    for i in 0..reply.int_at("items.size") {
-      found.push("{reply.text_at("items.{i}.id")} {reply.text_at("items.{i}.change")}")
-    }
-
-    if reply.json_at("next") == "null" { return found }
-    cursor = reply.text_at("next")
-  }
+fn changes_in_october(city: City, limit: Int = 100) -> List<Text> {
+  pages = all_pages(city.sue, "/months/2026-10/changes?limit={limit}")
+  expect pages.all(page => page.int_at("items.size") <= limit)
+  pages.flat_map(page => listed(page, ["id", "change"]))
 }
 
 test "a month with no edition has no changes" {
@@ -36,48 +27,47 @@ test "a rejection is a change until it's withdrawn or published" {
     reject_r1(city)
     kill()
     start([])
-    expect listed(city) == ["r1 rejection"]
+    expect changes_in_october(city) == ["r1 rejection"]
 
     is_published = each(false, true)
     if is_published {
       expect publish(city, "r1 was rejected").status() == 201
-      expect listed(city).is_empty()
+      expect changes_in_october(city).is_empty()
     }
 
     expect city.sue.delete("/tickets/r1/rejection").status() == 204
-    expect listed(city).join(",") == if is_published { "r1 rejection" } else { "" }
+    expect changes_in_october(city).join(",") == if is_published { "r1 rejection" } else { "" }
   })
 }
 
 test "a ticket that counts in neither isn't listed" {
   with_first_edition(city => {
     void_and_add(city)
-    expect listed(city) == ["g2 voided", "g3 added"]
+    expect changes_in_october(city) == ["g2 voided", "g3 added"]
     expect publish(city, "g2 was wrong").status() == 201
-    expect listed(city).is_empty()
+    expect changes_in_october(city).is_empty()
   })
 }
 
 test "moving a street changes the bins of its loads" {
   with_first_edition(city => {
     redraw_map(city)
-    expect listed(city) == ["g2 bins"]
+    expect changes_in_october(city) == ["g2 bins"]
   })
 }
 
 test "a late lift is a change, even if it moves no kilogram" {
   with_first_edition(city => {
     lift_late_and_rename(city)
-    expect listed(city) == ["g1 bins"]
+    expect changes_in_october(city) == ["g1 bins"]
   })
 }
 
 test "setting a load aside changes its bins, and so does a lift that's off the map" {
   with_first_edition(city => {
-    expect city.sue.put("/tickets/g1/review", `{"verdict":"set_aside","revision":1}`).status()
-      == 204
+    expect send_review(city.sue, "g1", "set_aside").status() == 204
     expect lift(with_key("truck", "g2"), "2026-10-06T08:59:00Z", "New Way", 1).status() == 200
-    expect listed(city) == ["g1 bins", "g2 bins"]
+    expect changes_in_october(city) == ["g1 bins", "g2 bins"]
   })
 }
 
@@ -89,7 +79,7 @@ test "a load whose shares only moved with the fit isn't listed" {
 
     post_load(city, "g5", "10-11", "A St", 7500)
     expect city.sue.get("/tickets/10").json_at("shares") != published
-    expect listed(city) == ["g5 added"]
+    expect changes_in_october(city) == ["g5 added"]
   })
 }
 
@@ -102,7 +92,7 @@ test "changes are in order of time and then of id, each with the first that appl
       expect weigh(city.scale, id, id, "2026-{at}:00:00Z", 10).status() == 201
     }
 
-    expect listed(city, each(1, 2, 5))
+    expect changes_in_october(city, each(1, 2, 5))
       == ["y added", "z added", "g2 voided", "r1 rejection", "g3 added"]
     for query in ["cursor=nope", "limit=0", "limit=1001"] {
       expect city.sue.get("/months/2026-10/changes?{query}").status() == 400
@@ -120,8 +110,7 @@ test "a cursor may be from any month, both here and in the list of tickets" {
     for path in ["/tickets?month=2026-10&", "/months/2026-10/changes?"] {
       for (cursor, ids) in [("s", "p q"), ("p", "q"), ("n", "")] {
         reply = city.sue.get("{path}cursor={cursor}")
-        found = List.filled_by(reply.int_at("items.size"), i => reply.text_at("items.{i}.id"))
-        expect found.join(" ") == ids and reply.json_at("next") == "null"
+        expect listed(reply, ["id"]).join(" ") == ids and reply.json_at("next") == "null"
       }
     }
 

@@ -1,7 +1,9 @@
 import tasks
 import server/scenarios { Reply }
 import ./october { post_bins, post_plain_town, publish, with_plain_town }
-import ./scenes { City, february, lift, new_city, weigh, with_key, with_server, with_utc_city }
+import ./scenes {
+  City, february, lift, listed, new_city, send_review, weigh, with_key, with_server, with_utc_city,
+}
 
 with scenarios
 
@@ -21,13 +23,12 @@ test "an accepted load leaves the queue, and still doesn't skew the others" {
     flagged = city.sue.get("/tickets/5")
     expect flagged.text_at("flag") == "too_heavy" and flagged.int_at("expected_kg") == 1500
 
-    verdict = `{"verdict":"accept","revision":1,"note":"flood debris"}`
     for client in [city.t1, city.scale, with_key("council", "cal")] {
-      expect client.put("/tickets/5/review", verdict).status() == 403
+      expect send_review(client, "5", "accept").status() == 403
     }
 
-    expect city.sue.put("/tickets/6/review", verdict).status() == 404
-    expect city.sue.put("/tickets/5/review", verdict).status() == 204
+    expect send_review(city.sue, "6", "accept").status() == 404
+    expect send_review(city.sue, "5", "accept", note: "flood debris").status() == 204
     accepted = city.sue.get("/tickets/5")
     expect accepted.text_at("status") == "allocated" and accepted.int_at("shares.0.kg") == 4800
     expect accepted.text_at("review.remark.by") == "supervisor:sue"
@@ -39,11 +40,11 @@ test "an accepted load leaves the queue, and still doesn't skew the others" {
 test "a load that's set aside is unallocated, until it's accepted" {
   with_server(() => {
     city = city_with_heavy_load()
-    _ = city.sue.put("/tickets/5/review", `{"verdict":"set_aside","revision":1}`)
-    listed = city.sue.get("/tickets?status=unallocated")
-    expect listed.text_at("items.0.id") == "5" and listed.json_at("items.0.shares") == "[]"
+    _ = send_review(city.sue, "5", "set_aside")
+    page = city.sue.get("/tickets?status=unallocated")
+    expect page.text_at("items.0.id") == "5" and page.json_at("items.0.shares") == "[]"
 
-    _ = city.sue.put("/tickets/5/review", `{"verdict":"accept","revision":1}`)
+    _ = send_review(city.sue, "5", "accept")
     expect status_of(city, "5") == "allocated"
   })
 }
@@ -51,8 +52,8 @@ test "a load that's set aside is unallocated, until it's accepted" {
 test "a review lapses when the load's lifts change, and only then" {
   with_server(() => {
     city = city_with_heavy_load()
-    verdict = json.object().put("verdict", each("accept", "set_aside")).put("revision", 1).finish()
-    _ = city.sue.put("/tickets/5/review", verdict)
+    verdict = each("accept", "set_aside")
+    _ = send_review(city.sue, "5", verdict)
 
     _ = lift(city.t1, february(5, 14), "Elm St", 80)
     _ = weigh(city.scale, "before-its-lifts", "T1", february(5, 1), 40)
@@ -60,7 +61,7 @@ test "a review lapses when the load's lifts change, and only then" {
 
     _ = lift(city.t1, february(5, 13), "Oak St", 1)
     expect status_of(city, "5") == "in_review"
-    expect city.sue.put("/tickets/5/review", verdict).text_at("error") == "stale_revision"
+    expect send_review(city.sue, "5", verdict).text_at("error") == "stale_revision"
   })
 }
 
@@ -80,15 +81,14 @@ fn map_new_way(city: City) {
 test "accepting a load's unknown street doesn't accept a weight that hadn't been judged" {
   with_server(() => {
     city = city_with_unjudged_load(elm_bins: each(1, 0))
-    verdict = `{"verdict":"accept","revision":1}`
-    expect city.sue.put("/tickets/6/review", verdict).status() == 204
+    expect send_review(city.sue, "6", "accept").status() == 204
     expect status_of(city, "6") != "in_review"
 
     map_new_way(city)
     expect city.sue.get("/tickets/6").text_at("flag") == "too_heavy"
     expect status_of(city, "6") == "in_review"
 
-    expect city.sue.put("/tickets/6/review", verdict).status() == 204
+    expect send_review(city.sue, "6", "accept").status() == 204
     expect status_of(city, "6") == "allocated"
   })
 }
@@ -96,22 +96,22 @@ test "accepting a load's unknown street doesn't accept a weight that hadn't been
 test "a review that races with a change to the map never accepts a weight that it didn't see" {
   with_server(() => {
     city = city_with_unjudged_load(elm_bins: 1)
-    stale = `{"verdict":"accept","revision":1,"flag":"unknown_streets"}`
+    stale = "unknown_streets"
     _ = simulate(only: [], () => tasks.map_index(2, i => match i {
-      0 => expect city.sue.put("/tickets/6/review", stale).status() is 204 | 409
+      0 => expect send_review(city.sue, "6", "accept", flag: stale).status() is 204 | 409
       else => map_new_way(city)
     }))
 
-    expect city.sue.put("/tickets/6/review", stale).text_at("error") == "stale_flag"
+    expect send_review(city.sue, "6", "accept", flag: stale).text_at("error") == "stale_flag"
     expect status_of(city, "6") == "in_review"
 
-    fresh = `{"verdict":"accept","revision":1,"flag":"too_heavy"}`
-    expect city.sue.put("/tickets/6/review", fresh).status() == 204
+    fresh = "too_heavy"
+    expect send_review(city.sue, "6", "accept", flag: fresh).status() == 204
     expect status_of(city, "6") == "allocated"
 
     _ = city.sue.delete("/streets/New%20Way")
-    expect city.sue.put("/tickets/6/review", fresh).text_at("error") == "stale_flag"
-    expect city.sue.put("/tickets/6/review", stale).status() == 204
+    expect send_review(city.sue, "6", "accept", flag: fresh).text_at("error") == "stale_flag"
+    expect send_review(city.sue, "6", "accept", flag: stale).status() == 204
   })
 }
 
@@ -130,8 +130,7 @@ test "a void ticket stays on record, and gives its lifts to the one that replace
     expect city.sue.get("/tickets/5b").int_at("shares.0.kg") == 1200
 
     expect city.sue.post("/tickets/5/void", `{}`).status() == 409
-    expect city.sue.put("/tickets/5/review", `{"verdict":"accept","revision":2}`).text_at("error")
-      == "void"
+    expect send_review(city.sue, "5", "accept", revision: 2).text_at("error") == "void"
   })
 }
 
@@ -263,17 +262,11 @@ test "of the tickets that name a void one at once, just one replaces it" {
   })
 }
 
-fn review_q(city: City, verdict: Str, revision: Int, flag: Str? = none) {
-  var review = json.object().put("verdict", verdict).put("revision", revision)
-  if flag is some(seen) { review = review.put("flag", seen) }
-  expect city.sue.put("/tickets/q/review", review.finish()).status() == 204
-}
-
 // T1's load q is an ordinary one, of 400 bins on B St.
 fn post_and_set_aside_q(city: City) {
   expect lift(city.t1, "2026-10-05T08:15:00Z", "B St", 400).status() == 200
   expect weigh(city.scale, "q", "T1", "2026-10-05T09:00:00Z", 6000).status() == 201
-  review_q(city, "set_aside", 1)
+  expect send_review(city.sue, "q", "set_aside").status() == 204
 }
 
 test "a supervisor is asked again when a late lift undoes a set_aside" {
@@ -286,13 +279,13 @@ test "a supervisor is asked again when a late lift undoes a set_aside" {
     expect q.text_at("status") == "in_review" and q.text_at("flag") == "lifts_changed"
     expect q.json_at("shares") == `[{"neighborhood":"b","kg":6000}]`
 
-    listed = city.sue.get("/tickets?flag=lifts_changed")
-    expect listed.int_at("items.size") == 1 and listed.text_at("items.0.id") == "q"
+    expect listed(city.sue.get("/tickets?flag=lifts_changed"), ["id"]) == ["q"]
     expect city.sue.get("/reports/bin-weights?month=2026-10").int_at("garbage.loads") == 21
     refusal = publish(city)
     expect refusal.status() == 409 and refusal.text_at("error") == "in_review"
 
-    review_q(city, verdict, 2, each(none, some("lifts_changed")))
+    seen: Str? = each(none, some("lifts_changed"))
+    expect send_review(city.sue, "q", verdict, revision: 2, flag: seen).status() == 204
     expect status_of(city, "q") == status and city.sue.get("/tickets/q").json_at("flag") == "null"
     expect publish(city).status() == 201
   })
@@ -316,7 +309,7 @@ test "accepting a load that has no flag covers a weight that's flagged later" {
   with_utc_city(city => {
     post_bins(city, "x", [("A St", 240, 400)], 24_000)
     expect city.sue.get("/tickets/x").json_at("flag") == "null"
-    expect city.sue.put("/tickets/x/review", `{"verdict":"accept","revision":1}`).status() == 204
+    expect send_review(city.sue, "x", "accept").status() == 204
 
     post_plain_town(city)
     x = city.sue.get("/tickets/x")
@@ -330,10 +323,9 @@ test "accepting a load that has no flag covers a weight that's flagged later" {
 test "a review's null flag counts as missing" {
   with_utc_city(city => {
     post_bins(city, "x", [("A St", 240, 399), ("Z St", 240, 1)], 6000)
-    for (flag, status) in [(`"too_heavy"`, 409), ("null", 204)] {
-      body = `{"verdict":"accept","revision":1,"flag":FLAG}`.replace("FLAG", flag)
-      expect city.sue.put("/tickets/x/review", body).status() == status
-    }
+    expect send_review(city.sue, "x", "accept", flag: "too_heavy").status() == 409
+    null_flag = `{"verdict":"accept","revision":1,"flag":null}`
+    expect city.sue.put("/tickets/x/review", null_flag).status() == 204
 
     x = city.sue.get("/tickets/x")
     expect x.text_at("status") == "allocated" and x.text_at("flag") == "unknown_streets"

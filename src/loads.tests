@@ -1,6 +1,6 @@
 import server/scenarios
 import ./october { post_bins, post_load, publish, with_mixed_town, with_plain_town }
-import ./scenes { City, february, lift, new_city, weigh, with_server, with_utc_city }
+import ./scenes { City, february, lift, new_city, send_review, weigh, with_server, with_utc_city }
 
 with scenarios
 
@@ -134,7 +134,7 @@ test "a neighborhood's only load is flagged if it's far from the city's median, 
     expect x.json_at("shares") == `[{"neighborhood":"b","kg":KG}]`.replace("KG", "{kg}")
     expect city.sue.get("/reports/tonnage?to=2026-10").int_at("city.garbage_kg") == 24_000 + kg
 
-    expect city.sue.put("/tickets/5/review", `{"verdict":"accept","revision":1}`).status() == 204
+    expect send_review(city.sue, "5", "accept").status() == 204
     expect city.sue.get("/tickets/5").text_at("status") == "allocated" and fitted_loads(city) == 4
   })
 }

@@ -4,7 +4,7 @@ import tasks
 import server/access_test { Customer }
 import server/request_search
 import server/scenarios { Reply, anonymous, power_loss, served_routes, start }
-import ./scenes { admin, City, february, lift, new_city, weigh, with_key, with_server }
+import ./scenes { admin, City, february, lift, new_city, send_review, weigh, with_key, with_server }
 
 with scenarios
 
@@ -99,7 +99,7 @@ test "a review that races with late lifts never covers lifts that it didn't see"
     city = new_city()
     city.collect(1, 1, 1, 3000)
     _ = simulate(only: [], () => tasks.map_index(2, i => match i {
-      0 => city.sue.put("/tickets/1/review", `{"verdict":"accept","revision":1}`)
+      0 => send_review(city.sue, "1", "accept")
       else => lift(city.t1, february(1, 13), "Oak St", 1)
     }))
 
@@ -120,7 +120,7 @@ fn set_up_crew(name: Str) -> Customer {
   _ = weigh(scale, "{name}-1", name, february(1, 11), 30, "recycling")
   _ = weigh(scale, "{name}-2", name, february(1, 16), 30)
   _ = scale.put("/tickets/{name}-1/rejection", `{}`)
-  _ = sue.put("/tickets/{name}-1/review", `{"verdict":"accept","revision":1}`)
+  _ = send_review(sue, "{name}-1", "accept")
   _ = sue.post("/tickets/{name}-2/void", `{}`)
   _ = sue.post("/months/2027-02/editions", `{"note":"checked"}`)
   _ = sue.get("/months/2027-02/editions/1")

@@ -5,7 +5,7 @@
 // the code.
 import json { Json }
 import server/scenarios { Reply, kill, start }
-import ./scenes { City, new_city, weigh, with_server }
+import ./scenes { send_review, all_pages, City, new_city, weigh, with_server }
 
 with scenarios
 
@@ -193,7 +193,7 @@ fn Model.act(edit self, city: City, action: Action) {
     :decide(choice, decision) => if not @tickets.is_empty() {
       id = Int(choice) % @tickets.size
       if decision is :review(_) { @tickets[id].was_on_map = @is_on_map(@tickets[id]) }
-      @tickets[id].decide(city, "/tickets/{id}", decision)
+      @tickets[id].decide(city, id, decision)
       @note_rejection(id)
     }
     :map(street, some(place)) => {
@@ -271,12 +271,10 @@ fn Model.note_rejection(edit self, id: Int) {
   }
 }
 
-fn Ticket.decide(edit self, city: City, path: Str, decision: Decision) {
+fn Ticket.decide(edit self, city: City, id: Int, decision: Decision) {
+  path = "/tickets/{id}"
   reply = match decision {
-    :review(verdict) => {
-      review = json.object().put("verdict", verdict.name).put("revision", @revision)
-      city.sue.put("{path}/review", review.finish())
-    }
+    :review(verdict) => send_review(city.sue, "{id}", verdict.name, @revision)
     :void => city.sue.post("{path}/void", `{}`)
     :reject => city.scale.put("{path}/rejection", `{}`)
     :withdraw => city.sue.delete("{path}/rejection")
@@ -308,15 +306,10 @@ data Shown is Json {
   revision: Int,
 }
 
-data Page is Json { items: List<Shown>, next: Text? }
+data Page is Json { items: List<Shown> }
 
 fn listed(city: City, query: Str) -> List<Shown> {
-  var found = List<Shown>(), cursor = ""
-  loop {
-    page = json.decode<Page>(city.sue.get("/tickets?{query}&cursor={cursor}").body)
-    found.extend(page.items)
-    cursor = page.next else return found
-  }
+  all_pages(city.sue, "/tickets?{query}").flat_map(page => json.decode<Page>(page.body).items)
 }
 
 fn Model.check_ticket(self, ticket: Ticket, shown: Shown) {

@@ -1,11 +1,10 @@
-import json
 import tasks
 import server/scenarios { Reply, kill, power_loss, start, wait }
 import ./october {
   lift_late_and_rename, post_load, publish, redraw_map, reject_r1, rows, void_and_add,
   with_first_edition, with_october,
 }
-import ./scenes { City, lift, new_city, weigh, with_key, with_server, with_utc_city }
+import ./scenes { City, lift, new_city, send_review, weigh, with_key, with_server, with_utc_city }
 
 with scenarios
 
@@ -91,7 +90,7 @@ test "a load in review stops publishing, even if it weighs nothing" {
     expect city.sue.get("/months/2026-10").body
       == `{"month":"2026-10","outdated":false,"editions":[],"difference":null}`
 
-    expect city.sue.put("/tickets/x/review", `{"verdict":"accept","revision":1}`).status() == 204
+    expect send_review(city.sue, "x", "accept").status() == 204
     first = publish(city)
     expect first.status() == 201
     expect first.int_at("city.garbage_kg") == 12_000 + kg and first.int_at("city.in_review_kg") == 0
@@ -137,8 +136,7 @@ test "a suspected second weighing stops publishing until it's voided" {
 test "a suspected second weighing is published after a review of either verdict" {
   with_utc_city(city => {
     reject_and_weigh_again(city, "10-05T08", "10-05T09", "10-05T10")
-    review = json.object().put("verdict", each("accept", "set_aside")).put("revision", 1).finish()
-    expect city.sue.put("/tickets/g/review", review).status() == 204
+    expect send_review(city.sue, "g", each("accept", "set_aside")).status() == 204
     g = city.sue.get("/tickets/g")
     expect g.text_at("status") == "unallocated" and g.text_at("flag") == "maybe_reweighed"
     expect publish(city).int_at("city.garbage_kg") == 5980
@@ -151,7 +149,7 @@ test "a second weighing that was reviewed before it was suspected is published" 
     expect weigh(city.scale, "r", "T1", "2026-10-05T09:00:00Z", 3000, "recycling").status() == 201
     expect weigh(city.scale, "g", "T1", "2026-10-05T10:00:00Z", 2980).status() == 201
     expect city.sue.get("/tickets/g").json_at("flag") == "null"
-    expect city.sue.put("/tickets/g/review", `{"verdict":"accept","revision":1}`).status() == 204
+    expect send_review(city.sue, "g", "accept").status() == 204
 
     expect city.scale.put("/tickets/r/rejection", `{}`).status() == 204
     expect city.sue.get("/tickets/g").text_at("flag") == "maybe_reweighed"

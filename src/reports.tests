@@ -1,6 +1,8 @@
 import server/scenarios
 import ./october { post_load, publish, redraw_map, reject_r1, rows, with_first_edition }
-import ./scenes { City, february, lift, new_city, weigh, with_key, with_server, with_utc_city }
+import ./scenes {
+  City, february, lift, new_city, send_review, weigh, with_key, with_server, with_utc_city,
+}
 
 with scenarios
 
@@ -136,9 +138,9 @@ test "what's in review is the sum of the flagged loads that nobody has reviewed"
     city.collect(12, 0, 1, 2000)
     expect in_review(city) == [3600, 1300, 2300]
 
-    _ = city.sue.put("/tickets/10/review", `{"verdict":"accept","revision":1}`)
+    _ = send_review(city.sue, "10", "accept")
     expect in_review(city) == [2600, 300, 2300]
-    _ = city.sue.put("/tickets/12/review", `{"verdict":"set_aside","revision":1}`)
+    _ = send_review(city.sue, "12", "set_aside")
     expect in_review(city) == [600, 300, 300]
 
     // These two bins go to load 12, so its review lapses.

@@ -63,6 +63,38 @@ pub fn weigh(
   scale.post("/tickets", ticket.put("loaded_kg", 10_000 + net_kg).put("empty_kg", 10_000).finish())
 }
 
+pub fn send_review(
+  by: TestClient,
+  id: Str,
+  verdict: Str,
+  revision: Int = 1,
+  flag: Str? = none,
+  note: Str? = none,
+) -> Reply {
+  var review = json.object().put("verdict", verdict).put("revision", revision)
+  if flag is some(seen) { review = review.put("flag", seen) }
+  if note is some(text) { review = review.put("note", text) }
+  by.put("/tickets/{id}/review", review.finish())
+}
+
+// Follows a list to its end. `path` already has a query.
+pub fn all_pages(reader: TestClient, path: Str) -> List<Reply> {
+  var pages = List<Reply>(), cursor = ""
+  loop {
+    page = reader.get("{path}&cursor={cursor}")
+    pages.push(page)
+    if page.json_at("next") == "null" { return pages }
+    cursor = page.text_at("next")
+  }
+}
+
+// Each item of a page, as the text of these fields with spaces between them.
+pub fn listed(page: Reply, fields: [Str]) -> List<Text> {
+  List.filled_by(page.int_at("items.size"), i => {
+    fields.map(field => page.text_at("items.{i}.{field}")).join(" ")
+  })
+}
+
 // A city with a map, two trucks and a scale house.
 pub data City { sue: TestClient, t1: TestClient, t2: TestClient, scale: TestClient }
 

@@ -1,5 +1,8 @@
 import server/scenarios { TestClient }
-import ./scenes { City, february, lift, new_city, weigh, with_key, with_server, with_utc_city }
+import ./scenes {
+  send_review, all_pages, listed, City, february, lift, new_city, weigh, with_key, with_server,
+  with_utc_city,
+}
 
 with scenarios
 
@@ -36,15 +39,7 @@ test "a late ticket takes its lifts back from the next one" {
 
 // The ids on each page, as in "1 2 | 3".
 fn pages(reader: TestClient, query: Str) -> Text {
-  var found = List<Text>(), cursor = ""
-  loop {
-    page = reader.get("/tickets?{query}&cursor={cursor}")
-    found.push(
-      List.filled_by(page.int_at("items.size"), i => page.text_at("items.{i}.id")).join(" ")
-    )
-    if page.json_at("next") == "null" { return found.join(" | ") }
-    cursor = page.text_at("next")
-  }
+  all_pages(reader, "/tickets?{query}").map(page => listed(page, ["id"]).join(" ")).join(" | ")
 }
 
 test "tickets are listed by time, and can be narrowed to a status or one of the city's months" {
@@ -131,8 +126,7 @@ test "a ticket isn't taken for a second weighing once its lifts arrive" {
     expect flag_of(city, "g1") == `"too_heavy"`
 
     // It still has lifts when they've been set aside.
-    expect city.sue.put("/tickets/g1/review", `{"verdict":"set_aside","revision":2}`).status()
-      == 204
+    expect send_review(city.sue, "g1", "set_aside", revision: 2).status() == 204
     expect flag_of(city, "g1") == "null"
   })
 }
