@@ -1,10 +1,12 @@
 import codec
 import server/scenarios { kill, start }
 import ./october {
-  lift_late_and_rename, post_load, publish, redraw_map, reject_r1, void_and_add, with_first_edition,
+  lift_late_and_rename, publish, redraw_map, reject_r1, void_and_add, with_first_edition,
   with_october,
 }
-import ./scenes { send_review, all_pages, listed, City, lift, weigh, with_key, with_utc_city }
+import ./scenes {
+  all_pages, City, in_2026, lift, listed, on, send_review, weigh, with_key, with_utc_city,
+}
 
 with scenarios
 
@@ -73,11 +75,11 @@ test "setting a load aside changes its bins, and so does a lift that's off the m
 
 test "a load whose shares only moved with the fit isn't listed" {
   with_october(city => {
-    city.haul(10, 200, 200, 6000)
+    city.post_load("10", on("A St", 200) + on("B St", 200), 6000, at: in_2026("10-10"), truck: "T1")
     expect publish(city).status() == 201
     published = city.sue.get("/tickets/10").json_at("shares")
 
-    post_load(city, "g5", "10-11", "A St", 7500)
+    city.post_load("g5", on("A St", 400), 7500, at: in_2026("10-11"))
     expect city.sue.get("/tickets/10").json_at("shares") != published
     expect changes_in_october(city) == ["g5 added"]
   })

@@ -1,8 +1,9 @@
 import tasks
 import server/scenarios { Reply }
-import ./october { post_bins, post_plain_town, publish, with_plain_town }
+import ./october { post_plain_town, publish, with_plain_town }
 import ./scenes {
-  City, february, lift, listed, new_city, send_review, weigh, with_key, with_server, with_utc_city,
+  City, elm_and_pier, february, in_2026, lift, listed, new_city, on, send_review, weigh, with_key,
+  with_server, with_utc_city,
 }
 
 with scenarios
@@ -10,8 +11,11 @@ with scenarios
 // Tickets 1 to 4 are ordinary, and 5 is far too heavy.
 fn city_with_heavy_load() -> City {
   city = new_city()
-  for day in 1..=4 { city.collect(day, 50, 50, 1500) }
-  city.collect(5, 80, 20, 6000)
+  for day in 1..=4 {
+    city.post_load("{day}", elm_and_pier(50, 50), 1500, at: february(day, 16), truck: "T1")
+  }
+
+  city.post_load("5", elm_and_pier(80, 20), 6000, at: february(5, 16), truck: "T1")
   city
 }
 
@@ -55,7 +59,7 @@ test "a review lapses when the load's lifts change, and only then" {
     verdict = each("accept", "set_aside")
     _ = send_review(city.sue, "5", verdict)
 
-    _ = lift(city.t1, february(5, 14), "Elm St", 80)
+    expect lift(city.t1, february(5, 15), "Elm St", 80).int_at("repeated") == 80
     _ = weigh(city.scale, "before-its-lifts", "T1", february(5, 1), 40)
     expect status_of(city, "5") != "in_review"
 
@@ -68,9 +72,8 @@ test "a review lapses when the load's lifts change, and only then" {
 // Ticket 6 weighs more than its bins could, but that isn't judged, since New Way isn't on the map.
 fn city_with_unjudged_load(elm_bins: Int) -> City {
   city = new_city()
-  _ = lift(city.t1, february(6, 14), "Elm St", elm_bins)
-  _ = lift(city.t1, february(6, 15), "New Way", 1)
-  _ = weigh(city.scale, "6", "T1", february(6, 16), 15_000)
+  bins = on("Elm St", elm_bins) + on("New Way", 1)
+  city.post_load("6", bins, 15_000, at: february(6, 16), truck: "T1")
   city
 }
 
@@ -137,8 +140,8 @@ test "a void ticket stays on record, and gives its lifts to the one that replace
 test "a rejected recycling load keeps its shares and counts as garbage, until that's withdrawn" {
   with_server(() => {
     city = new_city()
-    city.collect(1, 75, 25, 800, "recycling")
-    city.collect(2, 50, 50, 1500)
+    city.post_load("1", elm_and_pier(75, 25), 800, "recycling", february(1, 16), "T1")
+    city.post_load("2", elm_and_pier(50, 50), 1500, at: february(2, 16), truck: "T1")
     expect city.t1.put("/tickets/1/rejection", `{}`).status() == 403
     expect city.scale.put("/tickets/2/rejection", `{}`).text_at("error") == "not_recycling"
     expect city.scale.put("/tickets/1/rejection", `{"note":"diapers"}`).status() == 204
@@ -157,7 +160,7 @@ test "a rejected recycling load keeps its shares and counts as garbage, until th
 test "a rejected load still counts as garbage after its weight is mended" {
   with_server(() => {
     city = new_city()
-    city.collect(1, 75, 25, 8000, "recycling")
+    city.post_load("1", elm_and_pier(75, 25), 8000, "recycling", february(1, 16), "T1")
     expect city.scale.put("/tickets/1/rejection", `{"note":"diapers"}`).status() == 204
     expect city.sue.post("/tickets/1/void", `{"note":"typo"}`).status() == 204
     expect weigh(city.scale, "1b", "T1", february(1, 16), 800, "recycling").status() == 201
@@ -171,7 +174,7 @@ test "a rejected load still counts as garbage after its weight is mended" {
 test "a withdrawn rejection doesn't come back with a later ticket, whatever the ids are" {
   with_server(() => {
     city = new_city()
-    city.collect(1, 75, 25, 8000, "recycling")
+    city.post_load("1", elm_and_pier(75, 25), 8000, "recycling", february(1, 16), "T1")
     _ = city.scale.put("/tickets/1/rejection", `{}`)
     _ = city.sue.post("/tickets/1/void", `{}`)
 
@@ -186,14 +189,13 @@ test "a withdrawn rejection doesn't come back with a later ticket, whatever the 
 }
 
 // Posts a ticket for 3,000 kg of recycling, at some minutes past 09:00 on October 1.
-fn post_load(city: City, id: Str, truck: Str, minute: Int, replaces: Str? = none) -> Reply {
+fn post_ticket(city: City, id: Str, truck: Str, minute: Int, replaces: Str? = none) -> Reply {
   at = "2026-10-01T09:{minute.zero_pad(2)}:00Z"
   weigh(city.scale, id, truck, at, 3000, "recycling", replaces)
 }
 
 fn void_rejected_r1(city: City, bins: Int = 400) {
-  expect lift(city.t1, "2026-10-01T08:30:00Z", "A St", bins).status() == 200
-  expect post_load(city, "r1", "T1", 0).status() == 201
+  city.post_load("r1", on("A St", bins), 3000, "recycling", in_2026("10-01"), "T1")
   expect city.scale.put("/tickets/r1/rejection", `{}`).status() == 204
   expect city.sue.post("/tickets/r1/void", `{}`).status() == 204
 }
@@ -201,14 +203,14 @@ fn void_rejected_r1(city: City, bins: Int = 400) {
 test "a rejected load still counts as garbage after its time and then its truck are mended" {
   with_utc_city(city => {
     void_rejected_r1(city)
-    expect post_load(city, "r2", "T1", 1, replaces: "r1").status() == 201
+    expect post_ticket(city, "r2", "T1", 1, replaces: "r1").status() == 201
     r2 = city.sue.get("/tickets/r2")
     expect r2.text_at("replaces") == "r1" and r2.text_at("counted_as") == "garbage"
     expect r2.json_at("shares") == `[{"neighborhood":"a","kg":3000}]`
     expect city.sue.get("/tickets/r1").json_at("replaces") == "null"
 
     expect city.sue.post("/tickets/r2/void", `{}`).status() == 204
-    expect post_load(city, "r3", "T2", 1, replaces: "r2").status() == 201
+    expect post_ticket(city, "r3", "T2", 1, replaces: "r2").status() == 201
     r3 = city.sue.get("/tickets/r3")
     expect r3.text_at("status") == "unallocated" and r3.text_at("counted_as") == "garbage"
 
@@ -221,9 +223,9 @@ test "a rejected load still counts as garbage after its time and then its truck 
 test "only a void ticket is replaced, only once, and a repeat doesn't bring its rejection back" {
   with_utc_city(city => {
     void_rejected_r1(city)
-    expect post_load(city, "r2", "T1", 1, replaces: "r1").status() == 201
+    expect post_ticket(city, "r2", "T1", 1, replaces: "r1").status() == 201
     expect city.sue.post("/tickets/r2/void", `{}`).status() == 204
-    expect post_load(city, "r3", "T2", 1, replaces: "r2").status() == 201
+    expect post_ticket(city, "r3", "T2", 1, replaces: "r2").status() == 201
 
     for (named, code) in [
       ("r1", "already_replaced"),
@@ -231,22 +233,22 @@ test "only a void ticket is replaced, only once, and a repeat doesn't bring its 
       ("nope", "no_such_ticket"),
       ("r4", "no_such_ticket"),
     ] {
-      refused = post_load(city, "r4", "T1", 30, replaces: named)
+      refused = post_ticket(city, "r4", "T1", 30, replaces: named)
       expect refused.status() == 409 and refused.text_at("error") == code
       expect city.sue.get("/tickets/r4").status() == 404
     }
 
-    expect post_load(city, "r3", "T2", 1, replaces: "r2").status() == 200
-    for differs in [post_load(city, "r3", "T2", 1), post_load(city, "r3", "T2", 1, "r1")] {
+    expect post_ticket(city, "r3", "T2", 1, replaces: "r2").status() == 200
+    for differs in [post_ticket(city, "r3", "T2", 1), post_ticket(city, "r3", "T2", 1, "r1")] {
       expect differs.status() == 409 and differs.text_at("error") == "ticket_differs"
     }
 
     expect city.sue.delete("/tickets/r3/rejection").status() == 204
-    expect post_load(city, "r3", "T2", 1, replaces: "r2").status() == 200
+    expect post_ticket(city, "r3", "T2", 1, replaces: "r2").status() == 200
     scenarios.kill()
     scenarios.start([])
     expect city.sue.get("/tickets/r3").text_at("counted_as") == "recycling"
-    expect post_load(city, "r4", "T1", 30, replaces: "r2").text_at("error") == "already_replaced"
+    expect post_ticket(city, "r4", "T1", 30, replaces: "r2").text_at("error") == "already_replaced"
   })
 }
 
@@ -254,7 +256,7 @@ test "of the tickets that name a void one at once, just one replaces it" {
   with_utc_city(city => {
     void_rejected_r1(city, bins: 1)
     statuses = simulate(only: [], () => tasks.map_index(3, i => {
-      post_load(city, "new-{i}", "T2", i, replaces: "r1").status()
+      post_ticket(city, "new-{i}", "T2", i, replaces: "r1").status()
     }))
 
     expect statuses.sorted() == [201, 409, 409]
@@ -264,8 +266,7 @@ test "of the tickets that name a void one at once, just one replaces it" {
 
 // T1's load q is an ordinary one, of 400 bins on B St.
 fn post_and_set_aside_q(city: City) {
-  expect lift(city.t1, "2026-10-05T08:15:00Z", "B St", 400).status() == 200
-  expect weigh(city.scale, "q", "T1", "2026-10-05T09:00:00Z", 6000).status() == 201
+  city.post_load("q", on("B St", 400), 6000, truck: "T1")
   expect send_review(city.sue, "q", "set_aside").status() == 204
 }
 
@@ -293,9 +294,8 @@ test "a supervisor is asked again when a late lift undoes a set_aside" {
 
 test "a supervisor is asked again when mending the previous ticket undoes a set_aside" {
   with_plain_town(city => {
-    at = "2026-10-05T05:00:00Z"
-    expect lift(city.t1, "2026-10-05T04:15:00Z", "A St", 400).status() == 200
-    expect weigh(city.scale, "p", "T1", at, 6000).status() == 201
+    at = in_2026("10-05", hour: 5)
+    city.post_load("p", on("A St", 400), 6000, at: at, truck: "T1")
     post_and_set_aside_q(city)
 
     expect city.sue.post("/tickets/p/void", `{}`).status() == 204
@@ -307,7 +307,7 @@ test "a supervisor is asked again when mending the previous ticket undoes a set_
 
 test "accepting a load that has no flag covers a weight that's flagged later" {
   with_utc_city(city => {
-    post_bins(city, "x", [("A St", 240, 400)], 24_000)
+    city.post_load("x", on("A St", 400), 24_000)
     expect city.sue.get("/tickets/x").json_at("flag") == "null"
     expect send_review(city.sue, "x", "accept").status() == 204
 
@@ -322,7 +322,7 @@ test "accepting a load that has no flag covers a weight that's flagged later" {
 
 test "a review's null flag counts as missing" {
   with_utc_city(city => {
-    post_bins(city, "x", [("A St", 240, 399), ("Z St", 240, 1)], 6000)
+    city.post_load("x", on("A St", 399) + on("Z St", 1), 6000)
     expect send_review(city.sue, "x", "accept", flag: "too_heavy").status() == 409
     null_flag = `{"verdict":"accept","revision":1,"flag":null}`
     expect city.sue.put("/tickets/x/review", null_flag).status() == 204
@@ -334,7 +334,7 @@ test "a review's null flag counts as missing" {
 
 test "only publishing takes a null note, and a long one is refused before any 409" {
   with_utc_city(city => {
-    post_bins(city, "r", [("A St", 240, 400)], 3000, "recycling")
+    city.post_load("r", on("A St", 400), 3000, "recycling")
     null_note = `{"note":null}`
     in_review = `{"verdict":"accept","revision":1,"note":null}`
     expect city.sue.put("/tickets/r/review", in_review).status() == 400

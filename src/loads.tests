@@ -1,6 +1,9 @@
 import server/scenarios
-import ./october { post_bins, post_load, publish, with_mixed_town, with_plain_town }
-import ./scenes { City, february, lift, new_city, send_review, weigh, with_server, with_utc_city }
+import ./october { publish, with_mixed_town, with_plain_town }
+import ./scenes {
+  Bins, City, elm_and_pier, february, lift, new_city, on, send_review, weigh, with_server,
+  with_utc_city,
+}
 
 with scenarios
 
@@ -11,19 +14,19 @@ test "a covering truck's load is shared by what each neighborhood's bins weigh" 
     // Bins weigh 10 kg in north and 20 kg in south, and no load has just one of them.
     for day in 1..=20 {
       (north, south) = if day % 2 == 0 { (90, 10) } else { (10, 90) }
-      city.collect(day, north, south, 10 * north + 20 * south)
+      kg = 10 * north + 20 * south
+      city.post_load("{day}", elm_and_pier(north, south), kg, at: february(day, 16), truck: "T1")
     }
 
-    _ = lift(city.t2, february(20, 14), "Oak St", 50)
-    _ = lift(city.t2, february(20, 15), "Pier Rd", 50)
-    _ = weigh(city.scale, "cover", "T2", february(20, 16), 1501)
+    covered = on("Oak St", 50) + on("Pier Rd", 50)
+    city.post_load("cover", covered, 1501, at: february(20, 16), truck: "T2")
     ticket = city.sue.get("/tickets/cover")
     (north, south) = (ticket.int_at("shares.0.kg"), ticket.int_at("shares.1.kg"))
     expect ticket.text_at("status") == "allocated" and ticket.int_at("lifts") == 100
     expect north + south == 1501 and (north - 500).abs() <= 10
 
     // Recycling has weights of its own, which here have only this load to go by.
-    city.collect(21, 50, 50, 600, "recycling")
+    city.post_load("21", elm_and_pier(50, 50), 600, "recycling", february(21, 16), "T1")
     expect city.sue.get("/tickets/21").int_at("shares.0.kg") == 300
   })
 }
@@ -79,11 +82,8 @@ test "a ticket names its first 20 unknown streets, and counts them all" {
 test "every bin counts by its size, whichever of a neighborhood's streets it's on" {
   with_server(() => {
     city = new_city()
-    _ = lift(city.t1, february(1, 7), "Pier Rd", 10, liters: 120)
-    _ = lift(city.t1, february(1, 8), "Elm St", 20)
-    _ = lift(city.t1, february(1, 9), "Oak St", 30)
-    _ = lift(city.t1, february(1, 10), "Oak St", 2, liters: 1100)
-    _ = weigh(city.scale, "1", "T1", february(1, 12), 1540)
+    bins = on("Pier Rd", 10, 120) + on("Elm St", 20) + on("Oak St", 30) + on("Oak St", 2, 1100)
+    city.post_load("1", bins, 1540)
 
     // With one load to go by, every bin is taken to hold the same for each liter, which is 100 g.
     ticket = city.sue.get("/tickets/1")
@@ -97,8 +97,8 @@ test "every bin counts by its size, whichever of a neighborhood's streets it's o
 test "a rejected load is still fitted with the recycling" {
   with_server(() => {
     city = new_city()
-    city.collect(1, 50, 50, 1500)
-    city.collect(2, 50, 50, 600, "recycling")
+    city.post_load("1", elm_and_pier(50, 50), 1500, at: february(1, 16), truck: "T1")
+    city.post_load("2", elm_and_pier(50, 50), 600, "recycling", february(2, 16), "T1")
     weights = city.sue.get("/reports/bin-weights?month=2027-02")
     expect weights.int_at("recycling.bins.0.grams") == 6000
 
@@ -125,8 +125,8 @@ test "a neighborhood's only load is flagged if it's far from the city's median, 
   (kg, flag) =
     each((24_000, "too_heavy"), (12_120, "too_heavy"), (2880, "too_light"), (600, "too_light"))
   with_utc_city(city => {
-    for day in 1..=4 { city.haul(day, 400, 0, 6000) }
-    city.haul(5, 0, 400, kg)
+    for id in 1..=4 { city.post_load("{id}", on("A St", 400), 6000) }
+    city.post_load("5", on("B St", 400), kg)
     expect flags(city) == "- - - - {flag}" and fitted_loads(city) == 4
 
     x = city.sue.get("/tickets/5")
@@ -141,25 +141,25 @@ test "a neighborhood's only load is flagged if it's far from the city's median, 
 
 test "a lone load may be 100 kg outside half to twice the median" {
   with_utc_city(city => {
-    for day in 1..=4 { city.haul(day, 400, 0, 6000) }
-    city.haul(5, 0, 400, each(12_100, 2900))
+    for id in 1..=4 { city.post_load("{id}", on("A St", 400), 6000) }
+    city.post_load("5", on("B St", 400), each(12_100, 2900))
     expect flags(city) == "- - - - -" and fitted_loads(city) == 5
   })
 }
 
 test "one bin in another load doesn't vouch for a lone one" {
   with_utc_city(city => {
-    city.haul(1, 399, 1, 6000)
-    for day in 2..=4 { city.haul(day, 400, 0, 6000) }
-    city.haul(5, 0, 400, 24_000)
+    city.post_load("1", on("A St", 399) + on("B St", 1), 6000)
+    for id in 2..=4 { city.post_load("{id}", on("A St", 400), 6000) }
+    city.post_load("5", on("B St", 400), 24_000)
     expect flags(city) == "- - - - too_heavy"
   })
 }
 
 test "two heavy loads of one size vouch for each other" {
   with_utc_city(city => {
-    for day in 1..=4 { city.haul(day, 400, 0, 6000) }
-    for day in 5..=6 { city.haul(day, 0, 400, 15_000) }
+    for id in 1..=4 { city.post_load("{id}", on("A St", 400), 6000) }
+    for id in 5..=6 { city.post_load("{id}", on("B St", 400), 15_000) }
     expect flags(city) == "- - - - - -"
   })
 }
@@ -184,7 +184,7 @@ test "a trip for one missed bin adds just its own kilograms" {
   set_time_limit(120s)
   (kg, flagged_loads) = each((100, ""), (20, ""), (120, "x too_heavy"))
   with_mixed_town("recycling", 3000, city => {
-    post_bins(city, "x", [("B St", 240, 1)], kg, "recycling")
+    city.post_load("x", on("B St", 1), kg, "recycling")
     expect charged(city, "recycling") == [54_000, 6000 + kg]
     expect flagged(city) == flagged_loads and fitted_loads(city, "recycling") == 20
     expect city.sue.get("/tickets/x").int_at("expected_kg") == 8
@@ -195,7 +195,7 @@ test "a load is fitted from 10,000 liters" {
   set_time_limit(120s)
   (liters, bins, fitted) = each((240, 41, 20), (9999, 1, 20), (250, 40, 21))
   with_mixed_town("recycling", 3000, city => {
-    post_bins(city, "x", [("B St", liters, bins)], 310, "recycling")
+    city.post_load("x", on("B St", bins, liters), 310, "recycling")
     expect fitted_loads(city, "recycling") == fitted
   })
 }
@@ -203,10 +203,10 @@ test "a load is fitted from 10,000 liters" {
 test "a trip for one missed bin doesn't get the good loads flagged" {
   with_utc_city(city => {
     for i in 0..8 {
-      post_bins(city, "h{i}", [("A St", 240, 200), ("B St", 240, 200)], 3000, "recycling")
+      city.post_load("h{i}", on("A St", 200) + on("B St", 200), 3000, "recycling")
     }
 
-    post_bins(city, "x", [("B St", 240, 1)], 100, "recycling")
+    city.post_load("x", on("B St", 1), 100, "recycling")
     expect flagged(city) == "" and charged(city, "recycling") == [12_000, 12_100]
     expect publish(city).status() == 201
   })
@@ -215,7 +215,7 @@ test "a trip for one missed bin doesn't get the good loads flagged" {
 test "a month with only small loads is shared by volume, and judged by 5 to 500 grams a liter" {
   (kg, flagged_loads) = each((30, ""), (180, ""), (183, "x too_heavy"), (0, "x too_light"))
   with_utc_city(city => {
-    post_bins(city, "x", [("A St", 240, 1), ("B St", 120, 1)], kg)
+    city.post_load("x", on("A St", 1) + on("B St", 1, liters: 120), kg)
     expect charged(city) == [kg * 2 / 3, kg / 3] and flagged(city) == flagged_loads
     expect city.sue.get("/tickets/x").json_at("expected_kg") == "null" and fitted_loads(city) == 0
   })
@@ -231,8 +231,8 @@ data SmallLoad { liters_on_a: SmallBin?, liters_on_b: SmallBin, grams_a_liter: D
 type FullLoads = List<FullLoad> where it.size <= 6
 type SmallLoads = List<SmallLoad> where 1 <= it.size <= 4
 
-fn post_at_density(city: City, id: Str, bins: [(Str, Int, Int)], grams_a_liter: Int) {
-  post_bins(city, id, bins, bins.sum(((_, liters, count)) => liters * count) * grams_a_liter / 1000)
+fn kg_at_density(load: [Bins], grams_a_liter: Int) -> Int {
+  load.sum(bins => bins.liters * bins.count) * grams_a_liter / 1000
 }
 
 test "small loads change nothing about any other load, nor any bin weight" (
@@ -243,20 +243,16 @@ test "small loads change nothing about any other load, nor any bin weight" (
   with_utc_city(city => {
     var paths: List<Text> = ["/reports/bin-weights?month=2026-10"]
     for i, load in full {
-      bins: List<(Str, Int, Int)> = [
-        ("A St", 10_000, 1),
-        ("A St", 1100, load.on_a),
-        ("B St", 1100, load.on_b),
-      ]
-      post_at_density(city, "full-{i}", bins, load.grams_a_liter)
+      bins = on("A St", 1, 10_000) + on("A St", load.on_a, 1100) + on("B St", load.on_b, 1100)
+      city.post_load("full-{i}", bins, kg_at_density(bins, load.grams_a_liter))
       paths.push("/tickets/full-{i}")
     }
 
     for i, load in small {
       before = paths.map(path => city.sue.get(path).body)
-      var bins: List<(Str, Int, Int)> = [("B St", load.liters_on_b, 1)]
-      if load.liters_on_a is some(liters) { bins.push(("A St", liters, 1)) }
-      post_at_density(city, "small-{i}", bins, load.grams_a_liter)
+      var bins = on("B St", 1, load.liters_on_b)
+      if load.liters_on_a is some(liters) { bins += on("A St", 1, liters) }
+      city.post_load("small-{i}", bins, kg_at_density(bins, load.grams_a_liter))
       expect paths.map(path => city.sue.get(path).body) == before
       paths.push("/tickets/small-{i}")
     }
@@ -268,7 +264,7 @@ test "a covering truck's load is flagged outside its band, and moves no other lo
   (kg, flag) =
     each((18_000, "too_heavy"), (600, "too_light"), (12_120, "too_heavy"), (2880, "too_light"))
   with_mixed_town("garbage", 6000, city => {
-    post_load(city, "x", "10-05", "B St", kg)
+    city.post_load("x", on("B St", 400), kg)
     expect flagged(city) == "x {flag}" and charged(city) == [108_000, 12_000 + kg]
     x = city.sue.get("/tickets/x")
     expect x.text_at("status") == "in_review" and x.int_at("expected_kg") == 6000
@@ -278,15 +274,15 @@ test "a covering truck's load is flagged outside its band, and moves no other lo
 test "a covering truck's load may be 100 kg outside half to twice the median" {
   set_time_limit(120s)
   with_mixed_town("garbage", 6000, city => {
-    post_load(city, "x", "10-05", "B St", each(12_100, 2900))
+    city.post_load("x", on("B St", 400), each(12_100, 2900))
     expect flagged(city) == ""
   })
 }
 
 test "a neighborhood whose loads are all heavy has none flagged" {
   with_utc_city(city => {
-    for i in 0..10 { post_load(city, "a{i}", "10-05", "A St", 6000) }
-    for i in 0..3 { post_load(city, "b{i}", "10-05", "B St", 15_000) }
+    for i in 0..10 { city.post_load("a{i}", on("A St", 400), 6000) }
+    for i in 0..3 { city.post_load("b{i}", on("B St", 400), 15_000) }
     expect flagged(city) == ""
   })
 }
@@ -295,8 +291,8 @@ test "a load of a rare bin size is flagged outside its band, and doesn't set tha
   set_time_limit(120s)
   (kg, flag) = each((12_000, "too_heavy"), (300, "too_light"))
   with_plain_town(city => {
-    post_bins(city, "x", [("A St", 120, 400)], kg)
-    post_bins(city, "m", [("B St", 120, 40), ("A St", 240, 380)], 6000)
+    city.post_load("x", on("A St", 400, liters: 120), kg)
+    city.post_load("m", on("B St", 40, liters: 120) + on("A St", 380), 6000)
     expect flagged(city) == "x {flag}" and city.sue.get("/tickets/x").int_at("expected_kg") == 3000
     expect city.sue.get("/tickets/m").json_at("shares.1") == `{"neighborhood":"b","kg":300}`
   })
@@ -306,7 +302,7 @@ test "a small load is judged against its expected weight, and sets no bin's" {
   with_plain_town(city => {
     expect city.sue.put("/neighborhoods/c", `{"name":"Cedar"}`).status() == 201
     expect city.sue.post("/neighborhoods/c/streets", `{"streets":["C St"]}`).status() == 200
-    for (id, kg) in [("x", 775), ("y", 776)] { post_bins(city, id, [("C St", 240, 30)], kg) }
+    for (id, kg) in [("x", 775), ("y", 776)] { city.post_load(id, on("C St", 30), kg) }
 
     for id in ["x", "y"] {
       expect city.sue.get("/tickets/{id}").int_at("expected_kg") == 450

@@ -4,7 +4,9 @@ import tasks
 import server/access_test { Customer }
 import server/request_search
 import server/scenarios { Reply, anonymous, power_loss, served_routes, start }
-import ./scenes { admin, City, february, lift, new_city, send_review, weigh, with_key, with_server }
+import ./scenes {
+  admin, City, elm_and_pier, february, lift, new_city, send_review, weigh, with_key, with_server,
+}
 
 with scenarios
 
@@ -97,7 +99,7 @@ test "whatever fails, what was acknowledged is kept, and a retry doesn't count i
 test "a review that races with late lifts never covers lifts that it didn't see" {
   with_server(() => {
     city = new_city()
-    city.collect(1, 1, 1, 3000)
+    city.post_load("1", elm_and_pier(1, 1), 3000, at: february(1, 16), truck: "T1")
     _ = simulate(only: [], () => tasks.map_index(2, i => match i {
       0 => send_review(city.sue, "1", "accept")
       else => lift(city.t1, february(1, 13), "Oak St", 1)

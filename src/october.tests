@@ -1,30 +1,14 @@
 // The month that the tests of editions and tonnes start from: October 2026, in a city on UTC.
 import json
 import server/scenarios { Reply }
-import ./scenes { City, lift, weigh, with_key, with_utc_city }
-
-// A truck of the ticket's own name lifts 400 bins, and is weighed. `day` is like "10-05".
-pub fn post_load(city: City, id: Str, day: Str, street: Str, net_kg: Int, stream: Str = "garbage") {
-  expect lift(with_key("truck", id), "2026-{day}T08:15:00Z", street, 400).status() == 200
-  expect weigh(city.scale, id, id, "2026-{day}T09:00:00Z", net_kg, stream).status() == 201
-}
-
-// The same on October 5, for bins that are given as a street, a size and a count.
-pub fn post_bins(city: City, id: Str, bins: [(Str, Int, Int)], kg: Int, stream: Str = "garbage") {
-  truck = with_key("truck", id)
-  for i, (street, liters, count) in bins {
-    expect lift(truck, "2026-10-05T08:1{i}:00Z", street, count, liters).status() == 200
-  }
-
-  expect weigh(city.scale, id, id, "2026-10-05T09:00:00Z", kg, stream).status() == 201
-}
+import ./scenes { City, in_2026, lift, on, weigh, with_key, with_utc_city }
 
 // Twenty loads of one stream, in which every bin weighs the same. A tenth of the bins are in b.
 pub fn with_mixed_town(stream: Str, net_kg: Int, scene: fn(City)) {
   with_utc_city(city => {
     for i in 0..20 {
       in_b = [20, 40, 60, 40][i % 4]
-      post_bins(city, "m{i}", [("A St", 240, 400 - in_b), ("B St", 240, in_b)], net_kg, stream)
+      city.post_load("m{i}", on("A St", 400 - in_b) + on("B St", in_b), net_kg, stream)
     }
 
     scene(city)
@@ -34,8 +18,8 @@ pub fn with_mixed_town(stream: Str, net_kg: Int, scene: fn(City)) {
 // Ten garbage loads on each street, each of 400 bins and 6,000 kg.
 pub fn post_plain_town(city: City) {
   for i in 0..10 {
-    post_load(city, "a{i}", "10-05", "A St", 6000)
-    post_load(city, "b{i}", "10-05", "B St", 6000)
+    city.post_load("a{i}", on("A St", 400), 6000)
+    city.post_load("b{i}", on("B St", 400), 6000)
   }
 }
 
@@ -52,9 +36,9 @@ pub fn with_october_of(g1_kg: Int, g2_kg: Int, r1_kg: Int, scene: fn(City)) {
   with_utc_city(city => {
     expect city.sue.put("/neighborhoods/a", `{"name":"Ash"}`).status() == 200
     expect city.sue.put("/neighborhoods/b", `{"name":"Birch"}`).status() == 200
-    post_load(city, "g1", "10-05", "A St", g1_kg)
-    post_load(city, "g2", "10-06", "B St", g2_kg)
-    post_load(city, "r1", "10-07", "A St", r1_kg, "recycling")
+    city.post_load("g1", on("A St", 400), g1_kg)
+    city.post_load("g2", on("B St", 400), g2_kg, at: in_2026("10-06"))
+    city.post_load("r1", on("A St", 400), r1_kg, "recycling", in_2026("10-07"))
     scene(city)
   })
 }

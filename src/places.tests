@@ -1,8 +1,7 @@
 import json
 import unicode
 import server/scenarios
-import ./october { post_load }
-import ./scenes { City, draw_map, with_key, with_server, with_utc_city }
+import ./scenes { City, draw_map, on, with_key, with_server, with_utc_city }
 
 with scenarios
 
@@ -91,7 +90,7 @@ test "tabs and line ends in a street's name count as spaces" {
 
 test "a lift may name a street that can't be added" {
   with_utc_city(city => {
-    post_load(city, "x", "10-05", "Oak\u{1A}", 6000)
+    city.post_load("x", on("Oak\u{1A}", 400), 6000)
     expect city.sue.get("/tickets/x").text_at("flag") == "unknown_streets"
   })
 }

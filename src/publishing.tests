@@ -1,10 +1,12 @@
 import tasks
 import server/scenarios { Reply, kill, power_loss, start, wait }
 import ./october {
-  lift_late_and_rename, post_load, publish, redraw_map, reject_r1, rows, void_and_add,
-  with_first_edition, with_october,
+  lift_late_and_rename, publish, redraw_map, reject_r1, rows, void_and_add, with_first_edition,
+  with_october,
 }
-import ./scenes { City, lift, new_city, send_review, weigh, with_key, with_server, with_utc_city }
+import ./scenes {
+  City, in_2026, lift, new_city, on, send_review, weigh, with_key, with_server, with_utc_city,
+}
 
 with scenarios
 
@@ -48,8 +50,7 @@ test "a supervisor publishes a month that's over, once" {
 test "a month ends at the city's midnight, and that's checked before what's in review" {
   with_server(() => {
     city = new_city()
-    expect lift(city.t1, "2027-03-01T07:00:00Z", "Elm St", 1).status() == 200
-    expect weigh(city.scale, "x", "T1", "2027-03-01T08:00:00Z", 9000).status() == 201
+    city.post_load("x", on("Elm St", 1), 9000, at: "2027-03-01T08:00:00Z")
 
     // March ends in Chicago at 05:00 UTC.
     wait(24h * 30 + 19h + 55m)
@@ -84,7 +85,7 @@ test "a later edition needs a note, and both outlast a crash" {
 test "a load in review stops publishing, even if it weighs nothing" {
   with_october(city => {
     (kg, flag) = each((60_000, "too_heavy"), (0, "too_light"))
-    post_load(city, "x", "10-08", "A St", kg)
+    city.post_load("x", on("A St", 400), kg, at: in_2026("10-08"))
     expect city.sue.get("/tickets/x").text_at("flag") == flag
     expect conflict(publish(city)) == "in_review"
     expect city.sue.get("/months/2026-10").body
@@ -99,7 +100,7 @@ test "a load in review stops publishing, even if it weighs nothing" {
 
 test "a load in review is named before a month that's unchanged, or a missing note" {
   with_first_edition(city => {
-    post_load(city, "x", "10-08", "A St", each(0, 60_000))
+    city.post_load("x", on("A St", 400), each(0, 60_000), at: in_2026("10-08"))
     expect conflict(publish(city)) == "in_review"
   })
 }
@@ -145,8 +146,7 @@ test "a suspected second weighing is published after a review of either verdict"
 
 test "a second weighing that was reviewed before it was suspected is published" {
   with_utc_city(city => {
-    expect lift(city.t1, "2026-10-05T08:15:00Z", "A St", 400).status() == 200
-    expect weigh(city.scale, "r", "T1", "2026-10-05T09:00:00Z", 3000, "recycling").status() == 201
+    city.post_load("r", on("A St", 400), 3000, "recycling", truck: "T1")
     expect weigh(city.scale, "g", "T1", "2026-10-05T10:00:00Z", 2980).status() == 201
     expect city.sue.get("/tickets/g").json_at("flag") == "null"
     expect send_review(city.sue, "g", "accept").status() == 204
@@ -175,7 +175,7 @@ test "a suspected second weighing is named after a load in review, and before `u
     expect city.sue.get("/months/2026-11").json_at("outdated") == "false"
     expect conflict(publish(city, month: "2026-11")) == "maybe_reweighed"
 
-    post_load(city, "x", "11-08", "A St", 60_000)
+    city.post_load("x", on("A St", 400), 60_000, at: in_2026("11-08"))
     expect conflict(publish(city, month: "2026-11")) == "in_review"
   })
 }
@@ -264,8 +264,7 @@ test "a row that's missing on either side counts as zeros" {
 test "a change of time zone can count a load in two months" {
   with_utc_city(city => {
     start(["TIME_ZONE=America/Chicago"])
-    expect lift(city.t1, "2026-11-01T01:15:00Z", "A St", 400).status() == 200
-    expect weigh(city.scale, "x", "T1", "2026-11-01T02:00:00Z", 6000).status() == 201
+    city.post_load("x", on("A St", 400), 6000, at: in_2026("11-01", hour: 2))
     expect publish(city).status() == 201
 
     start(["TIME_ZONE=UTC"])
@@ -280,10 +279,9 @@ test "a change of time zone can count a load in two months" {
 }
 
 // Gives October one small load, which is r1, so that many orders of a race can be tried.
-fn with_one_load(scene: fn(scenes.City)) {
-  scenes.with_utc_city(city => {
-    expect lift(city.t1, "2026-10-07T08:00:00Z", "A St", 1).status() == 200
-    expect weigh(city.scale, "r1", "T1", "2026-10-07T09:00:00Z", 10, "recycling").status() == 201
+fn with_one_load(scene: fn(City)) {
+  with_utc_city(city => {
+    city.post_load("r1", on("A St", 1), 10, "recycling", truck: "T1")
     scene(city)
   })
 }

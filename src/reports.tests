@@ -1,7 +1,8 @@
 import server/scenarios
-import ./october { post_load, publish, redraw_map, reject_r1, rows, with_first_edition }
+import ./october { publish, redraw_map, reject_r1, rows, with_first_edition }
 import ./scenes {
-  City, february, lift, new_city, send_review, weigh, with_key, with_server, with_utc_city,
+  City, elm_and_pier, february, in_2026, new_city, on, send_review, weigh, with_key, with_server,
+  with_utc_city,
 }
 
 with scenarios
@@ -9,9 +10,9 @@ with scenarios
 // North has three quarters of the recycling bins, and half of the others.
 fn busy_city() -> City {
   city = new_city()
-  city.collect(1, 50, 50, 1500)
-  city.collect(2, 75, 25, 800, "recycling")
-  city.collect(3, 75, 25, 800, "recycling")
+  city.post_load("1", elm_and_pier(50, 50), 1500, at: february(1, 16), truck: "T1")
+  city.post_load("2", elm_and_pier(75, 25), 800, "recycling", february(2, 16), "T1")
+  city.post_load("3", elm_and_pier(75, 25), 800, "recycling", february(3, 16), "T1")
   _ = weigh(city.scale, "no-lifts", "T2", february(3, 12), 300, "recycling")
   _ = weigh(city.scale, "january", "T2", "2027-01-15T12:00:00Z", 40)
   city
@@ -39,7 +40,7 @@ test "a rejection moves a load to garbage, a flag shows, and a void ticket isn't
     _ = city.scale.put("/tickets/3/rejection", `{}`)
     _ = city.scale.put("/tickets/no-lifts/rejection", `{}`)
     _ = city.sue.post("/tickets/january/void", `{}`)
-    city.collect(10, 1, 0, 1000)
+    city.post_load("10", on("Elm St", 1), 1000, at: february(10, 16), truck: "T1")
 
     report = city.sue.get("/reports/tonnage?from=2027-01")
     expect report.json_at("neighborhoods.0")
@@ -76,16 +77,8 @@ test "a trend shows one neighborhood's recycling rising, though every load is mi
     for (month, north_kg) in [(1, 4), (2, 8)] {
       for day in 10..20 {
         (north, south) = if day % 2 == 0 { (80, 20) } else { (20, 80) }
-        _ = lift(city.t1, "2027-0{month}-{day}T14:00:00Z", "Elm St", north)
-        _ = lift(city.t1, "2027-0{month}-{day}T15:00:00Z", "Pier Rd", south)
-        _ = weigh(
-          city.scale,
-          "{month}-{day}",
-          "T1",
-          "2027-0{month}-{day}T16:00:00Z",
-          north * north_kg + south * 6,
-          "recycling",
-        )
+        (kg, at) = (north * north_kg + south * 6, "2027-0{month}-{day}T16:00:00Z")
+        city.post_load("{month}-{day}", elm_and_pier(north, south), kg, "recycling", at, "T1")
       }
     }
 
@@ -133,9 +126,9 @@ fn in_review(city: City) -> List<Int> {
 test "what's in review is the sum of the flagged loads that nobody has reviewed" {
   with_server(() => {
     city = busy_city()
-    city.collect(10, 1, 0, 1000)
-    city.collect(11, 1, 1, 600, "recycling")
-    city.collect(12, 0, 1, 2000)
+    city.post_load("10", on("Elm St", 1), 1000, at: february(10, 16), truck: "T1")
+    city.post_load("11", elm_and_pier(1, 1), 600, "recycling", february(11, 16), "T1")
+    city.post_load("12", on("Pier Rd", 1), 2000, at: february(12, 16), truck: "T1")
     expect in_review(city) == [3600, 1300, 2300]
 
     _ = send_review(city.sue, "10", "accept")
@@ -167,8 +160,8 @@ test "a ticket at the very start or end of a month is counted in that month alon
 
 test "a period may be given as one month, but not in both ways" {
   with_utc_city(city => {
-    for day in 1..=4 { city.haul(day, 400, 0, 6000) }
-    for day in 5..=6 { city.haul(day, 0, 400, 15_000) }
+    for id in 1..=4 { city.post_load("{id}", on("A St", 400), 6000) }
+    for id in 5..=6 { city.post_load("{id}", on("B St", 400), 15_000) }
 
     report = city.sue.get("/reports/tonnage?month=2026-10")
     expect report.text_at("from") == "2026-10" and report.text_at("to") == "2026-10"
@@ -226,7 +219,7 @@ test "the tonnage stays as it was published, and says when that's outdated" {
 test "a period adds its published months to its live ones" {
   with_first_edition(city => {
     reject_r1(city)
-    post_load(city, "n1", "11-02", "A St", 5000)
+    city.post_load("n1", on("A St", 400), 5000, at: in_2026("11-02"))
     report = city.sue.get("/reports/tonnage?from=2026-10&to=2026-11")
     expect report.json_at("city")
       == `{"garbage_kg":17000,"recycling_kg":3000,"recycling_percent":15.0,"rejected_kg":0,"in_review_kg":0}`
@@ -257,8 +250,8 @@ test "a deleted neighborhood keeps its row while an edition that's used charges 
 // The months aren't published in order, and b has nothing in the last of them.
 test "a deleted neighborhood has its name in the last month whose edition charges it" {
   with_first_edition(city => {
-    post_load(city, "s1", "09-02", "B St", 5000)
-    post_load(city, "n1", "11-02", "B St", 4000)
+    city.post_load("s1", on("B St", 400), 5000, at: in_2026("09-02"))
+    city.post_load("n1", on("B St", 400), 4000, at: in_2026("11-02"))
     for (month, name) in [("11", "Beech"), ("09", "Box"), ("12", "Bay")] {
       expect city.sue.put("/neighborhoods/b", "\{\"name\":\"{name}\"}").status() == 200
       expect publish(city, month: "2026-{month}").status() == 201

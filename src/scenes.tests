@@ -1,5 +1,6 @@
 // Helpers for the tests that run the real server on a simulated network, disk and clock.
 import json
+import time
 import server/scenarios { Reply, TestClient, as_user }
 import ./main
 
@@ -39,6 +40,9 @@ pub fn draw_map() -> TestClient {
 pub fn february(day: Int, hour: Int) -> Text {
   "2027-02-{day.zero_pad(2)}T{hour.zero_pad(2)}:00:00Z"
 }
+
+// `day` is like "10-05".
+pub fn in_2026(day: Str, hour: Int = 9) -> Text { "2026-{day}T{hour.zero_pad(2)}:00:00Z" }
 
 data SentLift is json.Json { id: Text, at: Text, street: Text, liters: Int }
 
@@ -122,17 +126,35 @@ pub fn with_utc_city(scene: fn(City)) {
   })
 }
 
-// T1 lifts 240-liter bins in the two neighborhoods, and gets a ticket whose id is the day.
-pub fn City.collect(self, day: Int, north: Int, south: Int, net_kg: Int, stream: Str = "garbage") {
-  expect lift(@t1, february(day, 14), "Elm St", north).status() == 200
-  expect lift(@t1, february(day, 15), "Pier Rd", south).status() == 200
-  expect weigh(@scale, "{day}", "T1", february(day, 16), net_kg, stream).status() == 201
+pub data Bins { street: Text, count: Int, liters: Int }
+
+// Some of a load's bins. Join them with +, as in `on("A St", 399) + on("B St", 1)`.
+pub fn on(street: Str, count: Int, liters: Int = 240) -> List<Bins> {
+  [Bins { street, count, liters }]
 }
 
-// T1 lifts bins on A St and B St in October 2026, and gets a ticket whose id is the day.
-pub fn City.haul(self, day: Int, on_a: Int, on_b: Int, net_kg: Int) {
-  date = "2026-10-{day.zero_pad(2)}"
-  expect lift(@t1, "{date}T08:20:00Z", "A St", on_a).status() == 200
-  expect lift(@t1, "{date}T08:40:00Z", "B St", on_b).status() == 200
-  expect weigh(@scale, "{day}", "T1", "{date}T09:00:00Z", net_kg).status() == 201
+pub fn elm_and_pier(north: Int, south: Int) -> List<Bins> {
+  on("Elm St", north) + on("Pier Rd", south)
+}
+
+// Posts a load's lifts and its ticket. The first bins are lifted an hour before it's weighed, and
+// each of the rest a minute later. Unless a truck is named, it has one of its own, named `id`.
+pub fn City.post_load(
+  self,
+  id: Str,
+  load: [Bins],
+  net_kg: Int,
+  stream: Str = "garbage",
+  at: Str = "2026-10-05T09:00:00Z",
+  truck: Str? = none,
+) {
+  name = truck else id
+  driver = if name == "T1" { @t1 } else { with_key("truck", name) }
+  weighed_at = time.parse(at) else panic("that's a time")
+  for i, bins in load {
+    lifted_at = time.format(weighed_at - 1h + 1m * i)
+    expect lift(driver, lifted_at, bins.street, bins.count, bins.liters).status() == 200
+  }
+
+  expect weigh(@scale, id, name, at, net_kg, stream).status() == 201
 }

@@ -1,7 +1,7 @@
 import server/scenarios { TestClient }
 import ./scenes {
-  send_review, all_pages, listed, City, february, lift, new_city, weigh, with_key, with_server,
-  with_utc_city,
+  all_pages, City, elm_and_pier, february, in_2026, lift, listed, new_city, on, send_review, weigh,
+  with_key, with_server, with_utc_city,
 }
 
 with scenarios
@@ -46,7 +46,8 @@ test "tickets are listed by time, and can be narrowed to a status or one of the 
   with_server(() => {
     city = new_city()
     for day in 1..=4 {
-      city.collect(day, 50, 50, if day == 3 { 4000 } else { 1500 })
+      kg = if day == 3 { 4000 } else { 1500 }
+      city.post_load("{day}", elm_and_pier(50, 50), kg, at: february(day, 16), truck: "T1")
     }
 
     _ = weigh(city.scale, "twin", "T2", february(2, 16), 700)
@@ -142,11 +143,8 @@ test "a second weighing is at most 96 hours after the first" {
 test "tickets can be narrowed to a flag, alone or with a status and a month" {
   with_utc_city(city => {
     weigh_twice(city, again_at: "2026-11-01T01:00:00Z")
-    _ = lift(city.t2, "2026-10-05T08:30:00Z", "New Way", 10)
-    _ = weigh(city.scale, "off", "T2", "2026-10-05T09:00:00Z", 150)
-    _ = lift(city.t2, "2026-11-05T08:20:00Z", "New Way", 10)
-    _ = lift(city.t2, "2026-11-05T08:30:00Z", "A St", 10)
-    _ = weigh(city.scale, "partly-off", "T2", "2026-11-05T09:00:00Z", 300)
+    city.post_load("off", on("New Way", 10), 150)
+    city.post_load("partly-off", on("New Way", 10) + on("A St", 10), 300, at: in_2026("11-05"))
 
     expect pages(city.sue, "flag=unknown_streets&limit=1") == "off | partly-off"
     expect pages(city.sue, "flag=unknown_streets&status=unallocated") == "off"

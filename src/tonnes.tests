@@ -1,6 +1,6 @@
 import server/scenarios { Reply }
-import ./october { post_load, publish, reject_r1, with_october_of }
-import ./scenes { City, weigh, with_key }
+import ./october { publish, reject_r1, with_october_of }
+import ./scenes { City, in_2026, on, weigh, with_key }
 
 with scenarios
 
@@ -64,7 +64,7 @@ test "half a tenth goes up, and the rate still comes from the kilograms" {
 
 test "a period's kilograms are summed before they're converted" {
   with_uneven_october(city => {
-    post_load(city, "n1", "11-02", "B St", 5060)
+    city.post_load("n1", on("B St", 400), 5060, at: in_2026("11-02"))
     reply = tonnage_in_tonnes(city, "from=2026-10&to=2026-11")
     expect column(reply, "garbage_t") == "17.1 0.0 6.0 11.1"
     expect reply.text_at("from") == "2026-10" and reply.text_at("to") == "2026-11"
@@ -73,7 +73,7 @@ test "a period's kilograms are summed before they're converted" {
 
 test "a trend converts each month by itself" {
   with_uneven_october(city => {
-    post_load(city, "n1", "11-02", "B St", 5060)
+    city.post_load("n1", on("B St", 400), 5060, at: in_2026("11-02"))
     reply = city.sue.get("/reports/trend?from=2026-10&to=2026-11&unit=tonnes")
     expect column_at(reply, 0, "garbage_t") == "12.1 0.0 6.0 6.1"
     expect column_at(reply, 1, "garbage_t") == "5.1 0.0 0.0 5.1"
@@ -107,7 +107,7 @@ test "a published month is given in tonnes, and its edition stays in kilograms" 
 
 test "what's in review is given in tonnes" {
   with_uneven_october(city => {
-    post_load(city, "x", "10-08", "A St", 60_000)
+    city.post_load("x", on("A St", 400), 60_000, at: in_2026("10-08"))
     expect city.sue.get("/tickets/x").text_at("flag") == "too_heavy"
     reply = tonnage_in_tonnes(city)
     expect column(reply, "garbage_t") == "72.1 0.0 66.0 6.1"
