@@ -1,5 +1,5 @@
 import ./fit { Lifted }
-import ./towns { plain_load }
+import ./samples { plain_load }
 
 // The verdict on the first of the loads.
 fn verdict(loads: [Sample]) -> Misfit? { (try yardstick(loads)).judge(loads[0]) }

@@ -1,10 +1,11 @@
 import tasks
 import server/scenarios { Reply }
-import ./october { post_plain_town, publish, with_plain_town }
+import ./october { publish }
 import ./scenes {
   City, elm_and_pier, february, in_2026, lift, listed, new_city, on, send_review, weigh, with_key,
   with_server, with_utc_city,
 }
+import ./towns { fitted_loads, post_plain_town, with_plain_town }
 
 with scenarios
 
@@ -281,7 +282,7 @@ test "a supervisor is asked again when a late lift undoes a set_aside" {
     expect q.json_at("shares") == `[{"neighborhood":"b","kg":6000}]`
 
     expect listed(city.sue.get("/tickets?flag=lifts_changed"), ["id"]) == ["q"]
-    expect city.sue.get("/reports/bin-weights?month=2026-10").int_at("garbage.loads") == 21
+    expect fitted_loads(city) == 21
     refusal = publish(city)
     expect refusal.status() == 409 and refusal.text_at("error") == "in_review"
 
@@ -315,7 +316,7 @@ test "accepting a load that has no flag covers a weight that's flagged later" {
     x = city.sue.get("/tickets/x")
     expect x.text_at("flag") == "too_heavy" and x.text_at("status") == "allocated"
     expect x.int_at("expected_kg") == 6000
-    expect city.sue.get("/reports/bin-weights?month=2026-10").int_at("garbage.loads") == 20
+    expect fitted_loads(city) == 20
     expect publish(city).int_at("city.garbage_kg") == 144_000
   })
 }

@@ -1,4 +1,4 @@
-import ./towns { mixed_loads, neighborhoods, plain_load, sizes, true_grams }
+import ./samples { mixed_loads, neighborhoods, plain_load, sizes, true_grams }
 
 // The most that any fitted weight is off by, in percent.
 fn worst_error(weights: Weights) -> Int {

@@ -1,9 +1,9 @@
 import server/scenarios
-import ./october { publish, with_mixed_town, with_plain_town }
+import ./october { publish }
 import ./scenes {
-  Bins, City, elm_and_pier, february, lift, new_city, on, send_review, weigh, with_server,
-  with_utc_city,
+  Bins, elm_and_pier, february, lift, new_city, on, send_review, weigh, with_server, with_utc_city,
 }
+import ./towns { charged, fitted_loads, flagged, with_mixed_town, with_plain_town }
 
 with scenarios
 
@@ -107,27 +107,13 @@ test "a rejected load is still fitted with the recycling" {
   })
 }
 
-// Each ticket's flag in order, with "-" for none.
-fn flags(city: City) -> Text {
-  page = city.sue.get("/tickets")
-  List
-    .filled_by(page.int_at("items.size"), i => page.json_at("items.{i}.flag"))
-    .join(" ")
-    .replace(`"`, "")
-    .replace("null", "-")
-}
-
-fn fitted_loads(city: City, stream: Str = "garbage") -> Int {
-  city.sue.get("/reports/bin-weights?month=2026-10").int_at("{stream}.loads")
-}
-
 test "a neighborhood's only load is flagged if it's far from the city's median, and isn't fitted" {
   (kg, flag) =
     each((24_000, "too_heavy"), (12_120, "too_heavy"), (2880, "too_light"), (600, "too_light"))
   with_utc_city(city => {
     for id in 1..=4 { city.post_load("{id}", on("A St", 400), 6000) }
     city.post_load("5", on("B St", 400), kg)
-    expect flags(city) == "- - - - {flag}" and fitted_loads(city) == 4
+    expect flagged(city) == "5 {flag}" and fitted_loads(city) == 4
 
     x = city.sue.get("/tickets/5")
     expect x.text_at("status") == "in_review" and x.int_at("expected_kg") == 6000
@@ -143,7 +129,7 @@ test "a lone load may be 100 kg outside half to twice the median" {
   with_utc_city(city => {
     for id in 1..=4 { city.post_load("{id}", on("A St", 400), 6000) }
     city.post_load("5", on("B St", 400), each(12_100, 2900))
-    expect flags(city) == "- - - - -" and fitted_loads(city) == 5
+    expect flagged(city) == "" and fitted_loads(city) == 5
   })
 }
 
@@ -152,7 +138,7 @@ test "one bin in another load doesn't vouch for a lone one" {
     city.post_load("1", on("A St", 399) + on("B St", 1), 6000)
     for id in 2..=4 { city.post_load("{id}", on("A St", 400), 6000) }
     city.post_load("5", on("B St", 400), 24_000)
-    expect flags(city) == "- - - - too_heavy"
+    expect flagged(city) == "5 too_heavy" and fitted_loads(city) == 4
   })
 }
 
@@ -160,24 +146,8 @@ test "two heavy loads of one size vouch for each other" {
   with_utc_city(city => {
     for id in 1..=4 { city.post_load("{id}", on("A St", 400), 6000) }
     for id in 5..=6 { city.post_load("{id}", on("B St", 400), 15_000) }
-    expect flags(city) == "- - - - - -"
+    expect flagged(city) == "" and fitted_loads(city) == 6
   })
-}
-
-// The id and flag of each ticket that has one.
-fn flagged(city: City) -> Text {
-  page = city.sue.get("/tickets")
-  positions = List.filled_by(page.int_at("items.size"), i => i)
-  positions
-    .filter(i => page.json_at("items.{i}.flag") != "null")
-    .map(i => "{page.text_at("items.{i}.id")} {page.text_at("items.{i}.flag")}")
-    .join(", ")
-}
-
-// October's kilograms in a and in b.
-fn charged(city: City, stream: Str = "garbage") -> [Int; 2] {
-  report = city.sue.get("/reports/tonnage?month=2026-10")
-  [report.int_at("neighborhoods.0.{stream}_kg"), report.int_at("neighborhoods.1.{stream}_kg")]
 }
 
 test "a trip for one missed bin adds just its own kilograms" {

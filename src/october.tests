@@ -3,33 +3,6 @@ import json
 import server/scenarios { Reply }
 import ./scenes { City, in_2026, lift, on, weigh, with_key, with_utc_city }
 
-// Twenty loads of one stream, in which every bin weighs the same. A tenth of the bins are in b.
-pub fn with_mixed_town(stream: Str, net_kg: Int, scene: fn(City)) {
-  with_utc_city(city => {
-    for i in 0..20 {
-      in_b = [20, 40, 60, 40][i % 4]
-      city.post_load("m{i}", on("A St", 400 - in_b) + on("B St", in_b), net_kg, stream)
-    }
-
-    scene(city)
-  })
-}
-
-// Ten garbage loads on each street, each of 400 bins and 6,000 kg.
-pub fn post_plain_town(city: City) {
-  for i in 0..10 {
-    city.post_load("a{i}", on("A St", 400), 6000)
-    city.post_load("b{i}", on("B St", 400), 6000)
-  }
-}
-
-pub fn with_plain_town(scene: fn(City)) {
-  with_utc_city(city => {
-    post_plain_town(city)
-    scene(city)
-  })
-}
-
 pub fn with_october(scene: fn(City)) { with_october_of(6000, 6000, 3000, scene) }
 
 pub fn with_october_of(g1_kg: Int, g2_kg: Int, r1_kg: Int, scene: fn(City)) {

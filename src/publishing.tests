@@ -115,17 +115,9 @@ test "an unallocated ticket with no flag doesn't stop publishing" {
   })
 }
 
-// T1's recycling load r is rejected, and weighed again as g. The hours are like "10-05T08".
-fn reject_and_weigh_again(city: City, lifts_at: Str, r_at: Str, g_at: Str) {
-  expect lift(city.t1, "2026-{lifts_at}:15:00Z", "A St", 400).status() == 200
-  expect weigh(city.scale, "r", "T1", "2026-{r_at}:00:00Z", 3000, "recycling").status() == 201
-  expect city.scale.put("/tickets/r/rejection", `{}`).status() == 204
-  expect weigh(city.scale, "g", "T1", "2026-{g_at}:00:00Z", 2980).status() == 201
-}
-
 test "a suspected second weighing stops publishing until it's voided" {
   with_utc_city(city => {
-    reject_and_weigh_again(city, "10-05T08", "10-05T09", "10-05T10")
+    city.weigh_twice(in_2026("10-05"), again_at: in_2026("10-05", hour: 10))
     expect conflict(publish(city)) == "maybe_reweighed"
     expect city.sue.get("/months/2026-10").json_at("editions") == "[]"
 
@@ -136,7 +128,7 @@ test "a suspected second weighing stops publishing until it's voided" {
 
 test "a suspected second weighing is published after a review of either verdict" {
   with_utc_city(city => {
-    reject_and_weigh_again(city, "10-05T08", "10-05T09", "10-05T10")
+    city.weigh_twice(in_2026("10-05"), again_at: in_2026("10-05", hour: 10))
     expect send_review(city.sue, "g", each("accept", "set_aside")).status() == 204
     g = city.sue.get("/tickets/g")
     expect g.text_at("status") == "unallocated" and g.text_at("flag") == "maybe_reweighed"
@@ -159,7 +151,7 @@ test "a second weighing that was reviewed before it was suspected is published" 
 
 test "a suspected second weighing stops only its own month" {
   with_utc_city(city => {
-    reject_and_weigh_again(city, "10-31T22", "10-31T23", "11-01T01")
+    city.weigh_twice(in_2026("10-31", hour: 23), again_at: in_2026("11-01", hour: 1))
     expect publish(city).status() == 201
     expect conflict(publish(city, month: "2026-11")) == "maybe_reweighed"
   })
@@ -168,7 +160,7 @@ test "a suspected second weighing stops only its own month" {
 test "a suspected second weighing is named after a load in review, and before `unchanged`" {
   with_utc_city(city => {
     // Rejecting r makes g suspect, and moves none of November's kilograms.
-    reject_and_weigh_again(city, "10-31T22", "10-31T23", "11-01T01")
+    city.weigh_twice(in_2026("10-31", hour: 23), again_at: in_2026("11-01", hour: 1))
     expect city.sue.delete("/tickets/r/rejection").status() == 204
     expect publish(city, month: "2026-11").status() == 201
     expect city.scale.put("/tickets/r/rejection", `{}`).status() == 204

@@ -158,3 +158,19 @@ pub fn City.post_load(
 
   expect weigh(@scale, id, name, at, net_kg, stream).status() == 201
 }
+
+// T1's recycling load r is rejected, and is weighed again as g. The test runs twice, since the
+// rejection may be reported before or after g is posted.
+pub fn City.weigh_twice(self, at: Str, again_at: Str) {
+  @post_load("r", on("A St", 400), 3000, "recycling", at, "T1")
+  is_reported_first = each(true, false)
+  if is_reported_first {
+    expect @scale.put("/tickets/r/rejection", `{}`).status() == 204
+  }
+
+  expect weigh(@scale, "g", "T1", again_at, 2980).status() == 201
+  if is_reported_first { return }
+
+  expect @sue.get("/tickets/g").json_at("flag") == "null"
+  expect @scale.put("/tickets/r/rejection", `{}`).status() == 204
+}

@@ -1,5 +1,5 @@
+import ./samples { mixed_loads, plain_load }
 import ./state { Kg }
-import ./towns { mixed_loads, plain_load }
 
 expect compare(4600, 3000) == none and compare(4601, 3000) == :too_heavy
 expect compare(1900, 3000) == none and compare(1899, 3000) == :too_light

@@ -1,5 +1,5 @@
+import ./samples { plain_load }
 import ./state { Liters }
-import ./towns { plain_load }
 
 fn carts(neighborhood: Str, count: Int) -> Lifted { Lifted { neighborhood, liters: 240, count } }
 

@@ -90,15 +90,6 @@ test "a time finer than a millisecond, or in another zone, is still a repeat aft
   })
 }
 
-// T1 takes a load to the plant in October's last hour, and is next weighed at the dump.
-fn weigh_twice(city: City, again_at: Str) {
-  expect lift(city.t1, "2026-10-31T22:30:00Z", "A St", 400).status() == 200
-  expect weigh(city.scale, "r1", "T1", "2026-10-31T23:00:00Z", 3000, "recycling").status() == 201
-  expect weigh(city.scale, "g1", "T1", again_at, 2980).status() == 201
-  expect flag_of(city, "g1") == "null"
-  expect city.scale.put("/tickets/r1/rejection", `{}`).status() == 204
-}
-
 fn flag_of(city: City, id: Str) -> Text { city.sue.get("/tickets/{id}").json_at("flag") }
 
 fn november_garbage(city: City) -> Int {
@@ -107,13 +98,13 @@ fn november_garbage(city: City) -> Int {
 
 test "a rejected load's second weighing is flagged, and counts until it's voided" {
   with_utc_city(city => {
-    weigh_twice(city, again_at: "2026-11-01T01:00:00Z")
-    expect flag_of(city, "g1") == `"maybe_reweighed"`
-    expect city.sue.get("/tickets/g1").text_at("status") == "unallocated"
-    expect pages(city.sue, "flag=maybe_reweighed") == "g1"
+    city.weigh_twice(in_2026("10-31", hour: 23), again_at: in_2026("11-01", hour: 1))
+    expect flag_of(city, "g") == `"maybe_reweighed"`
+    expect city.sue.get("/tickets/g").text_at("status") == "unallocated"
+    expect pages(city.sue, "flag=maybe_reweighed") == "g"
     expect november_garbage(city) == 2980
 
-    expect city.sue.post("/tickets/g1/void", `{}`).status() == 204
+    expect city.sue.post("/tickets/g/void", `{}`).status() == 204
     expect pages(city.sue, "flag=maybe_reweighed") == ""
     expect november_garbage(city) == 0
   })
@@ -121,28 +112,28 @@ test "a rejected load's second weighing is flagged, and counts until it's voided
 
 test "a ticket isn't taken for a second weighing once its lifts arrive" {
   with_utc_city(city => {
-    weigh_twice(city, again_at: "2026-11-01T01:00:00Z")
-    expect flag_of(city, "g1") == `"maybe_reweighed"`
+    city.weigh_twice(in_2026("10-31", hour: 23), again_at: in_2026("11-01", hour: 1))
+    expect flag_of(city, "g") == `"maybe_reweighed"`
     expect lift(city.t1, "2026-11-01T00:30:00Z", "A St", 1).status() == 200
-    expect flag_of(city, "g1") == `"too_heavy"`
+    expect flag_of(city, "g") == `"too_heavy"`
 
     // It still has lifts when they've been set aside.
-    expect send_review(city.sue, "g1", "set_aside", revision: 2).status() == 204
-    expect flag_of(city, "g1") == "null"
+    expect send_review(city.sue, "g", "set_aside", revision: 2).status() == 204
+    expect flag_of(city, "g") == "null"
   })
 }
 
 test "a second weighing is at most 96 hours after the first" {
   (at, flag) = each(("2026-11-04T23:00:00Z", `"maybe_reweighed"`), ("2026-11-04T23:00:01Z", "null"))
   with_utc_city(city => {
-    weigh_twice(city, again_at: at)
-    expect flag_of(city, "g1") == flag
+    city.weigh_twice(in_2026("10-31", hour: 23), again_at: at)
+    expect flag_of(city, "g") == flag
   })
 }
 
 test "tickets can be narrowed to a flag, alone or with a status and a month" {
   with_utc_city(city => {
-    weigh_twice(city, again_at: "2026-11-01T01:00:00Z")
+    city.weigh_twice(in_2026("10-31", hour: 23), again_at: in_2026("11-01", hour: 1))
     city.post_load("off", on("New Way", 10), 150)
     city.post_load("partly-off", on("New Way", 10) + on("A St", 10), 300, at: in_2026("11-05"))
 
