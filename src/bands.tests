@@ -1,5 +1,8 @@
+import server/scenarios
 import ./fit { Lifted }
 import ./samples { plain_load }
+import ./scenes { on, send_review, with_utc_city }
+import ./towns { charged, fitted_loads, flagged, with_mixed_town, with_plain_town }
 
 // The verdict on the first of the loads.
 fn verdict(loads: [Sample]) -> Misfit? { (try yardstick(loads)).judge(loads[0]) }
@@ -70,4 +73,91 @@ test "a load that isn't lone passes outside its band only with a neighbor on the
 test "a load's bins of another size aren't its neighbor" {
   odd = mixed_load(24_000, [("a", 120, 400), ("a", 240, 200)])
   expect verdict([odd] + usual_loads(2)) == :too_heavy
+}
+
+// The rest go through the server, to see what becomes of a load and of those around it.
+
+test "a neighborhood's only load is flagged if it's far from the city's median, and isn't fitted"
+    with scenarios {
+  (kg, flag) =
+    each((24_000, "too_heavy"), (12_120, "too_heavy"), (2880, "too_light"), (600, "too_light"))
+  with_utc_city(city => {
+    for id in 1..=4 { city.post_load("{id}", on("A St", 400), 6000) }
+    city.post_load("5", on("B St", 400), kg)
+    expect flagged(city) == "5 {flag}" and fitted_loads(city) == 4
+
+    x = city.sue.get("/tickets/5")
+    expect x.text_at("status") == "in_review" and x.int_at("expected_kg") == 6000
+    expect x.json_at("shares") == `[{"neighborhood":"b","kg":KG}]`.replace("KG", "{kg}")
+    expect city.sue.get("/reports/tonnage?to=2026-10").int_at("city.garbage_kg") == 24_000 + kg
+
+    expect send_review(city.sue, "5", "accept").status() == 204
+    expect city.sue.get("/tickets/5").text_at("status") == "allocated" and fitted_loads(city) == 4
+  })
+}
+
+test "a lone load may be 100 kg outside half to twice the median" with scenarios {
+  with_utc_city(city => {
+    for id in 1..=4 { city.post_load("{id}", on("A St", 400), 6000) }
+    city.post_load("5", on("B St", 400), each(12_100, 2900))
+    expect flagged(city) == "" and fitted_loads(city) == 5
+  })
+}
+
+test "one bin in another load doesn't vouch for a lone one" with scenarios {
+  with_utc_city(city => {
+    city.post_load("1", on("A St", 399) + on("B St", 1), 6000)
+    for id in 2..=4 { city.post_load("{id}", on("A St", 400), 6000) }
+    city.post_load("5", on("B St", 400), 24_000)
+    expect flagged(city) == "5 too_heavy" and fitted_loads(city) == 4
+  })
+}
+
+test "a covering truck's load is flagged outside its band, and moves no other load's kilograms"
+    with scenarios {
+  set_time_limit(120s)
+  (kg, flag) =
+    each((18_000, "too_heavy"), (600, "too_light"), (12_120, "too_heavy"), (2880, "too_light"))
+  with_mixed_town("garbage", 6000, city => {
+    city.post_load("x", on("B St", 400), kg)
+    expect flagged(city) == "x {flag}" and charged(city) == [108_000, 12_000 + kg]
+    x = city.sue.get("/tickets/x")
+    expect x.text_at("status") == "in_review" and x.int_at("expected_kg") == 6000
+  })
+}
+
+test "a covering truck's load may be 100 kg outside half to twice the median" with scenarios {
+  set_time_limit(120s)
+  with_mixed_town("garbage", 6000, city => {
+    city.post_load("x", on("B St", 400), each(12_100, 2900))
+    expect flagged(city) == ""
+  })
+}
+
+test "a load of a rare bin size is flagged outside its band, and doesn't set that size's weight"
+    with scenarios {
+  set_time_limit(120s)
+  (kg, flag) = each((12_000, "too_heavy"), (300, "too_light"))
+  with_plain_town(city => {
+    city.post_load("x", on("A St", 400, liters: 120), kg)
+    city.post_load("m", on("B St", 40, liters: 120) + on("A St", 380), 6000)
+    expect flagged(city) == "x {flag}" and city.sue.get("/tickets/x").int_at("expected_kg") == 3000
+    expect city.sue.get("/tickets/m").json_at("shares.1") == `{"neighborhood":"b","kg":300}`
+  })
+}
+
+test "two heavy loads of one size vouch for each other" with scenarios {
+  with_utc_city(city => {
+    for id in 1..=4 { city.post_load("{id}", on("A St", 400), 6000) }
+    for id in 5..=6 { city.post_load("{id}", on("B St", 400), 15_000) }
+    expect flagged(city) == "" and fitted_loads(city) == 6
+  })
+}
+
+test "a neighborhood whose loads are all heavy has none flagged" with scenarios {
+  with_utc_city(city => {
+    for i in 0..10 { city.post_load("a{i}", on("A St", 400), 6000) }
+    for i in 0..3 { city.post_load("b{i}", on("B St", 400), 15_000) }
+    expect flagged(city) == ""
+  })
 }
