@@ -6,6 +6,9 @@ import web
 
 pub const admin_token = "a-long-token-for-the-admin"
 
+// 2025-10-01 at noon, for the scripts that fill a month.
+pub const first_day = Moment.from_seconds(1_759_320_000)
+
 data Issued is Json { token: Text }
 pub data Lift is Json { id: Text, at: Moment, street: Text, liters: Int }
 
@@ -35,6 +38,15 @@ pub fn start() -> exec.Child {
   server
 }
 
+pub fn stop(take server: exec.Child) {
+  if exec.stop(server, :term, 30s) is not :exited(0) { panic("the server didn't stop cleanly") }
+}
+
+pub fn kill_and_restart(take server: exec.Child) -> exec.Child {
+  _ = exec.stop(server, :kill, 0s)
+  start()
+}
+
 pub fn client(take token: Text) -> web.Client {
   url = settings.url("URL") else panic("URL isn't set")
   web.Client { site: web.site(url), auth: web.bearer_from_secret(token, url) }
@@ -47,6 +59,10 @@ pub fn with_key(admin: web.Client, role: Str, name: Str) -> web.Client {
       json.object().put("role", role).put("name", name).finish(),
     ).token
   )
+}
+
+pub fn post_lifts(truck: web.Client, lifts: List<Lift>) {
+  _ = truck.post("/lifts", :json(json.object().put("lifts", lifts).finish()))
 }
 
 pub fn post_ticket(
@@ -87,12 +103,24 @@ pub fn check_tonnes(admin: web.Client, from: Str, to: Str, in_kg: Report) {
   _ = admin.get("/reports/trend?from={from}&to={to}&unit=tonnes")
 }
 
-// Adds as many as there may be.
+pub fn json_put(body: Str) -> web.Request { web.Request { method: "PUT", body: :json(body) } }
+
+const max_neighborhoods = 1000
+
+// Adds as many as there may be. Their ids are numbers from 0.
 pub fn add_neighborhoods(admin: web.Client) {
-  for id in 0..1000 {
-    _ = admin.request("/neighborhoods/{id}", web.Request {
-      method: "PUT",
-      body: :json(`{"name":"A place"}`),
-    })
+  for id in 0..max_neighborhoods {
+    _ = admin.request("/neighborhoods/{id}", json_put(`{"name":"A place"}`))
   }
+}
+
+pub fn add_streets(admin: web.Client, neighborhood: Int, streets: List<Text>) {
+  body = json.object().put("streets", streets).finish()
+  _ = admin.post("/neighborhoods/{neighborhood}/streets", :json(body))
+}
+
+// Each of those neighborhoods gets one street, whose name is its id.
+pub fn add_neighborhoods_of_one_street(admin: web.Client) {
+  add_neighborhoods(admin)
+  for id in 0..max_neighborhoods { add_streets(admin, id, ["{id}"]) }
 }

@@ -1,14 +1,12 @@
 // Publishes a month of 200 trucks, which takes more CPU time than a request usually gets.
-import exec
 import json { Json }
 import tasks
 import web
 import ./built {
-  add_neighborhoods, admin_token, check_tonnes, client, Lift, post_ticket, publish, Report, start,
-  with_key,
+  add_neighborhoods_of_one_street, admin_token, check_tonnes, client, first_day, kill_and_restart,
+  Lift, post_lifts, post_ticket, publish, Report, start, stop, with_key,
 }
 
-const first_day = Moment.from_seconds(1_759_320_000)  // 2025-10-01 at noon
 const trucks = 200
 const days = 22
 const streets_in_a_load = 30
@@ -26,7 +24,7 @@ fn drive(admin: web.Client, scale: web.Client, number: Int) {
       Lift { id: "{i}", at, street: "{street}", liters: sizes[i % sizes.size] }
     })
 
-    _ = truck.post("/lifts", :json(json.object().put("lifts", lifts).finish()))
+    post_lifts(truck, lifts)
     post_ticket(scale, "{number}-{day}", at, net_kg(number, day), truck: "T{number}")
   }
 }
@@ -38,11 +36,7 @@ fn main() {
   var server = start()
   admin = client(admin_token)
   scale = with_key(admin, "scale", "dump")
-  add_neighborhoods(admin)
-  for id in 0..1000 {
-    streets = json.object().put("streets", ["{id}"]).finish()
-    _ = admin.post("/neighborhoods/{id}/streets", :json(streets))
-  }
+  add_neighborhoods_of_one_street(admin)
 
   _ = tasks.map_index(8, first => {
     for number in first..trucks by 8 { drive(admin, scale, number) }
@@ -53,8 +47,7 @@ fn main() {
   if publish(admin, "2025-10") != live { panic("the edition isn't the live figures") }
 
   _ = admin.post("/tickets/7-7/void", :json(`{}`))
-  _ = exec.stop(server, :kill, 0s)
-  server = start()
+  server = kill_and_restart(server)
   if admin.get_json<Report>("/reports/tonnage?month=2025-10") != live {
     panic("the published figures moved")
   }
@@ -65,5 +58,5 @@ fn main() {
     panic("the wrong changes are listed")
   }
 
-  if exec.stop(server, :term, 30s) is not :exited(0) { panic("the server didn't stop cleanly") }
+  stop(server)
 }

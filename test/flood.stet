@@ -1,11 +1,10 @@
 // For a month, a truck posts all the lifts that it may, each on an unknown street of its own. The
 // built server still has to answer for that month.
-import exec
-import json
 import web
-import ./built { admin_token, client, Lift, post_ticket, publish, Report, start, with_key }
-
-const first_day = Moment.from_seconds(1_759_320_000)  // 2025-10-01 at noon
+import ./built {
+  admin_token, client, first_day, Lift, post_lifts, post_ticket, publish, Report, start, stop,
+  with_key,
+}
 
 // This character takes three times the room once it's in a street's key.
 const long_name = "\u{1D160}".repeat(48)
@@ -18,7 +17,7 @@ fn flood_a_day(truck: web.Client, scale: web.Client, day: Int) {
       Lift { id, at, street: id + long_name, liters: 240 }
     })
 
-    _ = truck.post("/lifts", :json(json.object().put("lifts", lifts).finish()))
+    post_lifts(truck, lifts)
   }
 
   post_ticket(scale, "{day}", at, kg: 1000)
@@ -37,5 +36,5 @@ fn main() {
   _ = admin.get("/tickets?limit=1000")
   if publish(admin, "2025-10").city.garbage_kg != 31_000 { panic("the edition doesn't add up") }
   _ = admin.get("/months/2025-10/changes")
-  if exec.stop(server, :term, 30s) is not :exited(0) { panic("the server didn't stop cleanly") }
+  stop(server)
 }

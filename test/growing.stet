@@ -1,17 +1,16 @@
 // A month grows until reading it takes well over a request's usual 250 ms of CPU time. The largest
 // replies have to be sent at every size on the way, whichever part of the work passes that limit.
-import exec
-import json
 import web
-import ./built { add_neighborhoods, admin_token, client, Lift, post_ticket, start, with_key }
-
-const first_day = Moment.from_seconds(1_759_320_000)  // 2025-10-01 at noon
+import ./built {
+  add_neighborhoods_of_one_street, admin_token, client, first_day, Lift, post_lifts, post_ticket,
+  start, stop, with_key,
+}
 
 // Each load has a bin in each neighborhood, and a size of its own, so it's slow to fit.
 fn add_load(truck: web.Client, scale: web.Client, number: Int) {
   at = first_day + 3h * number
   lifts = List.filled_by(1000, i => Lift { id: "{i}", at, street: "{i}", liters: 100 + number })
-  _ = truck.post("/lifts", :json(json.object().put("lifts", lifts).finish()))
+  post_lifts(truck, lifts)
   post_ticket(scale, "{number}", at, kg: 60 * (100 + number) + 100 * (number % 7))
 }
 
@@ -19,11 +18,7 @@ fn main() {
   server = start()
   admin = client(admin_token)
   (truck, scale) = (with_key(admin, "truck", "T1"), with_key(admin, "scale", "dump"))
-  add_neighborhoods(admin)
-  for id in 0..1000 {
-    streets = json.object().put("streets", ["{id}"]).finish()
-    _ = admin.post("/neighborhoods/{id}/streets", :json(streets))
-  }
+  add_neighborhoods_of_one_street(admin)
 
   for first in 0..200 by 3 {
     for number in first..first + 3 { add_load(truck, scale, number) }
@@ -34,5 +29,5 @@ fn main() {
     if Clock.monotonic() - began > 1.2s { break }
   }
 
-  if exec.stop(server, :term, 30s) is not :exited(0) { panic("the server didn't stop cleanly") }
+  stop(server)
 }

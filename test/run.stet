@@ -1,11 +1,10 @@
 // Runs the built server on real sockets and files, with the largest requests and load that it
 // takes.
-import exec
 import json { Json }
 import web
 import ./built {
-  add_neighborhoods, admin_token, check_tonnes, client, Lift, post_ticket, publish, Report, start,
-  with_key,
+  add_neighborhoods, add_streets, admin_token, check_tonnes, client, kill_and_restart, Lift,
+  post_lifts, post_ticket, publish, json_put, Report, start, stop, with_key,
 }
 
 const batch_size = 1000
@@ -28,27 +27,21 @@ fn post_batch(truck: web.Client, batch: Int, load_ends: Moment = weighed_at) {
     Lift { id: "{number}".pad_end(64, 'x'), at, street: street(number), liters: number + 1 }
   })
 
-  _ = truck.post("/lifts", :json(json.object().put("lifts", lifts).finish()))
+  post_lifts(truck, lifts)
 }
 
 fn draw_map(admin: web.Client) {
   add_neighborhoods(admin)
   for batch in 0..batches {
-    streets = List.filled_by(batch_size, i => street(batch * batch_size + i))
-    _ = admin.post(
-      "/neighborhoods/{batch}/streets",
-      :json(json.object().put("streets", streets).finish()),
-    )
+    add_streets(admin, batch, List.filled_by(batch_size, i => street(batch * batch_size + i)))
   }
 }
 
 // The huge loads are far too light for their bins.
 fn accept(admin: web.Client, id: Str) {
   revision = admin.get_json<Ticket>("/tickets/{id}").revision
-  _ = admin.request("/tickets/{id}/review", web.Request {
-    method: "PUT",
-    body: :json(json.object().put("verdict", "accept").put("revision", revision).finish()),
-  })
+  review = json.object().put("verdict", "accept").put("revision", revision).finish()
+  _ = admin.request("/tickets/{id}/review", json_put(review))
 }
 
 fn main() {
@@ -72,8 +65,7 @@ fn main() {
   // This has no lifts, so each read of its month also looks at the huge load before it.
   post_ticket(scale, "again", next_at + 1h, kg: 0)
 
-  _ = exec.stop(server, :kill, 0s)
-  server = start()
+  server = kill_and_restart(server)
   post_batch(truck, 0)
 
   ticket = admin.get_json<Ticket>("/tickets/right")
@@ -113,5 +105,5 @@ fn main() {
   check_tonnes(admin, "2021-02", "2026-01", report)
   _ = admin.get("/months/2026-01")
   _ = admin.get("/months/2026-01/changes")
-  if exec.stop(server, :term, 30s) is not :exited(0) { panic("the server didn't stop cleanly") }
+  stop(server)
 }
