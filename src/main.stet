@@ -9,6 +9,7 @@ import server/http
 import server/saved_state
 import server/saved_state_disk
 import ./access
+import ./bin_weights
 import ./calendar
 import ./changes
 import ./decisions
@@ -27,6 +28,7 @@ fn add_routes(edit router: http.Router<Text>) {
   tickets.add_routes(edit router)
   decisions.add_routes(edit router)
   reports.add_routes(edit router)
+  bin_weights.add_routes(edit router)
   publishing.add_routes(edit router)
   changes.add_routes(edit router)
   router.health("/healthz", () => true)

@@ -7,7 +7,7 @@ import server/verbs { Verbs }
 import ./access { Official, Supervisor }
 import ./calendar { Calendar, Month }
 import ./editions
-import ./reports { Figures, figures, Row }
+import ./figures { Figures, Row }
 import ./slow_routes
 import ./state { database, Edition, Note, Remark, State }
 import ./tonnage { Figure, Tonnage, Totals }
@@ -48,10 +48,10 @@ fn view(month: Month, number: Int, edition: Edition) -> EditionView {
     month,
     edition: number,
     published: edition.published,
-    city: figures(editions.tonnage_of(edition).city),
-    unallocated: figures(edition.unallocated),
+    city: figures.of(editions.tonnage_of(edition).city),
+    unallocated: figures.of(edition.unallocated),
     neighborhoods: edition.neighborhoods.map(row => {
-      Row { id: row.id, name: row.name, figures: format.Flat(figures(row.totals)) }
+      Row { id: row.id, name: row.name, figures: format.Flat(figures.of(row.totals)) }
     }),
   }
 }

@@ -1,7 +1,6 @@
-// What the council reads: tonnage, recycling rates, their trends and the bin weights behind them.
+// What the council reads: a period's tonnage and recycling rates, as a whole or month by month.
 part tonnes
 
-import error
 import format
 import json { Json }
 import server/http { Request, Response }
@@ -9,8 +8,9 @@ import server/verbs { Verbs }
 import ./access { Official }
 import ./calendar { Calendar, Month }
 import ./editions
-import ./fit { Weights }
+import ./figures { Figures, Row }
 import ./loads
+import ./periods { Period }
 import ./slow_routes
 import ./state { Edition, State }
 import ./tonnage { Figure, Percent, Tonnage, Totals }
@@ -19,54 +19,12 @@ pub fn add_routes(edit router: http.Router<Text>) {
   router.with(slow_routes.options, group => {
     group.read("GET /reports/tonnage", show_tonnage)
     group.read("GET /reports/trend", show_trend)
-    group.read("GET /reports/bin-weights", show_bin_weights)
   })
 }
 
-pub data Figures {
-  garbage_kg: Int,
-  recycling_kg: Int,
-  recycling_percent: Percent?,
-  rejected_kg: Int,
-  in_review_kg: Int,
-}
-
-pub Figures is Json { writes_null = true }
-
-pub spec fn Figures.kg(self, figure: Figure) -> Int {
-  match figure {
-    :garbage => @garbage_kg
-    :recycling => @recycling_kg
-    :rejected => @rejected_kg
-    :in_review => @in_review_kg
-  }
-}
-
-pub spec fn Figures.are_of(self, totals: Totals) -> Bool {
-  tonnage.is_rate_of(@recycling_percent, totals)
-    and every figure: Figure { @kg(figure) == totals.kg(figure) }
-}
-
-pub fn figures(totals: Totals) -> Figures {
-  claim result.are_of(totals)
-
-  Totals { garbage_kg, recycling_kg, rejected_kg, in_review_kg } = totals
-  Figures {
-    garbage_kg,
-    recycling_kg,
-    recycling_percent: totals.recycling_percent(),
-    rejected_kg,
-    in_review_kg,
-  }
-}
-
-// Here and below, F is the figures in one unit or the other.
-pub data Row<F> { id: Text, name: Text, figures: format.Flat<F> }
-
-pub Row<F: Json> is Json
-
 data EditionUsed is Json { month: Month, edition: Int, outdated: Bool }
 
+// Here and below, F is the figures in one unit or the other.
 data Report<F> {
   from: Month,
   to: Month,
@@ -237,7 +195,7 @@ fn report(state: State, city: Calendar, months: [Month], live: Bool) -> Report<F
   sums = whole.sums
   places = places_in(state, [whole])
   neighborhoods = places.map(place => {
-    Row { id: place.id, name: place.name, figures: format.Flat(figures(sums.of(place.id))) }
+    Row { id: place.id, name: place.name, figures: format.Flat(figures.of(sums.of(place.id))) }
   })
 
   prove every figure: Figure {
@@ -252,58 +210,11 @@ fn report(state: State, city: Calendar, months: [Month], live: Bool) -> Report<F
   Report {
     from: months[0],
     to: months[months.size - 1],
-    city: figures(sums.city),
-    unallocated: figures(sums.unallocated),
+    city: figures.of(sums.city),
+    unallocated: figures.of(sums.unallocated),
     neighborhoods,
     editions: whole.editions,
   }
-}
-
-const max_months = 60
-
-type Unit = kg | tonnes
-
-// With `live`, a report uses no edition.
-data Period is http.Query {
-  month: Month?,
-  from: Month?,
-  to: Month?,
-  live: Bool = false,
-  unit: Unit = :kg,
-}
-
-// Unless it says otherwise, the period ends with this month and has `usual_size` months.
-fn Period.months(self, city: Calendar, now: Moment, usual_size: Int) -> List<Month> {
-  // No month is skipped or repeated.
-  claim if succeeds {
-    result.size > 0
-      and (@from is none or @from == result[0])
-      and (@to is none or @to == result[result.size - 1])
-      and every at, month in result { result[0].months_until(month) == at }
-  }
-
-  // A `month` is the whole period, and is refused only with `from` or `to`.
-  claim if @month is some(only) {
-    if @from is none and @to is none { succeeds and result == [only] } else { fails }
-  }
-
-  if @month is some(only) {
-    if @from is none and @to is none { return [only] }
-    fail error.bad_request("give month, or from and to, but not both", code: "bad_period")
-  }
-
-  to = @to else city.month_of(now)
-  from = @from else max(
-    to.plus_months(1 - usual_size) else panic("a Month is long after the year 0"),
-    calendar.first_month,
-  )
-  if not (0 <= from.months_until(to) < max_months) {
-    fail error.bad_request("a period runs forward, for 1 to 60 months", code: "bad_period")
-  }
-
-  List.filled_by(from.months_until(to) + 1, at => {
-    Month(from.plus_months(at) else panic("it's no later than `to`"))
-  })
 }
 
 fn show_tonnage(_: Official, request: Request, period: Period) -> Response {
@@ -334,7 +245,10 @@ data Trend<F> {
 Trend<F: Json> is Json
 
 fn series(months: [(Month, Tally)], part: fn(Tonnage) -> Totals) -> List<Point<Figures>> {
-  months.map(((month, tally)) => Point { month, figures: format.Flat(figures(part(tally.sums))) })
+  months.map(((month, tally)) => Point {
+    month,
+    figures: format.Flat(figures.of(part(tally.sums))),
+  })
 }
 
 spec fn shows(points: [Point<Figures>], at: Int, month: Month, totals: Totals) -> Bool {
@@ -436,32 +350,4 @@ fn show_trend(_: Official, request: Request, period: Period) -> Response {
     :tonnes =>
       slow_routes.reply(request, state => trend_in_tonnes(trend(state, city, months, period.live)))
   }
-}
-
-data OneMonth is http.Query { month: Month? }
-data BinWeight is Json { neighborhood: Text, liters: Int, grams: Int }
-
-// `loads` is how many loads the weights were fitted to.
-data StreamWeights is Json { loads: Int, bins: List<BinWeight> }
-data BinWeights is Json { month: Month, garbage: StreamWeights, recycling: StreamWeights }
-
-fn show_bin_weights(_: Official, request: Request, wanted: OneMonth) -> Response {
-  city = calendar.given()
-  month = wanted.month else city.month_of(Clock.now())
-  slow_routes.reply(request, state => {
-    settled = loads.settle_month(state, city, month)
-    BinWeights {
-      month,
-      garbage: listed(settled.garbage.weights),
-      recycling: listed(settled.recycling.weights),
-    }
-  })
-}
-
-fn listed(weights: Weights) -> StreamWeights {
-  bins = weights.fitted_bins().map(((neighborhood, liters)) => {
-    BinWeight { neighborhood, liters, grams: weights.grams(neighborhood, liters) }
-  })
-
-  StreamWeights { loads: weights.loads, bins }
 }
