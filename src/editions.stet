@@ -31,7 +31,7 @@ pub fn tonnage_of(edition: Edition) -> Tonnage {
   sums
 }
 
-fn add_up(settled: [Load]) -> Tonnage {
+fn sum_of_loads(settled: [Load]) -> Tonnage {
   claim result.is_sum_of(settled)
   claim every id, _ in result.neighborhoods {
     any load in settled {
@@ -49,7 +49,7 @@ pub fn live_tonnage(state: State, city: Calendar, month: Month) -> Tonnage {
     asked == month and result.is_sum_of(settled.loads)
   }
 
-  add_up(loads.settle_month(state, city, month).loads)
+  sum_of_loads(loads.settle_month(state, city, month).loads)
 }
 
 pub fn is_outdated(edition: Edition, live: Tonnage) -> Bool {
@@ -99,7 +99,7 @@ pub fn publish(edit state: State, city: Calendar, month: Month, published: Remar
     any loads.settle_month(_, _, asked) returned settled {
       asked == month
         and (every load in settled.loads { not waits_for_supervisor(load) })
-        and any add_up(_) returned live {
+        and any sum_of_loads(_) returned live {
           live.is_sum_of(settled.loads) and live.is_as_in(result.edition)
         }
     }
@@ -130,7 +130,7 @@ pub fn publish(edit state: State, city: Calendar, month: Month, published: Remar
     )
   }
 
-  live = add_up(settled)
+  live = sum_of_loads(settled)
   var number = 1
   if latest(state, month) is some(last) {
     if not is_outdated(last.edition, live) {
