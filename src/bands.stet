@@ -1,7 +1,8 @@
 // A load may be most of what the fit knows of a neighborhood or a bin size, and then the fit can't
 // tell whether it's wrong. So each load is first compared with a band around the median load.
+// That's the second of the three limits that screening.stet lists.
 import ./fit { Sample }
-import ./screening { Misfit, slack_kg }
+import ./misfit { Misfit, slack_kg }
 import ./state { Kg }
 
 // With fewer loads than this, the median may be the very one that's wrong.
@@ -49,8 +50,8 @@ pub fn yardstick(loads: [Sample]) -> Yardstick? {
     median_is_a_load(loads, densities, at)
   }
 
-  heavy = loads.filter(load => compare(load, median) == :too_heavy)
-  light = loads.filter(load => compare(load, median) == :too_light)
+  heavy = loads.filter(load => against_band(load, median) == :too_heavy)
+  light = loads.filter(load => against_band(load, median) == :too_light)
   Yardstick {
     median,
     liters: liters_by_neighborhood(loads),
@@ -65,7 +66,7 @@ pub fn Yardstick.judge(self, load: Sample) -> Misfit? {
     if @is_of(loads) and result is none { passes(load, loads) }
   }
 
-  misfit = try compare(load, @median)
+  misfit = try against_band(load, @median)
 
   // Its neighborhoods' bins may really be that heavy or light, if another load says so too.
   alike = if misfit == :too_heavy { @heavy_liters } else { @light_liters }
@@ -84,7 +85,7 @@ fn has_neighbor(load: Sample, liters: Map<Text, Int>) -> Bool {
   })
 }
 
-fn compare(load: Sample, median: Density) -> Misfit? {
+fn against_band(load: Sample, median: Density) -> Misfit? {
   claim (result == :too_heavy) == is_above_band(load, median.ratio())
   claim (result == :too_light) == is_below_band(load, median.ratio())
 

@@ -12,6 +12,9 @@ pub data Lifted { neighborhood: Text, liters: Liters, count: LiftCount }
 pub data Sample { net_kg: Kg, lifted: List<Lifted> } where not lifted.is_empty()
 
 // A scale's error may be most of what a small load weighs, so it tells nothing about other loads.
+const min_liters_to_fit = 10_000
+
+// This checks `Sample.is_small`, so it has the number for itself.
 pub spec fn is_small(lifted: [Lifted]) -> Bool {
   lifted.sum(bins => bins.liters * bins.count) < 10_000
 }
@@ -110,7 +113,7 @@ pub fn Sample.liters(self) -> Int { @lifted.sum(bins => bins.liters * bins.count
 pub fn Sample.is_small(self) -> Bool {
   claim result == is_small(@lifted)
 
-  @liters() < 10_000
+  @liters() < min_liters_to_fit
 }
 
 fn Sample.density(self) -> F64 { F64(@net_kg) * 1000.0 / F64(@liters()) }

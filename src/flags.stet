@@ -1,7 +1,7 @@
 // Picks the one flag that a load shows.
 import json { Json }
 import ./entries { Entry }
-import ./screening { Misfit }
+import ./misfit { Misfit }
 
 pub type Flag = unknown_streets | too_heavy | too_light | maybe_reweighed | lifts_changed
 pub Flag is Json

@@ -2,7 +2,8 @@
 import ./bands
 import ./entries { Entry }
 import ./fit { Sample, Weights }
-import ./screening { Misfit }
+import ./misfit { Misfit }
+import ./screening
 import ./state { Stream }
 
 // One stream's bin weights, and the loads that were found implausible as those were fitted, by id.

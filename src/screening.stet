@@ -1,23 +1,17 @@
 // Finds the loads whose weight is implausible, and fits bin weights to the others.
+//
+// There are three limits on a load's weight. They're tried in this order, and the first that it
+// breaks says whether it's too heavy or too light:
+// 1. `against_any_bin`: 5 to 500 grams a liter. This needs no other load.
+// 2. `against_band`, in bands.stet: half to twice the median of the loads that passed the first,
+//    unless a neighbor vouches for it. This needs three loads, and isn't for a small one.
+// 3. `against_expected`: 2/3 to 3/2 of what its bins weigh, by a fit to the loads that are left.
 import ./bands
 import ./fit { Lifted, Sample, Weights }
-
-pub type Misfit = too_heavy | too_light
-
-// Truck scales read in steps of 10 or 20 kg, and a few bins may hold anything.
-pub const slack_kg = 100
-
-// A load is implausible if it weighs over 3/2 or under 2/3 of what its bins usually do.
-fn compare(net_kg: Int, expected_kg: Int) -> Misfit? {
-  claim (result is none) == is_near(net_kg, expected_kg)
-
-  if 2 * (net_kg - slack_kg) > 3 * expected_kg { return :too_heavy }
-  if 3 * (net_kg + slack_kg) < 2 * expected_kg { return :too_light }
-  none
-}
+import ./misfit { Misfit, slack_kg }
 
 // Some weights are implausible whatever the other loads are like, and even if there are none.
-fn beyond_any_bin(sample: Sample) -> Misfit? {
+fn against_any_bin(sample: Sample) -> Misfit? {
   claim (result is none) == could_weigh(sample.net_kg, sample.lifted)
 
   grams = sample.net_kg * 1000
@@ -26,11 +20,20 @@ fn beyond_any_bin(sample: Sample) -> Misfit? {
   none
 }
 
-// Judges one load by the finished weights. `expected_kg` is none if no load was fitted.
+// A load is implausible if it weighs over 3/2 or under 2/3 of what its bins usually do.
+fn against_expected(net_kg: Int, expected_kg: Int) -> Misfit? {
+  claim (result is none) == is_near(net_kg, expected_kg)
+
+  if 2 * (net_kg - slack_kg) > 3 * expected_kg { return :too_heavy }
+  if 3 * (net_kg + slack_kg) < 2 * expected_kg { return :too_light }
+  none
+}
+
+// The first and third limits, by the finished weights. `expected_kg` is none if no load was fitted.
 pub fn after_fitting(sample: Sample, expected_kg: Int?) -> Misfit? {
   claim (result is none) == is_plausible(sample.net_kg, sample.lifted, expected_kg)
 
-  beyond_any_bin(sample) else compare(sample.net_kg, try expected_kg)
+  against_any_bin(sample) else against_expected(sample.net_kg, try expected_kg)
 }
 
 // `misfits` has an entry for each sample, and `weights` are fitted to just those where it's none.
@@ -91,7 +94,7 @@ pub fn screen(samples: [Sample]) -> Screened {
   }
 }
 
-// The misfits that no fit could be trusted to find, since they'd pull it too far.
+// The first two limits. A load that breaks one may pull a fit too far for the fit to find it.
 fn before_fitting(samples: [Sample]) -> List<Misfit?> {
   proved require fit.none_is_small(samples)
   claim result.size == samples.size
@@ -101,8 +104,8 @@ fn before_fitting(samples: [Sample]) -> List<Misfit?> {
     }
   }
 
-  yardstick = bands.yardstick(samples.filter(sample => beyond_any_bin(sample) is none))
-  samples.map(sample => beyond_any_bin(sample) else (try yardstick).judge(sample))
+  yardstick = bands.yardstick(samples.filter(sample => against_any_bin(sample) is none))
+  samples.map(sample => against_any_bin(sample) else (try yardstick).judge(sample))
 }
 
 fn unmarked(samples: [Sample], misfits: [Misfit?]) -> List<Sample> {
@@ -117,7 +120,7 @@ fn unmarked(samples: [Sample], misfits: [Misfit?]) -> List<Sample> {
   kept
 }
 
-// Returns whether it marked any.
+// Marks the loads that break the third limit, and returns whether there were any.
 fn mark_misfits(edit misfits: List<Misfit?>, samples: [Sample], weights: Weights) -> Bool {
   require misfits.size == samples.size
   claim misfits.size == samples.size
@@ -130,7 +133,8 @@ fn mark_misfits(edit misfits: List<Misfit?>, samples: [Sample], weights: Weights
 
   var found = false
   for i, sample in samples {
-    if misfits[i] is none and compare(sample.net_kg, weights.expected_kg(sample)) is some(misfit) {
+    if misfits[i] is none
+        and against_expected(sample.net_kg, weights.expected_kg(sample)) is some(misfit) {
       misfits[i] = misfit
       found = true
     }

@@ -1,8 +1,8 @@
 import ./samples { mixed_loads, plain_load }
 import ./state { Kg }
 
-expect compare(4600, 3000) == none and compare(4601, 3000) == :too_heavy
-expect compare(1900, 3000) == none and compare(1899, 3000) == :too_light
+expect against_expected(4600, 3000) == none and against_expected(4601, 3000) == :too_heavy
+expect against_expected(1900, 3000) == none and against_expected(1899, 3000) == :too_light
 
 test "the spoiled loads are found, no others are, and the weights are as if they weren't there" {
   seed = u64(each(1..6))
