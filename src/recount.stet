@@ -1,6 +1,7 @@
 // Checks, at every save, that each ticket's bins are just the lifts of its load.
 //
 // This judges grouping.stet, so it shares no code with it, not even the four days.
+import ./changed_rows { for_each_changed_lift, for_each_changed_ticket }
 import ./state { Bin, State, Ticket }
 
 const longest_load = 96h
@@ -13,8 +14,8 @@ type Counts = Map<Bin, Int>
 // isn't recounted if it has kept its bins, and gained just its new lifts.
 pub fn bins_match_lifts(before: State, after: State) -> Bool {
   var gained = new_lifts_by_ticket(before, after), doubtful = Set<Text>()
-  _ = after.tickets.all_changes(before.tickets, (id, was, now) => {
-    ticket = now else return true
+  for_each_changed_ticket(before, after, (id, was, now) => {
+    ticket = now else return
     added = gained.swap_remove(id) else Counts()
     if was is some(earlier) and earlier.standing.voided == ticket.standing.voided {
       if not has_gained_just(earlier, ticket, added) { doubtful.add(id) }
@@ -23,8 +24,6 @@ pub fn bins_match_lifts(before: State, after: State) -> Bool {
       doubtful.add(id)
       if following_ticket(after, ticket) is some(next) { doubtful.add(next) }
     }
-
-    true
   })
 
   doubtful.extend(gained.keys())  // These have new lifts, and yet weren't edited.
@@ -39,9 +38,9 @@ fn new_lifts_by_ticket(before: State, after: State) -> Map<Text, Counts> {
   // Most lifts come before their ticket does. So note a time from which a truck has none, to save
   // looking for each of the rest.
   var gained = Map<Text, Counts>(), open_since = Map<Text, Moment>()
-  _ = after.lifts.all_changes(before.lifts, ((truck, at, _), _, now) => {
-    bin = now else return true
-    if open_since.get(truck) is some(since) and since <= at { return true }
+  for_each_changed_lift(before, after, ((truck, at, _), _, now) => {
+    bin = now else return
+    if open_since.get(truck) is some(since) and since <= at { return }
 
     later = after.tickets.all_by(it => it.truck).under(truck).from((truck, at)).limit(1)
     if (copy later).through((truck, at + longest_load)).keys() is [id] {
@@ -49,8 +48,6 @@ fn new_lifts_by_ticket(before: State, after: State) -> Map<Text, Counts> {
     } else if later.keys().is_empty() {
       open_since[truck] = at
     }
-
-    true
   })
 
   gained
