@@ -1,11 +1,11 @@
 // Lists the tickets that have changed since their month's latest edition.
-import error
 import json { Json }
 import sha256 { Sha256 }
 import server/http { Request, Response }
 import server/verbs { Verbs }
 import ./access { Official }
 import ./calendar { Calendar, Month }
+import ./cursors
 import ./fit { Lifted }
 import ./loads { Load }
 import ./paging { Page, PageSize }
@@ -57,25 +57,19 @@ fn change_between(published: Counted?, live: Counted?) -> Change? {
 
 data Changed is Json { id: Text, change: Change }
 
-// As in the list of tickets, a cursor is the id of the last one seen.
 data Wanted is http.Query { cursor: Id?, limit: PageSize = 100 }
 
 fn page(state: State, city: Calendar, month: Month, wanted: Wanted) -> Page<Changed> {
-  var seen: (Moment, Text) = (city.start(month), "")
-  if wanted.cursor is some(id) {
-    ticket = error.check_field("cursor", state.tickets.get(id), "isn't from an earlier page")
-    seen = (ticket.weighing.at, id)
-  }
-
+  var seen = cursors.last_seen(state, wanted.cursor, city.start(month))
   var items = List<Changed>()
   published = state.counted.get(month) else return Page { items, next: none }
   for load in loads.settle_month(state, city, month).loads {
-    id = load.entry.id
-    if (load.entry.weighing.at, id) <= seen { continue }
+    (id, position) = (load.entry.id, cursors.position_of(load.entry))
+    if position <= seen { continue }
     change = change_between(published.by_id.get(id), how_counted(load)) else continue
     if items.size == wanted.limit { return Page { items, next: seen.1 } }
     items.push(Changed { id, change })
-    seen = (load.entry.weighing.at, id)
+    seen = position
   }
 
   Page { items, next: none }

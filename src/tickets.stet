@@ -5,6 +5,7 @@ import server/http { Request, Response }
 import server/verbs { Verbs }
 import ./access { Official, ScaleHouse }
 import ./calendar { Calendar, Month }
+import ./cursors
 import ./entries { NamedStreets }
 import ./flags { Flag }
 import ./grouping
@@ -196,9 +197,6 @@ fn list(_: Official, request: Request, wanted: Wanted) -> Response {
   slow_routes.reply(request, state => page(state, city, wanted))
 }
 
-// A ticket's place in the list is its time and its id. A cursor is the id of the last one seen.
-type Place = (Moment, Text)
-
 fn page(state: State, city: Calendar, wanted: Wanted) -> Page<TicketView> {
   claim if succeeds {
     every item in result.items {
@@ -208,12 +206,8 @@ fn page(state: State, city: Calendar, wanted: Wanted) -> Page<TicketView> {
     }
   }
 
-  var seen: Place = (wanted.month.map(month => city.start(month)) else Moment.epoch(), "")
-  if wanted.cursor is some(id) {
-    ticket = error.check_field("cursor", state.tickets.get(id), "isn't from an earlier page")
-    if ticket.weighing.at >= seen.0 { seen = (ticket.weighing.at, id) }
-  }
-
+  start = wanted.month.map(month => city.start(month)) else Moment.epoch()
+  var seen = cursors.last_seen(state, wanted.cursor, start)
   var items = List<TicketView>(), months = 0
   while state.tickets.all_by(it => it.time).after(seen).limit(1).values().first() is some(next) {
     month = city.month_of(next.weighing.at)
@@ -222,14 +216,14 @@ fn page(state: State, city: Calendar, wanted: Wanted) -> Page<TicketView> {
 
     months += 1
     for load in loads.settle_month(state, city, month).loads {
-      place: Place = (load.entry.weighing.at, load.entry.id)
-      if place <= seen { continue }
+      position = cursors.position_of(load.entry)
+      if position <= seen { continue }
       if wanted.matches(load) {
         if items.size == wanted.limit { return Page { items, next: seen.1 } }
         items.push(view(load))
       }
 
-      seen = place
+      seen = position
     }
   }
 
