@@ -2,12 +2,12 @@
 import error
 import json { Json }
 import server/http { Request, Response }
-import server/saved_state { Tx }
 import server/verbs { Verbs }
 import ./access { ScaleOrSupervisor, Supervisor }
 import ./flags { Flag }
 import ./grouping
-import ./state { database, Id, Note, Remark, Review, State, Ticket, Verdict }
+import ./remarks { Reason, remark }
+import ./state { database, Id, Note, Review, State, Ticket, Verdict }
 
 pub fn add_routes(edit router: http.Router<Text>) {
   router.write("PUT /tickets/:id/review", review)
@@ -16,15 +16,13 @@ pub fn add_routes(edit router: http.Router<Text>) {
   router.write("DELETE /tickets/:id/rejection", withdraw_rejection)
 }
 
-fn remark(tx: Tx, note: Note) -> Remark { Remark { by: tx.user_id, at: tx.now, note } }
-
 fn open_ticket(state: State, id: Str) -> Ticket {
   ticket = error.found(state.tickets.get(id))
   if ticket.standing.voided is not none { fail error.conflict("the ticket is void", code: "void") }
   ticket
 }
 
-// `revision` and `flag` are those that the supervisor looked at.
+// `revision` and `flag` are those that the supervisor looked at. A null `flag` counts as missing.
 data NewReview is Json { verdict: Verdict, revision: Int, flag: Flag?, note: Note = "" }
 
 fn review(by: Supervisor, request: Request, id: Id, new: NewReview) -> Response {
@@ -53,8 +51,6 @@ fn review(by: Supervisor, request: Request, id: Id, new: NewReview) -> Response 
     http.empty(204)
   })
 }
-
-data Reason is Json { note: Note = "" }
 
 // This is how a wrong ticket is mended: it's voided, and the scale house posts one with a new id.
 fn void(by: Supervisor, request: Request, id: Id, reason: Reason) -> Response {

@@ -8,8 +8,9 @@ import ./access { Official, Supervisor }
 import ./calendar { Calendar, Month }
 import ./editions
 import ./figures { Figures, Row }
+import ./remarks { NullableReason, remark }
 import ./slow_routes
-import ./state { database, Edition, Note, Remark, State }
+import ./state { database, Edition, Remark, State }
 import ./tonnage { Figure, Tonnage, Totals }
 
 pub fn add_routes(edit router: http.Router<Text>) {
@@ -56,13 +57,11 @@ fn view(month: Month, number: Int, edition: Edition) -> EditionView {
   }
 }
 
-data Reason is Json { note: Note? }
-
 // The month is settled inside the change, so that no other write comes between that and the save.
-fn post(by: Supervisor, request: Request, month: Month, reason: Reason) -> Response {
+fn post(by: Supervisor, request: Request, month: Month, reason: NullableReason) -> Response {
   city = calendar.given()
   database.write(request, by.caller, (state, tx) => {
-    published = Remark { by: tx.user_id, at: tx.now, note: reason.note else "" }
+    published = remark(tx, reason.note else "")
     saved = editions.publish(edit state, city, month, published)
     http.json_of(201, view(month, saved.number, saved.edition))
   })
