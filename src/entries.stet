@@ -145,6 +145,8 @@ pub fn locate(state: State, id: Str) -> Entry {
 
 // A load that the plant turns away may be weighed again at the dump, with nothing lifted between.
 fn may_be_reweighed(state: State, ticket: Ticket) -> Bool {
+  claim if result { is_garbage_with_no_lifts(ticket) }
+
   ticket.weighing.stream == :garbage
     and ticket.standing.voided is none
     and ticket.bins.is_empty()

@@ -22,8 +22,9 @@ pub fn StreamFit.judge(self, entry: Entry) -> Judgment {
 
 // A small load is left out here, so only the finished weights judge it, and it judges no other.
 pub fn fit_stream(entries: [Entry], stream: Stream) -> StreamFit {
-  claim every id, _ in result.misfits {
-    any entry in entries { entry.id == id and not fit.is_small(entry.lifted) }
+  proved require entries.all_distinct(entry => entry.id)
+  claim every entry in entries {
+    if fit.is_small(entry.lifted) { not result.misfits.has(entry.id) }
   }
 
   claim every entry in entries {

@@ -14,6 +14,10 @@ pub table ReviewState | stands: Bool {
 }
 
 pub fn state_of(standing: Standing, has_unknown_streets: Bool) -> ReviewState {
+  claim (result == :set_aside) == is_reviewed_as(standing, :set_aside)
+  claim (result is :set_aside | :set_aside_lapsed) == was_set_aside(standing)
+  claim result.stands == (is_reviewed_as(standing, :accept) or is_reviewed_as(standing, :set_aside))
+
   review = standing.review else return :unreviewed
   has_lapsed = review.revision != standing.revision
   match review.verdict {
@@ -24,8 +28,6 @@ pub fn state_of(standing: Standing, has_unknown_streets: Bool) -> ReviewState {
     :accept => :accepted
   }
 }
-
-// Claims use the two below, which go by what's stored, and so check the function above.
 
 // Whether a supervisor gave this verdict on the ticket as it is now.
 pub spec fn is_reviewed_as(standing: Standing, verdict: Verdict) -> Bool {
