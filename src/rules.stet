@@ -1,6 +1,4 @@
 // The rules that every change to the stored data follows, table by table. `State.rules` runs them.
-//
-// A function with a `proved require` is inline, so that its rule is proved of each route's change.
 part of state
 
 fn rules_for_keys(before: State, after: State, edit tx: Tx) {
@@ -21,7 +19,7 @@ fn rules_for_map(before: State, after: State, edit tx: Tx) {
   tx.guard_rule("every street is in a neighborhood that exists", on_the_map)
 }
 
-inline fn rules_for_lifts(before: State, after: State, edit tx: Tx) {
+fn rules_for_lifts(before: State, after: State, edit tx: Tx) {
   lifts_stay = after.lifts.all_old_rows(before.lifts, _ => false)
   kept_lifts_stay = tx.keeps_rule("a lift is never changed or removed", lifts_stay)
   proved require kept_lifts_stay
@@ -33,7 +31,7 @@ inline fn rules_for_lifts(before: State, after: State, edit tx: Tx) {
   tx.guard_rule("only its truck posts a lift", own_lifts)
 }
 
-inline fn rules_for_tickets(before: State, after: State, edit tx: Tx) {
+fn rules_for_tickets(before: State, after: State, edit tx: Tx) {
   // Each pass over the tickets copies those that changed, which may be a thousand large ones. So
   // several rules share a pass.
   tickets_stay = after.tickets.all_changes(before.tickets, (_, was, now) => {
@@ -104,7 +102,7 @@ fn keeps_rejection_with_load(before: State, was: Ticket?, now: Ticket) -> Bool {
     and (now.weighing.stream == :garbage or now.standing.rejection == replaced.standing.rejection)
 }
 
-inline fn rules_for_editions(before: State, after: State, edit tx: Tx) {
+fn rules_for_editions(before: State, after: State, edit tx: Tx) {
   editions_stay = after.editions.all_old_rows(before.editions, _ => false)
   kept_editions_stay = tx.keeps_rule("an edition is never changed or removed", editions_stay)
   proved require kept_editions_stay
