@@ -5,7 +5,8 @@ import ./october {
   with_october,
 }
 import ./scenes {
-  City, in_2026, lift, new_city, on, send_review, weigh, with_key, with_server, with_utc_city,
+  elm_and_pier, City, in_2026, lift, new_city, on, send_review, weigh, with_key, with_server,
+  with_utc_city,
 }
 
 with scenarios
@@ -44,6 +45,21 @@ test "a supervisor publishes a month that's over, once" {
     expect september.json_at("city")
       == `{"garbage_kg":0,"recycling_kg":0,"recycling_percent":null,"rejected_kg":0,"in_review_kg":0}`
     expect rows(september) == ["a Ash 0", "b Birch 0"]
+  })
+}
+
+test "the example in README.md gives the rates that it shows" {
+  with_server(() => {
+    city = new_city()
+    city.post_load("1", elm_and_pier(300, 100), 5400)
+    city.post_load("2", elm_and_pier(100, 300), 6600)
+    city.post_load("3", elm_and_pier(300, 100), 3300, "recycling")
+    city.post_load("4", elm_and_pier(100, 300), 2700, "recycling")
+
+    edition = publish(city)
+    expect rows(edition) == ["north North End 4966", "south South Shore 7034"]
+    expect [0, 1].map(i => edition.json_at("neighborhoods.{i}.recycling_percent")).join(" ")
+      == "41.5 26.1"
   })
 }
 
